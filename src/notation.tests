@@ -1,0 +1,45 @@
+import ./place { Mistake }
+
+fn mark(line: Str) -> Mark { read_lines("a", line)[0].mark }
+
+fn complaint(line: Str) -> Text {
+  _ = read_lines("a", line) catch e { return e.message }
+  "accepted"
+}
+
+test "each mark is read" {
+  expect mark("It  was\tdark. ") == :action(:say("It was dark."))
+  expect mark("* Go in") == :choice("Go in", none)
+  expect mark("* Go in -> The Hall") == :choice("Go in", "The Hall")
+  expect mark("->The Hall") == :action(:jump("The Hall"))
+  expect mark("# The Hall") == :chapter("The Hall")
+  expect mark("@title Night") == :title("Night")
+  expect mark("@rejoin") == :rejoin
+  expect mark("@End") == :action(:end)
+}
+
+test "prose may look like a mark" {
+  expect mark("*Never* again.") == :action(:say("*Never* again."))
+  expect mark("#9 was empty.") == :action(:say("#9 was empty."))
+  expect mark(`\* * *`) == :action(:say("* * *"))
+  expect mark(`* \@home`) == :choice("@home", none)
+}
+
+test "a line that makes no sense is refused" {
+  expect complaint("*") == "expected the choice's words after *"
+  expect complaint("* -> hall") == "expected the choice's words after *"
+  expect complaint("* Go ->") == "expected a chapter's name after ->"
+  expect complaint("#") == "expected a chapter's name after #"
+  expect complaint("@end now") == "expected nothing after @end"
+  expect complaint("@ned") == `@ned means nothing here. To print it, write \@ned`
+  expect complaint("* * *") == `* means nothing here. To print it, write \*`
+  expect complaint("a\u{1b}[2J") == "this line has a control character"
+}
+
+test "lines keep their numbers past comments, a byte-order mark and Windows line ends" {
+  lines = read_lines("a", "\u{feff}One\r\n// note\r\nTwo\r\n \r\n\tThree")
+  expect lines.map(line => (line.place.line, line.follows_blank, line.indent))
+    == [(1, false, ""), (3, false, ""), (5, true, "\t")]
+}
+
+test "names ignore case and spacing" { expect name_key("The  CAFE\u{301}") == name_key("the café") }
