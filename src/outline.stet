@@ -1,0 +1,97 @@
+// One story file as a tree, in which each choice holds the lines that are indented below it.
+import ./notation { Action, Line }
+import ./place { Place }
+
+pub data Outline {
+  file: Text,
+  title: Text? = none,
+  opening: List<Item> = [],  // This is all that comes before the first chapter.
+  chapters: List<Chapter> = [],
+}
+
+pub data Chapter { place: Place, name: Text, body: List<Item> }
+pub data Choice { place: Place, label: Text, body: List<Item> }
+pub data Item { place: Place, kind: Kind }
+pub type Kind = action(Action) | choices(List<Choice>) | rejoin
+
+type Parser { lines: [Line], next: Size = 0, outline: Outline }
+
+pub fn parse(file: Str, source: Str) -> Outline {
+  lines = notation.read_lines(file, source)
+  var parser = Parser { lines, outline: Outline { file } }
+  parser.outline.opening = parser.block("")
+  while lines.get(parser.next) is some(line) {
+    // A block at the margin stops only for a chapter, or for an indent that no choice accounts for.
+    if line.indent != "" { fail line.place.mistake(stray_indent) }
+
+    :chapter(name) = line.mark else panic("a block stopped early")
+    parser.next += 1
+    body = parser.block("")
+    parser.outline.chapters.push(Chapter { place: line.place, name, body })
+  }
+
+  parser.outline
+}
+
+const stray_indent = "only a choice's lines are indented, all by the same spaces or tabs"
+
+// Reads the lines that have this indent, along with those under their choices.
+fn Parser.block(edit self, indent: Str) -> List<Item> {
+  var items = List<Item>()
+  while @lines.get(@next) is some(line) and line.indent == indent {
+    if line.mark is :chapter(_) and indent == "" { break }
+
+    @next += 1
+    place = line.place
+    match line.mark {
+      :action(action) => items.push(Item { place, kind: :action(@completed(action, indent)) })
+      :choice(label, chapter) => {
+        add_choice(edit items, Choice { place, label, body: @choice_body(line, chapter) })
+      }
+      :rejoin => items.push(Item { place, kind: :rejoin })
+      :chapter(_) => fail place.mistake("a chapter can't begin inside a choice")
+      :title(_) if @outline.title is not none => fail place.mistake("this is a second title")
+      :title(title) => @outline.title = title
+    }
+  }
+
+  items
+}
+
+// A paragraph runs on over the lines of prose directly below it.
+fn Parser.completed(edit self, take action: Action, indent: Str) -> Action {
+  if edit action is :say(text) {
+    while @lines.get(@next) is some(line) and line.mark is :action(:say(more)) {
+      if line.follows_blank or line.indent != indent { break }
+      text += " {more}"
+      @next += 1
+    }
+  }
+
+  action
+}
+
+fn Parser.choice_body(edit self, choice: Line, chapter: Text?) -> List<Item> {
+  var body = List<Item>()
+  if chapter is some(name) {
+    body.push(Item { place: choice.place, kind: :action(:jump(name)) })
+  }
+
+  if @lines.get(@next) is some(line) and is_deeper(line.indent, choice.indent) {
+    body.append(@block(line.indent))
+  }
+
+  body
+}
+
+// Indents are compared as text, since writers' editors don't agree on the width of a tab.
+fn is_deeper(indent: Str, outer: Str) -> Bool { indent != outer and indent.starts_with(outer) }
+
+// Choices that follow one another are offered together.
+fn add_choice(edit items: List<Item>, take choice: Choice) {
+  if edit items.last() is some(last) and edit last.kind is :choices(choices) {
+    choices.push(choice)
+  } else {
+    items.push(Item { place: choice.place, kind: :choices([choice]) })
+  }
+}
