@@ -1,0 +1,51 @@
+// Lays a booklet out as plain text.
+import unicode
+import extra/ucd/breaks
+import ./passage { Ending, Passage, Turn }
+
+const columns = 72
+const prose = breaks.WrapOptions { columns }
+const inset = breaks.WrapOptions { columns, initial_indent: "    ", subsequent_indent: "      " }
+
+table ending_text(ending: Ending) -> Str {
+  :the_end    => "THE END"
+  :unfinished => "(This thread is unfinished.)"
+}
+
+pub fn booklet_text(title: Str?, passages: [Passage]) -> Text {
+  var blocks = List<Text>()
+  if title is some(words) { blocks.push(rows(breaks.wrap(words, prose).map(centered))) }
+  for position, passage in passages {
+    blocks.push(rows([centered("- {number(position)} -")]))
+    for paragraph in passage.paragraphs { blocks.push(rows(breaks.wrap(paragraph, prose))) }
+    if not passage.turns.is_empty() { blocks.push(rows(passage.turns.flat_map(turn_lines))) }
+    if passage.ending is some(ending) { blocks.push(rows([centered(ending_text(ending))])) }
+  }
+
+  blocks.join("\n")
+}
+
+fn number(position: Size) -> Int { position + 1 }
+
+fn rows(lines: [Text]) -> Text { lines.join("\n") + "\n" }
+
+fn centered(line: Str) -> Text { unicode.center(line, columns).trim_end() }
+
+// "Turn to" always shares a line with its number.
+fn turn_lines(turn: Turn) -> List<Text> {
+  direction = "Turn to {number(turn.to)}."
+  label = turn.label else return ["{inset.initial_indent}{direction}"]
+  var lines = breaks.wrap(as_sentence(label), inset)
+  if edit lines.last() is some(last) and unicode.display_width("{last} {direction}") <= columns {
+    last += " {direction}"
+  } else {
+    lines.push("{inset.subsequent_indent}{direction}")
+  }
+
+  lines
+}
+
+fn as_sentence(label: Str) -> Text {
+  is_punctuated = label.char_list().last() is some(c) and unicode.is_punctuation_or_symbol(c)
+  if is_punctuated { label } else { "{label}." }
+}
