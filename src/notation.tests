@@ -1,5 +1,3 @@
-import ./place { Mistake }
-
 fn mark(line: Str) -> Mark { read_lines("a", line)[0].mark }
 
 fn complaint(line: Str) -> Text {

@@ -1,0 +1,112 @@
+// The whole story as one list of steps. A reader begins at the first, and goes on to the next
+// unless a step says otherwise. This is where threads are tied to their rejoin marks.
+import ./notation { Action, name_key }
+import ./outline { Chapter, Choice, Item, Outline }
+import ./place { Place }
+
+pub type Story {
+  pub readonly steps: List<Step> = [],
+  chapters: Map<Text, Size> = Map(),  // Each chapter's first step, by the key of its name.
+}
+
+pub data Step { place: Place, kind: Kind }
+
+pub type Kind =
+  | say(Text)
+  | offer(List<Offer>)
+  | meeting  // Threads may come together here, at a rejoin mark or the top of a chapter.
+  | go_to(Size)
+  | jump(chapter: Text)
+  | end
+  | run_out  // The thread has no more lines, and nothing picks it up.
+
+pub data Offer { place: Place, label: Text, first_step: Size }
+
+pub fn Story.chapter_start(self, name: Str) -> Size? { try @chapters.get(name_key(name)) }
+
+type Builder { story: Story = Story {} }
+
+pub fn assemble(main: Outline) -> Story {
+  var builder = Builder {}
+  builder.add_opening(main)
+  for chapter in main.chapters { builder.add_chapter(chapter) }
+  if builder.story.steps.is_empty() {
+    fail Place { file: main.file, line: 1 }.mistake("the story is empty")
+  }
+
+  builder.story
+}
+
+fn Builder.add(edit self, place: Place, take kind: Kind) -> ignorable Size {
+  @story.steps.push(Step { place, kind })
+  @story.steps.size - 1
+}
+
+// An opening with no steps leaves the first chapter to begin the story.
+fn Builder.add_opening(edit self, main: Outline) {
+  var waiting = List<Size>()
+  @add_items(main.opening, edit waiting)
+  if @story.steps.last() is some(last) { @add(copy last.place, :run_out) }
+}
+
+fn Builder.add_chapter(edit self, chapter: Chapter) {
+  if @story.chapter_start(chapter.name) is some(first) {
+    fail chapter.place.mistake("there's a chapter of this name at {@story.steps[first].place}")
+  }
+
+  start = @add(chapter.place, :meeting)
+  @story.chapters[name_key(chapter.name)] = start
+  _ = @add_thread(chapter.place, chapter.body)
+}
+
+// Adds the body of a chapter or a choice, and returns the steps at which its threads run out.
+fn Builder.add_thread(edit self, top: Place, body: [Item]) -> List<Size> {
+  var waiting = List<Size>()
+  @add_items(body, edit waiting)
+  waiting.push(@add(body.last()?.place else top, :run_out))
+  waiting
+}
+
+// `waiting` has the steps at which the latest choices run out. A rejoin mark picks them up if it
+// comes next, and anything else leaves them loose.
+fn Builder.add_items(edit self, items: [Item], edit waiting: List<Size>) {
+  for item in items {
+    match item.kind {
+      :action(action) => @add_action(item.place, action, edit waiting)
+      :choices(choices) => waiting = @add_choices(item.place, choices)
+      :rejoin => @add_rejoin(item.place, replace(edit waiting, []))
+    }
+  }
+}
+
+fn Builder.add_action(edit self, place: Place, action: Action, edit waiting: List<Size>) {
+  kind: Kind = match action {
+    :say(text) => :say(text)
+    :jump(chapter) => :jump(chapter)
+    :end => :end
+  }
+
+  @add(place, kind)
+  waiting.clear()
+}
+
+fn Builder.add_choices(edit self, place: Place, choices: [Choice]) -> List<Size> {
+  menu = @add(place, :offer([]))
+  var offers = List<Offer>(), waiting = List<Size>()
+  for choice in choices {
+    offers.push(Offer { place: choice.place, label: choice.label, first_step: @story.steps.size })
+    waiting.append(@add_thread(choice.place, choice.body))
+  }
+
+  @story.steps[menu].kind = :offer(offers)
+  waiting
+}
+
+fn Builder.add_rejoin(edit self, place: Place, waiting: [Size]) {
+  if waiting.is_empty() {
+    fail place.mistake("@rejoin has to come straight after choices, and line up with their *")
+  }
+
+  meeting = @add(place, :meeting)
+  for step in waiting { @story.steps[step].kind = :go_to(meeting) }
+}
