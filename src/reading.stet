@@ -1,0 +1,57 @@
+// Follows the story from one starting point, as far as the end of a passage.
+import ./story { Story }
+
+// All that decides what a reader sees from here on.
+pub data Start { step: Size = 0 }
+
+pub data Reading { paragraphs: List<Text>, close: Close }
+pub type Close = onward(List<Way>) | the_end | gap(Gap)
+pub data Way { label: Text?, start: Start }
+
+// Why a thread stops short of an ending.
+pub type Gap = ran_out | no_chapter(Text) | circle
+
+type Reader {
+  step: Size,
+  paragraphs: List<Text> = [],
+  is_past_meeting: Bool = false,
+  jumps: Set<Start> = Set(),
+}
+
+pub fn read_passage(story: Story, start: Start) -> Reading {
+  var reader = Reader { step: start.step }
+  loop {
+    if reader.advance(story) is some(close) {
+      return Reading { paragraphs: reader.paragraphs, close }
+    }
+  }
+}
+
+fn Reader.start_at(self, step: Size) -> Start { Start { step } }
+
+// Takes one step, or else says how the passage closes there.
+fn Reader.advance(edit self, story: Story) -> Close? {
+  var next = @step + 1
+  match story.steps[@step].kind {
+    // Text that threads share gets its own passage, so that it isn't printed again for each one.
+    :say(_) if @is_past_meeting => return :onward([Way { label: none, start: @start_at(@step) }])
+    :say(text) => @paragraphs.push(text)
+    :meeting => @is_past_meeting = not @paragraphs.is_empty()
+    :offer(offers) => {
+      return :onward(offers.map(offer => Way {
+        label: offer.label,
+        start: @start_at(offer.first_step),
+      }))
+    }
+    :go_to(step) => next = step
+    :jump(name) => {
+      next = story.chapter_start(name) else return :gap(:no_chapter(name))
+      if not @jumps.add(@start_at(@step)) { return :gap(:circle) }
+    }
+    :end => return :the_end
+    :run_out => return :gap(:ran_out)
+  }
+
+  @step = next
+  none
+}

@@ -1,0 +1,45 @@
+// Finds every version of every passage that a reader can reach.
+import ./passage { Ending, Passage, Turn, is_closed, turns_stay_below }
+import ./reading { Close, Reading, Start, Way, read_passage }
+import ./story { Story }
+
+pub type Limit = Int where it >= 1, "has to be at least 1"
+
+pub type Versions {
+  pub readonly passages: List<Passage>,
+  pub readonly starts: List<Start>,  // Where each passage begins.
+}
+  claim @starts.size == @passages.size
+  claim is_closed(@passages)
+
+pub data OverLimit {}
+
+pub fn explore(story: Story, limit: Limit) -> Versions {
+  claim if succeeds { 1 <= result.passages.size <= limit }
+
+  // The starts that have no passage yet are the queue of a breadth-first search.
+  var starts = Map<Start, ()>(), passages = List<Passage>()
+  starts[Start {}] = ()
+  while passages.size < starts.size {
+    if starts.size > limit { fail OverLimit {} }
+
+    reading = read_passage(story, starts.key_at(passages.size))
+    passages.push(linked(reading, edit starts))
+  }
+
+  Versions { passages, starts: starts.keys() }
+}
+
+// Turns each way onward into a position among the starts, adding those that are new.
+fn linked(reading: Reading, edit starts: Map<Start, ()>) -> Passage {
+  var passage = Passage { paragraphs: reading.paragraphs }
+  match reading.close {
+    :onward(ways) => for way in ways {
+      passage.turns.push(Turn { label: way.label, to: starts.position_or_insert(way.start, ()) })
+    }
+    :the_end => passage.ending = :the_end
+    :gap(_) => passage.ending = :unfinished
+  }
+
+  passage
+}
