@@ -1,12 +1,15 @@
 // What each line of a story file says, taken by itself. The outline module puts lines together.
 import unicode
+import ./facts { Condition, Term }
 import ./place { Place }
 
-pub type Action = say(Text) | jump(chapter: Text) | end
+pub type Action = say(Text) | set(Term) | jump(chapter: Text) | end
 
 pub type Mark =
   | action(Action)
-  | choice(label: Text, chapter: Text?)
+  | conditional(Condition, Action)
+  | otherwise(Condition, Action)
+  | choice(Condition, label: Text, chapter: Text?)
   | rejoin
   | chapter(Text)
   | title(Text)
@@ -46,6 +49,11 @@ fn first_word(text: Str) -> (Str, Str) {
 }
 
 fn read_mark(text: Str, place: Place) -> Mark {
+  if has_bracket(text) { return read_conditional(text, place) }
+  read_plain_mark(text, place)
+}
+
+fn read_plain_mark(text: Str, place: Place) -> Mark {
   if text.strip_prefix("->") is some(name) { return :action(:jump(read_target(name, place))) }
 
   (word, rest) = first_word(text)
@@ -53,6 +61,8 @@ fn read_mark(text: Str, place: Place) -> Mark {
     "*" => read_choice(rest, place)
     "#" => :chapter(required(rest, "a chapter's name after #", place))
     "@title" => :title(required(rest, "a title after @title", place))
+    "@set" => :action(:set(Term { fact: read_fact(rest, place), is_set: true }))
+    "@unset" => :action(:set(Term { fact: read_fact(rest, place), is_set: false }))
     "@rejoin" | "@end" if not rest.is_empty() => fail place.mistake("expected nothing after {word}")
     "@rejoin" => :rejoin
     "@end" => :action(:end)
@@ -61,9 +71,81 @@ fn read_mark(text: Str, place: Place) -> Mark {
 }
 
 fn read_choice(text: Str, place: Place) -> Mark {
-  (label, target) = text.cut_text("->")
+  var condition = Condition.always(), rest = text
+  if has_bracket(text) {
+    bracket = read_bracket(text, place)
+    if bracket.is_else {
+      fail place.mistake("a choice can have [if ...], but not [else]")
+    }
+
+    condition = bracket.condition
+    rest = bracket.rest
+  }
+
+  (label, target) = rest.cut_text("->")
   chapter = target.map(name => read_target(name, place))
-  :choice(read_prose(required(label, "the choice's words after *", place), place), chapter)
+  words = read_prose(required(label, "the choice's words after *", place), place)
+  :choice(condition, words, chapter)
+}
+
+fn read_conditional(text: Str, place: Place) -> Mark {
+  Bracket { is_else, condition, rest } = read_bracket(text, place)
+  :action(action) = read_plain_mark(required(rest, "more on this line after ]", place), place)
+    else fail place.mistake("this line can't begin with a condition. A choice's goes after its *")
+
+  if is_else { :otherwise(condition, action) } else { :conditional(condition, action) }
+}
+
+// [if ...], [else if ...] or [else], and the rest of its line.
+type Bracket { is_else: Bool, condition: Condition, rest: Str }
+
+fn has_bracket(text: Str) -> Bool {
+  inside = text.strip_prefix("[") else return false
+  (word, _) = unicode.split_prefix_where(unicode.trim(inside), unicode.is_letter)
+  word.lower_ascii() is "if" | "else"
+}
+
+fn read_bracket(text: Str, place: Place) -> Bracket {
+  (inside, some(rest)) = text.trim_prefix("[").cut(']') else fail place.mistake("expected ]")
+  key = name_key(inside)
+  words = unicode.words(key)
+  condition = match words {
+    ["else"] => Condition.always()
+    ["else", "if", ..] => read_condition(words[2..], place)
+    ["if", ..] => read_condition(words[1..], place)
+    else => fail place.mistake("expected [if ...], [else if ...] or [else]")
+  }
+
+  Bracket { is_else: words[0] == "else", condition, rest }
+}
+
+fn read_condition(words: [Str], place: Place) -> Condition {
+  alternatives = words.split_where(word => word == "or").map(alternative => {
+    alternative.split_where(word => word == "and").map(term => read_term(term, place))
+  })
+
+  Condition { alternatives }
+}
+
+fn read_term(words: [Str], place: Place) -> Term {
+  match words {
+    [name] => Term { fact: read_fact(name, place), is_set: true }
+    ["not", name] => Term { fact: read_fact(name, place), is_set: false }
+    else => fail place.mistake("expected a condition such as [if lamp and not wet or day]")
+  }
+}
+
+fn read_fact(name: Str, place: Place) -> Text {
+  fact = name_key(name)
+  if fact is "" | "not" | "and" | "or" or not fact.chars.all(suits_fact) {
+    fail place.mistake("expected a fact's name, which is one word, such as has-lamp")
+  }
+
+  fact
+}
+
+fn suits_fact(c: Char) -> Bool {
+  c is '-' | '_' or not (c.is_space() or unicode.is_punctuation_or_symbol(c))
 }
 
 fn read_target(name: Str, place: Place) -> Text {
@@ -75,7 +157,7 @@ fn read_prose(text: Str, place: Place) -> Text {
   if text.strip_prefix("\\") is some(escaped) { return required(escaped, "text after \\", place) }
 
   (word, _) = first_word(text)
-  if word is "*" | "#" or word.starts_with("@") {
+  if word is "*" | "#" or word.starts_with("@") or has_bracket(text) {
     fail place.mistake("{word} means nothing here. To print it, write \\{word}")
   }
 

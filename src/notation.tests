@@ -7,8 +7,8 @@ fn complaint(line: Str) -> Text {
 
 test "each mark is read" {
   expect mark("It  was\tdark. ") == :action(:say("It was dark."))
-  expect mark("* Go in") == :choice("Go in", none)
-  expect mark("* Go in -> The Hall") == :choice("Go in", "The Hall")
+  expect mark("* Go in") == :choice(Condition.always(), "Go in", none)
+  expect mark("* Go in -> The Hall") == :choice(Condition.always(), "Go in", "The Hall")
   expect mark("->The Hall") == :action(:jump("The Hall"))
   expect mark("# The Hall") == :chapter("The Hall")
   expect mark("@title Night") == :title("Night")
@@ -19,8 +19,9 @@ test "each mark is read" {
 test "prose may look like a mark" {
   expect mark("*Never* again.") == :action(:say("*Never* again."))
   expect mark("#9 was empty.") == :action(:say("#9 was empty."))
+  expect mark("[iffy] at best") == :action(:say("[iffy] at best"))
   expect mark(`\* * *`) == :action(:say("* * *"))
-  expect mark(`* \@home`) == :choice("@home", none)
+  expect mark(`* \@home`) == :choice(Condition.always(), "@home", none)
 }
 
 test "a line that makes no sense is refused" {
@@ -41,3 +42,26 @@ test "lines keep their numbers past comments, a byte-order mark and Windows line
 }
 
 test "names ignore case and spacing" { expect name_key("The  CAFE\u{301}") == name_key("the café") }
+
+test "not binds tighter than and, and that tighter than or" (a: Bool, b: Bool, c: Bool) {
+  var sheet = facts.Facts()
+  for (name, is_set) in [("a", a), ("b", b), ("c", c)] { sheet.set(name, is_set) }
+  expect mark("[If not A and b or c] @end") is :conditional(condition, :end)
+    and condition.holds(sheet) == ((not a and b) or c)
+}
+
+test "a condition that makes no sense is refused" {
+  expect complaint("[if lamp Lit.") == "expected ]"
+  expect complaint("[if lamp]") == "expected more on this line after ]"
+  expect complaint("[else lamp] Lit.") == "expected [if ...], [else if ...] or [else]"
+  expect complaint("* [else] Go") == "a choice can have [if ...], but not [else]"
+  expect complaint("[if a] * Go").ends_with("A choice's goes after its *")
+  expect complaint("[if a] [if b] Lit.").starts_with("[if means nothing here")
+  for line in ["[if] a", "[if a b] c", "[if a and] b", "[if or a] b"] {
+    expect complaint(line).starts_with("expected a condition")
+  }
+
+  for line in ["@set", "@set a b", "@unset not", "[if !a] b", "[if (a)] b"] {
+    expect complaint(line).starts_with("expected a fact's name")
+  }
+}

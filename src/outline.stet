@@ -1,4 +1,5 @@
 // One story file as a tree, in which each choice holds the lines that are indented below it.
+import ./facts { Condition }
 import ./notation { Action, Line }
 import ./place { Place }
 
@@ -10,9 +11,15 @@ pub data Outline {
 }
 
 pub data Chapter { place: Place, name: Text, body: List<Item> }
-pub data Choice { place: Place, label: Text, body: List<Item> }
+pub data Choice { place: Place, condition: Condition, label: Text, body: List<Item> }
 pub data Item { place: Place, kind: Kind }
-pub type Kind = action(Action) | choices(List<Choice>) | rejoin
+pub data Branch { place: Place, condition: Condition, action: Action }
+
+pub type Kind =
+  | action(Action)
+  | first_of(List<Branch>)  // Only the first branch whose condition holds is taken.
+  | choices(List<Choice>)
+  | rejoin
 
 type Parser { lines: [Line], next: Size = 0, outline: Outline }
 
@@ -45,8 +52,16 @@ fn Parser.block(edit self, indent: Str) -> List<Item> {
     place = line.place
     match line.mark {
       :action(action) => items.push(Item { place, kind: :action(@completed(action, indent)) })
-      :choice(label, chapter) => {
-        add_choice(edit items, Choice { place, label, body: @choice_body(line, chapter) })
+      :conditional(condition, action) => {
+        branch = Branch { place, condition, action: @completed(action, indent) }
+        items.push(Item { place, kind: :first_of([branch]) })
+      }
+      :otherwise(condition, action) => {
+        add_else(edit items, Branch { place, condition, action: @completed(action, indent) })
+      }
+      :choice(condition, label, chapter) => {
+        body = @choice_body(line, chapter)
+        add_choice(edit items, Choice { place, condition, label, body })
       }
       :rejoin => items.push(Item { place, kind: :rejoin })
       :chapter(_) => fail place.mistake("a chapter can't begin inside a choice")
@@ -94,4 +109,12 @@ fn add_choice(edit items: List<Item>, take choice: Choice) {
   } else {
     items.push(Item { place: choice.place, kind: :choices([choice]) })
   }
+}
+
+fn add_else(edit items: List<Item>, take branch: Branch) {
+  if edit items.last() is some(last) and edit last.kind is :first_of(branches) {
+    if branches.last()?.condition != Condition.always() { return branches.push(branch) }
+  }
+
+  fail branch.place.mistake("[else] has to come straight after [if ...] or [else if ...]")
 }

@@ -3,6 +3,8 @@ fn sketch(items: [Item]) -> Text {
   items
     .map(item => match item.kind {
       :action(action) => sketch_action(action)
+      :first_of(branches) =>
+        branches.map(branch => "{sketch_action(branch.action)}?").join(" else ")
       :choices(choices) => choices.map(choice => "{choice.label}({sketch(choice.body)})").join("|")
       :rejoin => "rejoin"
     })
@@ -12,6 +14,7 @@ fn sketch(items: [Item]) -> Text {
 fn sketch_action(action: Action) -> Text {
   match action {
     :say(text) => text
+    :set(term) => "{term.fact}={term.is_set}"
     :jump(chapter) => "to {chapter}"
     :end => "end"
   }
@@ -57,4 +60,12 @@ test "a line that's out of place is refused" {
   expect complaint("* A\n    a\n\tb") == "a:3: {stray_indent}"
   expect complaint("* A\n  # One") == "a:2: a chapter can't begin inside a choice"
   expect complaint("@title A\n@title B") == "a:2: this is a second title"
+}
+
+test "an else belongs to the if above it" {
+  expect opening("[if a] one\nmore\n\n[else if b] @set c\n[else] two\n[if c] @end")
+    == "one more? else c=true? else two?, end?"
+  for source in ["a\nb\n[else] c", "[if a] b\n[else] c\n[else] d", "* A\n  [if a] b\n[else] c"] {
+    expect complaint(source).starts_with("a:3: [else] has to come")
+  }
 }

@@ -1,25 +1,27 @@
 // Follows the story from one starting point, as far as the end of a passage.
-import ./story { Story }
+import ./facts { Facts }
+import ./story { Offer, Story }
 
 // All that decides what a reader sees from here on.
-pub data Start { step: Size = 0 }
+pub data Start { step: Size = 0, facts: Facts = Facts() }
 
 pub data Reading { paragraphs: List<Text>, close: Close }
 pub type Close = onward(List<Way>) | the_end | gap(Gap)
 pub data Way { label: Text?, start: Start }
 
 // Why a thread stops short of an ending.
-pub type Gap = ran_out | no_chapter(Text) | circle
+pub type Gap = ran_out | no_chapter(Text) | no_open_choice | circle
 
 type Reader {
   step: Size,
+  facts: Facts,
   paragraphs: List<Text> = [],
   is_past_meeting: Bool = false,
   jumps: Set<Start> = Set(),
 }
 
 pub fn read_passage(story: Story, start: Start) -> Reading {
-  var reader = Reader { step: start.step }
+  var reader = Reader { step: start.step, facts: start.facts }
   loop {
     if reader.advance(story) is some(close) {
       return Reading { paragraphs: reader.paragraphs, close }
@@ -27,7 +29,7 @@ pub fn read_passage(story: Story, start: Start) -> Reading {
   }
 }
 
-fn Reader.start_at(self, step: Size) -> Start { Start { step } }
+fn Reader.start_at(self, step: Size) -> Start { Start { step, facts: @facts } }
 
 // Takes one step, or else says how the passage closes there.
 fn Reader.advance(edit self, story: Story) -> Close? {
@@ -37,12 +39,9 @@ fn Reader.advance(edit self, story: Story) -> Close? {
     :say(_) if @is_past_meeting => return :onward([Way { label: none, start: @start_at(@step) }])
     :say(text) => @paragraphs.push(text)
     :meeting => @is_past_meeting = not @paragraphs.is_empty()
-    :offer(offers) => {
-      return :onward(offers.map(offer => Way {
-        label: offer.label,
-        start: @start_at(offer.first_step),
-      }))
-    }
+    :set(term) => @facts.set(term.fact, term.is_set)
+    :only_if(condition, otherwise) => if not condition.holds(@facts) { next = otherwise }
+    :offer(offers) => return @close_with(offers.filter(offer => offer.condition.holds(@facts)))
     :go_to(step) => next = step
     :jump(name) => {
       next = story.chapter_start(name) else return :gap(:no_chapter(name))
@@ -54,4 +53,9 @@ fn Reader.advance(edit self, story: Story) -> Close? {
 
   @step = next
   none
+}
+
+fn Reader.close_with(self, open: [Offer]) -> Close {
+  if open.is_empty() { return :gap(:no_open_choice) }
+  :onward(open.map(offer => Way { label: offer.label, start: @start_at(offer.first_step) }))
 }

@@ -1,7 +1,8 @@
 // The whole story as one list of steps. A reader begins at the first, and goes on to the next
 // unless a step says otherwise. This is where threads are tied to their rejoin marks.
+import ./facts { Condition, Term }
 import ./notation { Action, name_key }
-import ./outline { Chapter, Choice, Item, Outline }
+import ./outline { Branch, Chapter, Choice, Item, Outline }
 import ./place { Place }
 
 pub type Story {
@@ -13,6 +14,8 @@ pub data Step { place: Place, kind: Kind }
 
 pub type Kind =
   | say(Text)
+  | set(Term)
+  | only_if(Condition, otherwise: Size)
   | offer(List<Offer>)
   | meeting  // Threads may come together here, at a rejoin mark or the top of a chapter.
   | go_to(Size)
@@ -20,7 +23,7 @@ pub type Kind =
   | end
   | run_out  // The thread has no more lines, and nothing picks it up.
 
-pub data Offer { place: Place, label: Text, first_step: Size }
+pub data Offer { place: Place, condition: Condition, label: Text, first_step: Size }
 
 pub fn Story.chapter_start(self, name: Str) -> Size? { try @chapters.get(name_key(name)) }
 
@@ -41,6 +44,9 @@ fn Builder.add(edit self, place: Place, take kind: Kind) -> ignorable Size {
   @story.steps.push(Step { place, kind })
   @story.steps.size - 1
 }
+
+// Makes room for a step that's filled in once its targets are known.
+fn Builder.reserve(edit self, place: Place) -> Size { @add(place, :run_out) }
 
 // An opening with no steps leaves the first chapter to begin the story.
 fn Builder.add_opening(edit self, main: Outline) {
@@ -73,6 +79,7 @@ fn Builder.add_items(edit self, items: [Item], edit waiting: List<Size>) {
   for item in items {
     match item.kind {
       :action(action) => @add_action(item.place, action, edit waiting)
+      :first_of(branches) => waiting = @add_branches(branches)
       :choices(choices) => waiting = @add_choices(item.place, choices)
       :rejoin => @add_rejoin(item.place, replace(edit waiting, []))
     }
@@ -82,6 +89,7 @@ fn Builder.add_items(edit self, items: [Item], edit waiting: List<Size>) {
 fn Builder.add_action(edit self, place: Place, action: Action, edit waiting: List<Size>) {
   kind: Kind = match action {
     :say(text) => :say(text)
+    :set(term) => :set(term)
     :jump(chapter) => :jump(chapter)
     :end => :end
   }
@@ -90,11 +98,27 @@ fn Builder.add_action(edit self, place: Place, action: Action, edit waiting: Lis
   waiting.clear()
 }
 
+fn Builder.add_branches(edit self, branches: [Branch]) -> List<Size> {
+  var exits = List<Size>(), waiting = List<Size>()
+  for branch in branches {
+    var own = List<Size>()
+    gate = @reserve(branch.place)
+    @add_action(branch.place, branch.action, edit own)
+    waiting.append(own)
+    exits.push(@reserve(branch.place))
+    @story.steps[gate].kind = :only_if(branch.condition, @story.steps.size)
+  }
+
+  for exit in exits { @story.steps[exit].kind = :go_to(@story.steps.size) }
+  waiting
+}
+
 fn Builder.add_choices(edit self, place: Place, choices: [Choice]) -> List<Size> {
-  menu = @add(place, :offer([]))
+  menu = @reserve(place)
   var offers = List<Offer>(), waiting = List<Size>()
   for choice in choices {
-    offers.push(Offer { place: choice.place, label: choice.label, first_step: @story.steps.size })
+    Choice { condition, label, .. } = choice
+    offers.push(Offer { place: choice.place, condition, label, first_step: @story.steps.size })
     waiting.append(@add_thread(choice.place, choice.body))
   }
 

@@ -27,3 +27,30 @@ test "a story may reach the limit, but not pass it" {
   expect explore(story, 3).passages.size == 3
   expect explore(story, 2) fails OverLimit { .. }
 }
+
+const fork = "* Take\n  @set lamp\n* Leave\n@rejoin\n"
+
+test "an earlier choice makes separate versions, all the way to where it matters" {
+  expect bound(
+    fork + "hall\n-> cellar\n# Cellar\n[if lamp] lit\n[else] dark\n-> out\n# Out\nout\n@end"
+  ) == ["Take>2 Leave>3", "hall >4", "hall >5", "lit >6", "dark >6", "out (the_end)"]
+}
+
+test "versions that come out in the same words are combined" {
+  expect bound(fork + "[if lamp] same\n[else] same\n@end") == ["Take>2 Leave>2", "same (the_end)"]
+}
+
+test "facts decide which choices are open" {
+  expect bound(fork + "hall\n* [if lamp] Down\n  @end")
+    == ["Take>2 Leave>3", "hall Down>4", "hall (unfinished)", "(the_end)"]
+}
+
+test "an else isn't taken after its if has changed the fact" {
+  expect bound(
+    "# Top\n[if on] light\n[else] dark\n* Flip\n  [if on] @unset on\n  [else] @set on\n  -> top"
+  ) == ["dark Flip>2", "light Flip>1"]
+}
+
+test "coming round again with different facts isn't a circle" {
+  expect bound("# Top\n[if b] @end\n[if a] @set b\n@set a\n-> top") == ["(the_end)"]
+}
