@@ -18,11 +18,19 @@ pub fn Facts.set(edit self, name: Str, is_set: Bool) {
   }
 }
 
+pub fn Facts.only(self, keep: fn(Str) -> Bool) -> Facts {
+  Facts { names: @names.filter(name => keep(name)) }
+}
+
 // It holds if all the terms of any one alternative do.
 pub data Condition { alternatives: List<List<Term>> }
 pub data Term { fact: Text, is_set: Bool }
 
 pub fn Condition.always() -> Condition { Condition { alternatives: [[]] } }
+
+pub fn Condition.facts(self) -> List<Text> {
+  @alternatives.flat_map(terms => terms.map(term => term.fact))
+}
 
 pub fn Condition.holds(self, facts: Facts) -> Bool {
   @alternatives.any(terms => terms.all(term => facts.has(term.fact) == term.is_set))

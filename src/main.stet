@@ -5,13 +5,14 @@ import ./booklet
 import ./outline
 import ./place { Mistake }
 import ./printing
+import ./reading { Limit, OverLimit }
 import ./story
-import ./versions { OverLimit }
+import ./versions
 
 // Binds a branching story into a booklet of numbered passages.
 data Options {
-  story: cli.File,                 // the story's main file
-  limit: versions.Limit = 10_000,  // how many combinations of place and facts to follow
+  story: cli.File,        // the story's main file
+  limit: Limit = 10_000,  // how many combinations of place and facts to follow
 }
 
 Options is cli.Cli { story as "STORY" }
@@ -24,6 +25,12 @@ fn run(options: Options) -> u8 {
   0
 }
 
+fn over_limit_message(over: OverLimit, limit: Limit) -> Text {
+  message = "the story has more combinations than --limit {limit} allows"
+  if over.facts.is_empty() { return message }
+  "{message}. The busiest place is {over.place}, where they differ in {over.facts.join(", ")}"
+}
+
 fn complain(exit_code: u8, message: Str) -> u8 {
   io.print_error("binder: {message}")
   exit_code
@@ -34,7 +41,7 @@ fn main() -> u8 {
   run(options) catch failure {
     match failure {
       Mistake(mistake) => complain(1, "{mistake.place}: {mistake.message}")
-      OverLimit(_) => complain(1, "the story has more combinations than --limit {options.limit}")
+      OverLimit(over) => complain(1, over_limit_message(over, options.limit))
       io.Error(cause) => complain(2, cause.unquoted())
     }
   }

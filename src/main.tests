@@ -43,3 +43,17 @@ test "a reader that goes away ends the tool with 141" with scenarios {
     expect process.wait_for_exit(1m) == 141
   })
 }
+
+test "a story over the limit gets no booklet, and is told which facts to blame" with scenarios {
+  with_story(
+    "# Top\n[if not c] @set c\n[if a and b and c] Both.\n* A\n  @set a\n* B\n  @set b\n@rejoin\n-> top",
+    () => {
+      expect run_command("main.story --limit 5").exit_code == 0
+      expect run_command("main.story --limit 4") == refusal(
+        1,
+        "the story has more combinations than --limit 4 allows. "
+          + "The busiest place is main.story:5, where they differ in b",
+      )
+    },
+  )
+}

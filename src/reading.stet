@@ -1,5 +1,7 @@
 // Follows the story from one starting point, as far as the end of a passage.
 import ./facts { Facts }
+import ./place { Place }
+import ./relevance { Relevance }
 import ./story { Offer, Story }
 
 // All that decides what a reader sees from here on.
@@ -12,7 +14,25 @@ pub data Way { label: Text?, start: Start }
 // Why a thread stops short of an ending.
 pub type Gap = ran_out | no_chapter(Text) | no_open_choice | circle
 
+pub type Limit = Int where it >= 1, "has to be at least 1"
+
+// The place that had the most combinations, and the facts in which they differed.
+pub data OverLimit { place: Place, facts: List<Text> }
+
+pub fn over_limit(story: Story, starts: [Start]) -> OverLimit {
+  groups = starts.group_by(start => start.step).values()
+  busiest = groups.max_by(group => group.size) else panic("a limit is at least 1")
+  var times_set = Map<Text, Int>()
+  for start in busiest {
+    for name in start.facts.names { times_set.increment(name) }
+  }
+
+  times_set.retain((_, times) => times < busiest.size)
+  OverLimit { place: story.steps[busiest[0].step].place, facts: times_set.keys().sorted() }
+}
+
 type Reader {
+  relevance: read Relevance,
   step: Size,
   facts: Facts,
   paragraphs: List<Text> = [],
@@ -20,16 +40,21 @@ type Reader {
   jumps: Set<Start> = Set(),
 }
 
-pub fn read_passage(story: Story, start: Start) -> Reading {
-  var reader = Reader { step: start.step, facts: start.facts }
+pub fn read_passage(story: Story, relevance: Relevance, start: Start, limit: Limit) -> Reading {
+  var reader = Reader { relevance, step: start.step, facts: start.facts }
   loop {
     if reader.advance(story) is some(close) {
       return Reading { paragraphs: reader.paragraphs, close }
     }
+
+    // Jumps can go round through ever more combinations without printing a word.
+    if reader.jumps.size - story.steps.size > limit { fail over_limit(story, reader.jumps.keys()) }
   }
 }
 
-fn Reader.start_at(self, step: Size) -> Start { Start { step, facts: @facts } }
+fn Reader.start_at(self, step: Size) -> Start {
+  Start { step, facts: @relevance.facts_at(step, @facts) }
+}
 
 // Takes one step, or else says how the passage closes there.
 fn Reader.advance(edit self, story: Story) -> Close? {

@@ -27,6 +27,38 @@ pub data Offer { place: Place, condition: Condition, label: Text, first_step: Si
 
 pub fn Story.chapter_start(self, name: Str) -> Size? { try @chapters.get(name_key(name)) }
 
+// Everywhere that a reader might go from this step, whatever the facts.
+pub fn Story.next_steps(self, step: Size) -> List<Int> {
+  match @steps[step].kind {
+    :say(_) | :set(_) | :meeting => [step + 1]
+    :only_if(_, otherwise) => [step + 1, otherwise]
+    :offer(offers) => offers.map(offer => offer.first_step)
+    :go_to(target) => [target]
+    :jump(name) => if @chapter_start(name) is some(start) { [start] } else { [] }
+    :end | :run_out => []
+  }
+}
+
+// For each fact, the steps whose conditions name it.
+pub fn Story.tests_by_fact(self) -> Map<Text, List<Size>> {
+  var tests = Map<Text, List<Size>>()
+  for at, step in @steps {
+    for fact in step.tested_facts() { tests.get_or_insert(fact, []).push(at) }
+  }
+
+  tests
+}
+
+fn Step.tested_facts(self) -> List<Text> {
+  match @kind {
+    :only_if(condition, _) => condition.facts()
+    :offer(offers) => offers.flat_map(offer => offer.condition.facts())
+    :say(_) | :set(_) | :meeting | :go_to(_) | :jump(_) | :end | :run_out => []
+  }
+}
+
+pub fn Step.changes(self, fact: Str) -> Bool { @kind is :set(term) and term.fact == fact }
+
 type Builder { story: Story = Story {} }
 
 pub fn assemble(main: Outline) -> Story {

@@ -1,9 +1,8 @@
 // Finds every version of every passage that a reader can reach.
 import ./passage { Ending, Passage, Turn, is_closed, turns_stay_below }
-import ./reading { Close, Reading, Start, Way, read_passage }
+import ./reading { Limit, Reading, Start, over_limit, read_passage }
+import ./relevance { Relevance }
 import ./story { Story }
-
-pub type Limit = Int where it >= 1, "has to be at least 1"
 
 pub type Versions {
   pub readonly passages: List<Passage>,
@@ -12,18 +11,18 @@ pub type Versions {
   claim @starts.size == @passages.size
   claim is_closed(@passages)
 
-pub data OverLimit {}
-
 pub fn explore(story: Story, limit: Limit) -> Versions {
   claim if succeeds { 1 <= result.passages.size <= limit }
+
+  relevance = Relevance(story)
 
   // The starts that have no passage yet are the queue of a breadth-first search.
   var starts = Map<Start, ()>(), passages = List<Passage>()
   starts[Start {}] = ()
   while passages.size < starts.size {
-    if starts.size > limit { fail OverLimit {} }
+    if starts.size > limit { fail over_limit(story, starts.keys()) }
 
-    reading = read_passage(story, starts.key_at(passages.size))
+    reading = read_passage(story, relevance, starts.key_at(passages.size), limit)
     passages.push(linked(reading, edit starts))
   }
 

@@ -1,4 +1,5 @@
-import ./samples { bound, story_of }
+import ./reading { OverLimit }
+import ./samples { bound, story_of, versions_of }
 
 test "text after a rejoin mark is printed once" {
   expect bound("fork\n* A\n  a\n* B\n  b\n@rejoin\nboth\n@end")
@@ -53,4 +54,22 @@ test "an else isn't taken after its if has changed the fact" {
 
 test "coming round again with different facts isn't a circle" {
   expect bound("# Top\n[if b] @end\n[if a] @set b\n@set a\n-> top") == ["(the_end)"]
+}
+
+test "facts that no longer matter don't count toward the limit" {
+  scenes = List.filled_by(40, n => "* Yes\n  @set f{n}\n* No\n@rejoin\n[if f{n}] yes {n}\n")
+  expect versions_of(scenes.join("")).passages.size == 81
+}
+
+test "a fact is forgotten if it will be set afresh before it's tested" {
+  expect versions_of(fork + "* On\n  @unset lamp\n  [if lamp] lit").passages.size == 4
+}
+
+test "a fact is remembered if it only might be set afresh" {
+  expect bound(fork + "* On\n  [if wet] @unset lamp\n  [if lamp] lit\n  @end").has("lit (the_end)")
+}
+
+test "jumps that count for ever without printing stop at the limit" {
+  digits = List.filled_by(60, n => "[if f{n}] @unset f{n}\n[else] @set f{n}\n[if f{n}] -> top\n")
+  expect versions_of("# Top\n" + digits.join("")) fails OverLimit { .. }
 }
