@@ -2,11 +2,11 @@
 import cli
 import io
 import ./booklet
-import ./outline
+import ./files
 import ./place { Mistake }
 import ./printing
-import ./reading { Limit, OverLimit }
-import ./story
+import ./reading { OverLimit }
+import ./story { Limit }
 import ./versions
 
 // Binds a branching story into a booklet of numbered passages.
@@ -18,10 +18,10 @@ data Options {
 Options is cli.Cli { story as "STORY" }
 
 fn run(options: Options) -> u8 {
-  main_file = outline.parse(options.story.text(), io.read_text(options.story.path()))
-  found = versions.explore(story.assemble(main_file), options.limit)
+  manuscript = files.load(options.story.path(), "{options.story.setting().parent_folder()}")
+  found = versions.explore(story.assemble(manuscript, options.limit), options.limit)
   bound = booklet.bind(found.passages)
-  io.with_stdout(add => add(printing.booklet_text(main_file.title, bound.passages)))
+  io.with_stdout(add => add(printing.booklet_text(manuscript.files[0].title, bound.passages)))
   0
 }
 

@@ -3,7 +3,7 @@ import unicode
 import ./facts { Condition, Term }
 import ./place { Place }
 
-pub type Action = say(Text) | set(Term) | jump(chapter: Text) | end
+pub type Action = say(Text) | set(Term) | include(file: Text) | jump(chapter: Text) | end
 
 pub type Mark =
   | action(Action)
@@ -30,7 +30,7 @@ pub fn read_lines(file: Str, source: Str) -> List<Line> {
     if rest.starts_with("//") { continue }
     if rest.chars.any(is_control) { fail place.mistake("this line has a control character") }
     if not rest.is_empty() {
-      mark = read_mark(single_spaced(unicode.trim(rest)), place)
+      mark = read_mark(unicode.trim(rest), place)
       lines.push(Line { place, indent, follows_blank, mark })
     }
 
@@ -60,7 +60,8 @@ fn read_plain_mark(text: Str, place: Place) -> Mark {
   match word.lower_ascii() {
     "*" => read_choice(rest, place)
     "#" => :chapter(required(rest, "a chapter's name after #", place))
-    "@title" => :title(required(rest, "a title after @title", place))
+    "@title" => :title(single_spaced(required(rest, "a title after @title", place)))
+    "@include" => :action(:include(required(rest, "a file's name after @include", place)))
     "@set" => :action(:set(Term { fact: read_fact(rest, place), is_set: true }))
     "@unset" => :action(:set(Term { fact: read_fact(rest, place), is_set: false }))
     "@rejoin" | "@end" if not rest.is_empty() => fail place.mistake("expected nothing after {word}")
@@ -154,14 +155,16 @@ fn read_target(name: Str, place: Place) -> Text {
 
 // Prose that looks like a mark is probably a slip, and mustn't be printed unnoticed.
 fn read_prose(text: Str, place: Place) -> Text {
-  if text.strip_prefix("\\") is some(escaped) { return required(escaped, "text after \\", place) }
+  if text.strip_prefix("\\") is some(escaped) {
+    return single_spaced(required(escaped, "text after \\", place))
+  }
 
   (word, _) = first_word(text)
   if word is "*" | "#" or word.starts_with("@") or has_bracket(text) {
     fail place.mistake("{word} means nothing here. To print it, write \\{word}")
   }
 
-  text
+  single_spaced(text)
 }
 
 fn required(text: Str, what: Str, place: Place) -> Text {

@@ -3,11 +3,15 @@ import ./facts { Condition }
 import ./notation { Action, Line }
 import ./place { Place }
 
+// The main file comes first. `included` has the position of the file that each @include names.
+pub data Manuscript { files: List<Outline> = [], included: Map<Place, Size> = Map() }
+
 pub data Outline {
   file: Text,
   title: Text? = none,
   opening: List<Item> = [],  // This is all that comes before the first chapter.
   chapters: List<Chapter> = [],
+  includes: List<(Place, Text)> = [],
 }
 
 pub data Chapter { place: Place, name: Text, body: List<Item> }
@@ -51,13 +55,13 @@ fn Parser.block(edit self, indent: Str) -> List<Item> {
     @next += 1
     place = line.place
     match line.mark {
-      :action(action) => items.push(Item { place, kind: :action(@completed(action, indent)) })
+      :action(action) => items.push(Item { place, kind: :action(@completed(action, line)) })
       :conditional(condition, action) => {
-        branch = Branch { place, condition, action: @completed(action, indent) }
+        branch = Branch { place, condition, action: @completed(action, line) }
         items.push(Item { place, kind: :first_of([branch]) })
       }
       :otherwise(condition, action) => {
-        add_else(edit items, Branch { place, condition, action: @completed(action, indent) })
+        add_else(edit items, Branch { place, condition, action: @completed(action, line) })
       }
       :choice(condition, label, chapter) => {
         body = @choice_body(line, chapter)
@@ -73,11 +77,12 @@ fn Parser.block(edit self, indent: Str) -> List<Item> {
   items
 }
 
-// A paragraph runs on over the lines of prose directly below it.
-fn Parser.completed(edit self, take action: Action, indent: Str) -> Action {
+// Notes an include, or runs a paragraph on over the lines of prose directly below it.
+fn Parser.completed(edit self, take action: Action, first: Line) -> Action {
+  if action is :include(file) { @outline.includes.push((first.place, file)) }
   if edit action is :say(text) {
     while @lines.get(@next) is some(line) and line.mark is :action(:say(more)) {
-      if line.follows_blank or line.indent != indent { break }
+      if line.follows_blank or line.indent != first.indent { break }
       text += " {more}"
       @next += 1
     }

@@ -15,6 +15,7 @@ fn sketch_action(action: Action) -> Text {
   match action {
     :say(text) => text
     :set(term) => "{term.fact}={term.is_set}"
+    :include(file) => "include {file}"
     :jump(chapter) => "to {chapter}"
     :end => "end"
   }

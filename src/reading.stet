@@ -2,7 +2,7 @@
 import ./facts { Facts }
 import ./place { Place }
 import ./relevance { Relevance }
-import ./story { Offer, Story }
+import ./story { Limit, Offer, Story }
 
 // All that decides what a reader sees from here on.
 pub data Start { step: Size = 0, facts: Facts = Facts() }
@@ -13,8 +13,6 @@ pub data Way { label: Text?, start: Start }
 
 // Why a thread stops short of an ending.
 pub type Gap = ran_out | no_chapter(Text) | no_open_choice | circle
-
-pub type Limit = Int where it >= 1, "has to be at least 1"
 
 // The place that had the most combinations, and the facts in which they differed.
 pub data OverLimit { place: Place, facts: List<Text> }

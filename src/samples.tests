@@ -1,20 +1,26 @@
 // Helpers that several modules' tests share.
 import ./booklet
-import ./outline
+import ./outline { Manuscript }
 import ./passage { Passage }
 import ./story { Story }
 import ./versions { Versions }
 
-pub fn story_of(source: Str) -> Story { story.assemble(outline.parse("main", source)) }
+pub fn manuscript_of(source: Str) -> Manuscript {
+  Manuscript { files: [outline.parse("main", source)] }
+}
+
+pub fn story_of(source: Str) -> Story { story.assemble(manuscript_of(source), 1000) }
 
 pub fn versions_of(source: Str) -> Versions { versions.explore(story_of(source), 1000) }
 
 // The booklet, with a line for each passage.
-pub fn bound(source: Str) -> List<Text> {
-  booklet.bind(versions_of(source).passages).passages.map(sketch)
+pub fn sketches(whole: Story) -> List<Text> {
+  booklet.bind(versions.explore(whole, 1000).passages).passages.map(sketch)
 }
 
-pub fn sketch(passage: Passage) -> Text {
+pub fn bound(source: Str) -> List<Text> { sketches(story_of(source)) }
+
+fn sketch(passage: Passage) -> Text {
   var parts = passage.paragraphs + passage.turns.map(turn => "{turn.label else ""}>{turn.to + 1}")
   if passage.ending is some(ending) { parts.push("({ending.name})") }
   parts.join(" ")

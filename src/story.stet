@@ -2,7 +2,7 @@
 // unless a step says otherwise. This is where threads are tied to their rejoin marks.
 import ./facts { Condition, Term }
 import ./notation { Action, name_key }
-import ./outline { Branch, Chapter, Choice, Item, Outline }
+import ./outline { Branch, Chapter, Choice, Item, Manuscript, Outline }
 import ./place { Place }
 
 pub type Story {
@@ -59,12 +59,25 @@ fn Step.tested_facts(self) -> List<Text> {
 
 pub fn Step.changes(self, fact: Str) -> Bool { @kind is :set(term) and term.fact == fact }
 
-type Builder { story: Story = Story {} }
+// How many combinations may be followed.
+pub type Limit = Int where it >= 1, "has to be at least 1"
 
-pub fn assemble(main: Outline) -> Story {
-  var builder = Builder {}
+type Builder {
+  manuscript: read Manuscript,
+  limit: Limit,
+  story: Story = Story {},
+  included: Set<Size> = Set(),
+  repeated_includes: Int = 0,
+}
+
+pub fn assemble(manuscript: Manuscript, limit: Limit) -> Story {
+  main = manuscript.files[0]
+  var builder = Builder { manuscript, limit }
   builder.add_opening(main)
-  for chapter in main.chapters { builder.add_chapter(chapter) }
+  for file in manuscript.files {
+    for chapter in file.chapters { builder.add_chapter(chapter) }
+  }
+
   if builder.story.steps.is_empty() {
     fail Place { file: main.file, line: 1 }.mistake("the story is empty")
   }
@@ -122,12 +135,24 @@ fn Builder.add_action(edit self, place: Place, action: Action, edit waiting: Lis
   kind: Kind = match action {
     :say(text) => :say(text)
     :set(term) => :set(term)
+    :include(_) => return @add_included(place, edit waiting)
     :jump(chapter) => :jump(chapter)
     :end => :end
   }
 
   @add(place, kind)
   waiting.clear()
+}
+
+fn Builder.add_included(edit self, place: Place, edit waiting: List<Size>) {
+  // Files that each include the next one twice would double the story at every level.
+  file = @manuscript.included[place]
+  if not @included.add(file) { @repeated_includes += 1 }
+  if @repeated_includes > @limit {
+    fail place.mistake("files are included again more often than --limit {@limit} allows")
+  }
+
+  @add_items(@manuscript.files[file].opening, edit waiting)
 }
 
 fn Builder.add_branches(edit self, branches: [Branch]) -> List<Size> {

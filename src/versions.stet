@@ -1,8 +1,8 @@
 // Finds every version of every passage that a reader can reach.
 import ./passage { Ending, Passage, Turn, is_closed, turns_stay_below }
-import ./reading { Limit, Reading, Start, over_limit, read_passage }
+import ./reading { Reading, Start, over_limit, read_passage }
 import ./relevance { Relevance }
-import ./story { Story }
+import ./story { Limit, Story }
 
 pub type Versions {
   pub readonly passages: List<Passage>,

@@ -1,0 +1,64 @@
+// Reads the main file and all that it includes.
+import file_details
+import io
+import ./outline { Manuscript }
+import ./place { Place }
+
+type Loader {
+  folder: Path,  // The main file's folder, which an include can't leave.
+  manuscript: Manuscript = Manuscript {},
+  known: Map<(Int, Int), Size> = Map(),  // By device and inode, as one file may have many names.
+  unfinished: Set<Size> = Set(),
+}
+
+pub fn load(main: Path, folder: Path) -> Manuscript {
+  var loader = Loader { folder }
+  _ = loader.load(main, "")
+  loader.manuscript
+}
+
+// Returns the file's position in the manuscript. `subfolder` leads from the main file's folder to
+// this file's, and is empty or ends with a slash.
+fn Loader.load(edit self, path: Path, subfolder: Str) -> Size {
+  stat = io.stat(path) else fail io.error(path, :missing)
+  if stat.kind is not :file { fail io.error(path, :not_file) }
+  if @known.get((stat.device, stat.inode)) is some(earlier) { return earlier }
+
+  file = outline.parse(path.display().trim_prefix("./"), io.read_text(path))
+  position = @manuscript.files.size
+  @known[(stat.device, stat.inode)] = position
+  @manuscript.files.push(file)
+
+  @unfinished.add(position)
+  for (place, name) in file.includes {
+    @include(place, subfolder, name) catch io.Error(cause) {
+      fail place.mistake("can't include {name}: {cause.reason}")
+    }
+  }
+
+  @unfinished.swap_remove(position)
+  position
+}
+
+fn Loader.include(edit self, place: Place, subfolder: Str, name: Str) {
+  outside =
+    place.mistake("can't include {name}: it's outside the story's folder, or access is denied")
+  if name.starts_with("/") { fail outside }
+
+  path = file_details.resolve_inside(
+    @folder,
+    "{subfolder}{name}",
+    :follow,
+  ) catch io.Error { reason: :denied, .. } {
+    fail outside
+  }
+
+  position = @load(path, @subfolder_of(path))
+  if @unfinished.has(position) { fail place.mistake("{name} would include itself") }
+  @manuscript.included[place] = position
+}
+
+fn Loader.subfolder_of(self, path: Path) -> Text {
+  below = path.display().trim_prefix(@folder.display()).trim_prefix("/")
+  if below.find_last('/') is some(slash) { below[..slash + 1] } else { "" }
+}

@@ -1,0 +1,77 @@
+import system { FakeDisk }
+import ./place { Mistake }
+import ./samples { sketches }
+import ./story
+
+with Fs, Disk, FileInfo, FileControl = FakeDisk.new()
+
+fn write(contents: [(Str, Str)]) {
+  io.make_folders("book/ann")
+  for (name, text) in contents { Fs.files[name] = copy text.bytes }
+}
+
+fn bound() -> List<Text> { sketches(story.assemble(load("book/main", "book"), 100)) }
+
+fn complaint() -> Text {
+  _ = bound() catch Mistake(e) { return "{e.place}: {e.message}" }
+  "accepted"
+}
+
+test "an included file's opening is read in place, and its chapters join the story" {
+  write([
+    ("book/main", "a\n@include ann/one\nd\n-> far"),
+    ("book/ann/one", "b\n@include two\n# Far\nfar\n@end"),
+    ("book/ann/two", "c"),
+  ])
+  expect bound() == ["a b c d >2", "far (the_end)"]
+}
+
+test "a file can be included twice, by any name, and each time goes on from there" {
+  write([
+    (
+      "book/main",
+      "* A\n  @include ann/song\n  a\n* B\n  @include ann/../ann/song\n  -> far\n@rejoin\n@end",
+    ),
+    ("book/ann/song", "la\n# Far\n@end"),
+  ])
+  expect bound() == ["A>2 B>3", "la a (the_end)", "la (the_end)"]
+  expect load("book/main", "book").files.size == 2
+}
+
+test "included choices can be rejoined by the file that includes them" {
+  write([("book/main", "[if not x] @include fork\n@rejoin\nboth\n@end"), ("book/fork", "* A\n* B")])
+  expect bound() == ["A>2 B>2", "both (the_end)"]
+}
+
+test "a main file that only lists others begins at the first of their chapters" {
+  write([("book/main", "@include a\n@include b"), ("book/a", "# A\na\n-> b"), ("book/b", "# B\nb")])
+  expect bound() == ["a >2", "b (unfinished)"]
+}
+
+test "a file can't include itself, or what isn't there" {
+  write([("book/main", "@include ann/one"), ("book/ann/one", "a\n@include ../main")])
+  expect complaint() == "book/ann/one:2: ../main would include itself"
+  write([("book/main", "@include lost")])
+  expect complaint() == "book/main:1: can't include lost: no such file or folder"
+}
+
+test "an include can't leave the story's folder" {
+  name = each("../../diary", "/diary", "link")
+  write([
+    ("diary", "secret"),
+    ("book/main", "@include ann/one"),
+    ("book/ann/one", "@include {name}"),
+  ])
+  file_details.make_symlink("../../diary", "book/ann/link")
+  expect complaint()
+    == "book/ann/one:1: can't include {name}: it's outside the story's folder, or access is denied"
+}
+
+test "includes that double at each level stop at the limit" {
+  write([("book/main", "@include 0"), ("book/40", "la")])
+  for level in 0..40 {
+    write([("book/{level}", "@include {level + 1}\n".repeat(2))])
+  }
+
+  expect complaint().ends_with("files are included again more often than --limit 100 allows")
+}
