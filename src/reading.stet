@@ -7,7 +7,7 @@ import ./story { Limit, Offer, Story }
 // All that decides what a reader sees from here on.
 pub data Start { step: Size = 0, facts: Facts = Facts() }
 
-pub data Reading { paragraphs: List<Text>, close: Close }
+pub data Reading { paragraphs: List<Text>, close: Close, closes_at: Place }
 pub type Close = onward(List<Way>) | the_end | gap(Gap)
 pub data Way { label: Text?, start: Start }
 
@@ -42,7 +42,8 @@ pub fn read_passage(story: Story, relevance: Relevance, start: Start, limit: Lim
   var reader = Reader { relevance, step: start.step, facts: start.facts }
   loop {
     if reader.advance(story) is some(close) {
-      return Reading { paragraphs: reader.paragraphs, close }
+      closes_at = story.steps[reader.step].place
+      return Reading { paragraphs: reader.paragraphs, close, closes_at }
     }
 
     // Jumps can go round through ever more combinations without printing a word.

@@ -57,6 +57,12 @@ fn Step.tested_facts(self) -> List<Text> {
   }
 }
 
+// A group of choices is one step, but each has its own line.
+pub fn Step.place_of_test(self, fact: Text) -> Place {
+  :offer(offers) = @kind else return @place
+  offers.first_where(offer => offer.condition.facts().has(fact))?.place else @place
+}
+
 pub fn Step.changes(self, fact: Str) -> Bool { @kind is :set(term) and term.fact == fact }
 
 // How many combinations may be followed.
@@ -96,8 +102,7 @@ fn Builder.reserve(edit self, place: Place) -> Size { @add(place, :run_out) }
 // An opening with no steps leaves the first chapter to begin the story.
 fn Builder.add_opening(edit self, main: Outline) {
   var waiting = List<Size>()
-  @add_items(main.opening, edit waiting)
-  if @story.steps.last() is some(last) { @add(copy last.place, :run_out) }
+  if @add_items(main.opening, edit waiting) is some(last) { @add(last, :run_out) }
 }
 
 fn Builder.add_chapter(edit self, chapter: Chapter) {
@@ -113,22 +118,29 @@ fn Builder.add_chapter(edit self, chapter: Chapter) {
 // Adds the body of a chapter or a choice, and returns the steps at which its threads run out.
 fn Builder.add_thread(edit self, top: Place, body: [Item]) -> List<Size> {
   var waiting = List<Size>()
-  @add_items(body, edit waiting)
-  waiting.push(@add(body.last()?.place else top, :run_out))
+  last = @add_items(body, edit waiting) else top
+  waiting.push(@add(last, :run_out))
   waiting
 }
 
 // `waiting` has the steps at which the latest choices run out. A rejoin mark picks them up if it
-// comes next, and anything else leaves them loose.
-fn Builder.add_items(edit self, items: [Item], edit waiting: List<Size>) {
+// comes next, and anything else leaves them loose. Returns the place of the last item that added
+// a step, which an include of nothing but chapters doesn't.
+fn Builder.add_items(edit self, items: [Item], edit waiting: List<Size>) -> ignorable Place? {
+  var last: Place? = none
   for item in items {
+    first_step = @story.steps.size
     match item.kind {
       :action(action) => @add_action(item.place, action, edit waiting)
       :first_of(branches) => waiting = @add_branches(branches)
       :choices(choices) => waiting = @add_choices(item.place, choices)
       :rejoin => @add_rejoin(item.place, replace(edit waiting, []))
     }
+
+    if @story.steps.size > first_step { last = item.place }
   }
+
+  last
 }
 
 fn Builder.add_action(edit self, place: Place, action: Action, edit waiting: List<Size>) {

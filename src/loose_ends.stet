@@ -1,0 +1,104 @@
+// Finds the threads that don't come to an ending, and the facts that are only half used.
+import graph { Graph }
+import ./passage { Passage }
+import ./place { Place }
+import ./reading { Gap }
+import ./story { Story }
+import ./versions { Versions }
+
+// `route` has the choices of one reader who meets it.
+pub data LooseEnd { place: Place, problem: Problem, route: List<Text> = [] }
+
+pub type Problem = gap(Gap) | trap | never_set(fact: Text) | never_tested(fact: Text)
+
+// Each is listed once, however many versions have it.
+pub fn find(story: Story, versions: Versions) -> List<LooseEnd> {
+  var first_versions = Map<(Place, Problem), Size>()
+  for version, stop in versions.stops {
+    if stop.gap is some(gap) {
+      _ = first_versions.get_or_insert((stop.place, :gap(gap)), version)
+    }
+  }
+
+  for version in traps(versions.passages) {
+    _ = first_versions.get_or_insert((versions.stops[version].place, :trap), version)
+  }
+
+  arrivals = first_arrivals(versions.passages)
+  threads = first_versions.map(((place, problem), version) => {
+    LooseEnd { place, problem, route: route_to(version, arrivals) }
+  })
+
+  (threads + half_used_facts(story)).sorted_by(end => (end.place.file, end.place.line))
+}
+
+// A trap is a ring of passages that lead only to each other. Returns the first passage of each.
+fn traps(passages: [Passage]) -> List<Size> {
+  rings = Graph
+    .of(passages, (edges, passage) => edges.add_all(passage.turns.map(turn => turn.to)))
+    .strongly_connected_components().labels
+  var firsts = Map<u32, Size>(), can_leave = Set<u32>()
+  for at, passage in passages {
+    _ = firsts.get_or_insert(rings[at], at)
+    if passage.ending is not none or passage.turns.any(turn => rings[turn.to] != rings[at]) {
+      can_leave.add(rings[at])
+    }
+  }
+
+  firsts.filter((ring, _) => not can_leave.has(ring)).values()
+}
+
+type Arrival { from: Size, label: Text? }
+
+// Versions are in the order of their discovery, so each but the first is reached from an earlier
+// one.
+fn first_arrivals(passages: [Passage]) -> Map<Size, Arrival> {
+  var arrivals = Map<Size, Arrival>()
+  for from, passage in passages {
+    for turn in passage.turns {
+      if turn.to > from {
+        _ = arrivals.get_or_insert(turn.to, Arrival { from, label: turn.label })
+      }
+    }
+  }
+
+  arrivals
+}
+
+// A whole route could be thousands of choices long, so this gives just the last few.
+const route_length = 8
+
+fn route_to(version: Size, arrivals: Map<Size, Arrival>) -> List<Text> {
+  var labels = List<Text>(), at = version
+  while labels.size <= route_length and arrivals.get(at) is some(arrival) {
+    if arrival.label is some(label) {
+      labels.push(if labels.size < route_length { label } else { "..." })
+    }
+
+    at = arrival.from
+  }
+
+  labels.reversed()
+}
+
+// A misspelled fact shows up as one of these.
+fn half_used_facts(story: Story) -> List<LooseEnd> {
+  tests = story.tests_by_fact()
+  var ends = List<LooseEnd>(), set_facts = Set<Text>()
+  for step in story.steps {
+    :set(term) = step.kind else continue
+    if term.is_set and set_facts.add(term.fact) and not tests.has(term.fact) {
+      ends.push(LooseEnd { place: step.place, problem: :never_tested(term.fact) })
+    }
+  }
+
+  for fact, steps in tests {
+    if set_facts.has(fact) { continue }
+    ends.push(LooseEnd {
+      place: story.steps[steps[0]].place_of_test(fact),
+      problem: :never_set(fact),
+    })
+  }
+
+  ends
+}

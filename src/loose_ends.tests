@@ -1,0 +1,47 @@
+import ./samples { story_of, versions_of }
+
+fn ends(source: Str) -> List<LooseEnd> { find(story_of(source), versions_of(source)) }
+
+fn problems(source: Str) -> List<(Int, Problem)> {
+  ends(source).map(end => (end.place.line, end.problem))
+}
+
+test "a finished story has no loose ends, even if it can go round" {
+  expect problems("# Top\na\n* Again -> top\n* Stop\n  @end") == []
+}
+
+test "a thread that runs out is reported at its last line" {
+  expect problems("* A\n  a\n* B\n* C\n  @end") == [(2, :gap(:ran_out)), (3, :gap(:ran_out))]
+  expect problems("a\n# Next\n@end") == [(1, :gap(:ran_out))]
+}
+
+test "a jump needs a chapter, and a reader needs an open choice" {
+  expect problems("a\n-> Attic") == [(2, :gap(:no_chapter("Attic")))]
+  expect problems("@set x\n* [if not x] A") == [(2, :gap(:no_open_choice))]
+}
+
+test "a ring with no way out is reported once, and the way into it isn't" {
+  expect problems("* In -> a\n# A\n* On -> b\n# B\n* Back -> a") == [(5, :trap)]
+  expect problems("# A\nagain\n-> a") == [(2, :trap)]
+  expect problems("# A\n-> a") == [(2, :gap(:circle))]
+}
+
+test "a trap for only some readers comes with the choices that lead there" {
+  source = "* Take\n  @set key\n* Leave\n@rejoin\n-> cell\n# Cell\ncell\n* Wait -> cell\n* [if key] Out\n  @end"
+  expect ends(source).map(end => (end.place.line, end.problem, end.route))
+    == [(8, :trap, ["Leave", "Wait"])]
+}
+
+test "a loose end that several versions share is reported once" {
+  expect problems("* A\n  @set x\n* B\n@rejoin\n[if x] a\n\nb") == [(7, :gap(:ran_out))]
+}
+
+test "a long route is cut to its last choices" {
+  source = List.filled_by(10, n => "* {n}\n@rejoin\n").join("")
+  expect ends(source)[0].route.join(" ") == "... 2 3 4 5 6 7 8 9"
+}
+
+test "a misspelled fact is reported on both sides" {
+  expect problems("@set lamp\n* A\n* [if lmap] B\n@rejoin\n@end")
+    == [(1, :never_tested("lamp")), (3, :never_set("lmap"))]
+}
