@@ -13,6 +13,7 @@ pub type Mark =
   | rejoin
   | chapter(Text)
   | title(Text)
+  | author(Text)
 
 pub data Line { place: Place, indent: Text, follows_blank: Bool, mark: Mark }
 
@@ -61,6 +62,7 @@ fn read_plain_mark(text: Str, place: Place) -> Mark {
     "*" => read_choice(rest, place)
     "#" => :chapter(required(rest, "a chapter's name after #", place))
     "@title" => :title(single_spaced(required(rest, "a title after @title", place)))
+    "@author" => :author(single_spaced(required(rest, "a name after @author", place)))
     "@include" => :action(:include(required(rest, "a file's name after @include", place)))
     "@set" => :action(:set(Term { fact: read_fact(rest, place), is_set: true }))
     "@unset" => :action(:set(Term { fact: read_fact(rest, place), is_set: false }))

@@ -12,7 +12,13 @@ pub data Outline {
   opening: List<Item> = [],  // This is all that comes before the first chapter.
   chapters: List<Chapter> = [],
   includes: List<(Place, Text)> = [],
+  pieces: List<Piece> = [],
 }
+
+// A paragraph, or the words of a choice.
+pub data Piece { place: Place, last_line: Int, author: Text?, text: Text }
+
+pub fn Manuscript.pieces(self) -> List<Piece> { @files.flat_map(file => file.pieces) }
 
 pub data Chapter { place: Place, name: Text, body: List<Item> }
 pub data Choice { place: Place, condition: Condition, label: Text, body: List<Item> }
@@ -25,7 +31,7 @@ pub type Kind =
   | choices(List<Choice>)
   | rejoin
 
-type Parser { lines: [Line], next: Size = 0, outline: Outline }
+type Parser { lines: [Line], next: Size = 0, author: Text? = none, outline: Outline }
 
 pub fn parse(file: Str, source: Str) -> Outline {
   lines = notation.read_lines(file, source)
@@ -64,6 +70,7 @@ fn Parser.block(edit self, indent: Str) -> List<Item> {
         add_else(edit items, Branch { place, condition, action: @completed(action, line) })
       }
       :choice(condition, label, chapter) => {
+        @add_piece(place, label)
         body = @choice_body(line, chapter)
         add_choice(edit items, Choice { place, condition, label, body })
       }
@@ -71,6 +78,7 @@ fn Parser.block(edit self, indent: Str) -> List<Item> {
       :chapter(_) => fail place.mistake("a chapter can't begin inside a choice")
       :title(_) if @outline.title is not none => fail place.mistake("this is a second title")
       :title(title) => @outline.title = title
+      :author(name) => @author = name
     }
   }
 
@@ -86,9 +94,17 @@ fn Parser.completed(edit self, take action: Action, first: Line) -> Action {
       text += " {more}"
       @next += 1
     }
+
+    @add_piece(first.place, text)
   }
 
   action
+}
+
+// The piece ends at the line that was read last.
+fn Parser.add_piece(edit self, place: Place, text: Str) {
+  last_line = @lines[@next - 1].place.line
+  @outline.pieces.push(Piece { place, last_line, author: @author, text })
 }
 
 fn Parser.choice_body(edit self, choice: Line, chapter: Text?) -> List<Item> {
@@ -98,7 +114,9 @@ fn Parser.choice_body(edit self, choice: Line, chapter: Text?) -> List<Item> {
   }
 
   if @lines.get(@next) is some(line) and is_deeper(line.indent, choice.indent) {
+    outer_author = @author
     body.append(@block(line.indent))
+    @author = outer_author
   }
 
   body

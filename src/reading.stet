@@ -7,7 +7,8 @@ import ./story { Limit, Offer, Story }
 // All that decides what a reader sees from here on.
 pub data Start { step: Size = 0, facts: Facts = Facts() }
 
-pub data Reading { paragraphs: List<Text>, close: Close, closes_at: Place }
+// `shown` has the places of the paragraphs and choices.
+pub data Reading { paragraphs: List<Text>, shown: List<Place>, close: Close, closes_at: Place }
 pub type Close = onward(List<Way>) | the_end | gap(Gap)
 pub data Way { label: Text?, start: Start }
 
@@ -34,6 +35,7 @@ type Reader {
   step: Size,
   facts: Facts,
   paragraphs: List<Text> = [],
+  shown: List<Place> = [],
   is_past_meeting: Bool = false,
   jumps: Set<Start> = Set(),
 }
@@ -43,7 +45,7 @@ pub fn read_passage(story: Story, relevance: Relevance, start: Start, limit: Lim
   loop {
     if reader.advance(story) is some(close) {
       closes_at = story.steps[reader.step].place
-      return Reading { paragraphs: reader.paragraphs, close, closes_at }
+      return Reading { paragraphs: reader.paragraphs, shown: reader.shown, close, closes_at }
     }
 
     // Jumps can go round through ever more combinations without printing a word.
@@ -61,7 +63,10 @@ fn Reader.advance(edit self, story: Story) -> Close? {
   match story.steps[@step].kind {
     // Text that threads share gets its own passage, so that it isn't printed again for each one.
     :say(_) if @is_past_meeting => return :onward([Way { label: none, start: @start_at(@step) }])
-    :say(text) => @paragraphs.push(text)
+    :say(text) => {
+      @paragraphs.push(text)
+      @shown.push(story.steps[@step].place)
+    }
     :meeting => @is_past_meeting = not @paragraphs.is_empty()
     :set(term) => @facts.set(term.fact, term.is_set)
     :only_if(condition, otherwise) => if not condition.holds(@facts) { next = otherwise }
@@ -79,7 +84,8 @@ fn Reader.advance(edit self, story: Story) -> Close? {
   none
 }
 
-fn Reader.close_with(self, open: [Offer]) -> Close {
+fn Reader.close_with(edit self, open: [Offer]) -> Close {
   if open.is_empty() { return :gap(:no_open_choice) }
+  for offer in open { @shown.push(offer.place) }
   :onward(open.map(offer => Way { label: offer.label, start: @start_at(offer.first_step) }))
 }

@@ -9,6 +9,7 @@ pub type Versions {
   pub readonly passages: List<Passage>,
   pub readonly starts: List<Start>,  // Where each passage begins.
   pub readonly stops: List<Stop>,    // And where it stops.
+  pub readonly shown: Set<Place>,    // The paragraphs and choices that some reader sees.
 }
   claim @starts.size == @passages.size and @stops.size == @passages.size
   claim is_closed(@passages)
@@ -21,7 +22,8 @@ pub fn explore(story: Story, limit: Limit) -> Versions {
   relevance = Relevance(story)
 
   // The starts that have no passage yet are the queue of a breadth-first search.
-  var starts = Map<Start, ()>(), passages = List<Passage>(), stops = List<Stop>()
+  var starts = Map<Start, ()>(), passages = List<Passage>()
+  var stops = List<Stop>(), shown = Set<Place>()
   starts[Start {}] = ()
   while passages.size < starts.size {
     if starts.size > limit { fail over_limit(story, starts.keys()) }
@@ -30,9 +32,10 @@ pub fn explore(story: Story, limit: Limit) -> Versions {
     passages.push(linked(reading, edit starts))
     gap: Gap? = if reading.close is :gap(why) { why } else { none }
     stops.push(Stop { place: reading.closes_at, gap })
+    shown.extend(reading.shown)
   }
 
-  Versions { passages, starts: starts.keys(), stops }
+  Versions { passages, starts: starts.keys(), stops, shown }
 }
 
 // Turns each way onward into a position among the starts, adding those that are new.

@@ -1,0 +1,68 @@
+// Accounts for the writing as it stands in the files, where each paragraph and choice appears once,
+// however many versions contain it.
+import unicode
+import ./notation { name_key }
+import ./outline { Piece }
+import ./place { Place }
+
+// Words are divided by spaces and dashes, but not by hyphens, and have a letter or a digit.
+pub fn count_words(text: Str) -> Size {
+  unicode.words(text.replace("--", " ").replace("—", " ").replace("–", " "))
+    .count(word => word.chars.any(c => unicode.is_letter(c) or unicode.is_digit(c)))
+}
+
+// A piece, measured. `author` is the same for all the spellings of a name.
+pub data Credit { place: Place, last_line: Int, author: Text?, words: Size, is_reachable: Bool }
+
+pub fn credits(pieces: [Piece], shown: Set<Place>) -> List<Credit> {
+  claim result.size == pieces.size
+  claim every at, piece in pieces {
+    result[at].words == count_words(piece.text)
+      and result[at].is_reachable == shown.has(piece.place)
+  }
+
+  var spellings = Map<Text, Text>()
+  for piece in pieces {
+    if piece.author is some(name) { _ = spellings.get_or_insert(name_key(name), name) }
+  }
+
+  pieces.map(piece => Credit {
+    place: piece.place,
+    last_line: piece.last_line,
+    author: piece.author.map(name => spellings[name_key(name)]),
+    words: count_words(piece.text),
+    is_reachable: shown.has(piece.place),
+  })
+}
+
+pub fn words_by_author(counted: [Credit]) -> Map<Text?, Int> {
+  claim every author: Text? {
+    (result.get(author) else 0)
+      == counted.sum(credit => if credit.author == author { credit.words } else { 0 })
+  }
+
+  // No word is lost, or credited to two people.
+  claim result.values().sum() == counted.sum(credit => credit.words)
+
+  var totals = Map<Text?, Int>()
+  for credit in counted { totals.get_or_insert(credit.author, 0) += credit.words }
+  totals
+}
+
+// One author's unreachable pieces that follow one another in a file.
+pub data Unreachable { from: Place, last_line: Int, author: Text?, words: Int }
+
+pub fn unreachable(counted: [Credit]) -> List<Unreachable> {
+  var found = List<Unreachable>()
+  for run in counted.chunks_by(credit => (credit.place.file, credit.author, credit.is_reachable)) {
+    if run[0].is_reachable { continue }
+    found.push(Unreachable {
+      from: run[0].place,
+      last_line: run[run.size - 1].last_line,
+      author: run[0].author,
+      words: run.sum(credit => credit.words),
+    })
+  }
+
+  found
+}

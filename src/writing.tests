@@ -1,0 +1,44 @@
+import ./samples { manuscript_of, versions_of }
+
+fn credits_of(source: Str) -> List<Credit> {
+  credits(manuscript_of(source).pieces(), versions_of(source).shown)
+}
+
+fn totals(source: Str) -> List<Text> {
+  words_by_author(credits_of(source)).map((author, words) => "{author else "nobody"} {words}")
+}
+
+fn lost_lines(source: Str) -> List<(Int, Int)> {
+  unreachable(credits_of(source)).map(run => (run.from.line, run.last_line))
+}
+
+test "what a word is" {
+  expect count_words("It's a well-lit café, No. 9") == 6
+  expect count_words("Wait—no -- yes--well ... * * *") == 4
+}
+
+test "words in several versions are counted once, and marks aren't words" {
+  source = "@author Ann\n@title Not counted\n* Take it\n  @set x\n* Leave\n@rejoin\nin both\n[if x] one\n@end"
+  expect totals(source) == ["Ann 6"]
+}
+
+test "two people who write the same words are each credited" {
+  expect totals("* A\n  @author Ann\n  same words\n* B\n  @author Bo\n  same words")
+    == ["nobody 2", "Ann 2", "Bo 2"]
+}
+
+test "an author's name holds until the next one, or the end of its choice" {
+  expect totals(
+    "@author Ann Lee\n* a\n  @author Bo\n  b b b\n* a\n@author Cy\n* c\n@author ANN  lee\n* a"
+  ) == ["Ann Lee 3", "Bo 3", "Cy 1"]
+}
+
+test "writing after an ending, or in a chapter that nothing leads to, is unreachable" {
+  expect lost_lines("a\n@end\nb\n# Attic\nc\nc") == [(3, 6)]
+}
+
+test "writing is unreachable if no reader has the facts that it needs" {
+  source =
+    "* A\n  @set a\n* B\n  @set b\n@rejoin\n[if a and b] x\n[if a or b] y\n* [if a and b] Z\n  z"
+  expect lost_lines(source) == [(6, 6), (8, 9)]
+}
