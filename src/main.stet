@@ -1,17 +1,21 @@
-// binder STORY [--limit N]
+// binder STORY [--check] [--limit N]
 import cli
 import io
 import ./booklet
 import ./files
+import ./loose_ends
 import ./place { Mistake }
 import ./printing
 import ./reading { OverLimit }
+import ./report { Report }
 import ./story { Limit }
 import ./versions
+import ./writing
 
-// Binds a branching story into a booklet of numbered passages.
+// Prints a branching story as a booklet of numbered passages, and a report on standard error.
 data Options {
   story: cli.File,        // the story's main file
+  check: Bool,            // print just the report, and exit with 1 if it finds anything
   limit: Limit = 10_000,  // how many combinations of place and facts to follow
 }
 
@@ -19,11 +23,27 @@ Options is cli.Cli { story as "STORY" }
 
 fn run(options: Options) -> u8 {
   manuscript = files.load(options.story.path(), "{options.story.setting().parent_folder()}")
-  found = versions.explore(story.assemble(manuscript, options.limit), options.limit)
+  whole = story.assemble(manuscript, options.limit)
+  found = versions.explore(whole, options.limit)
   bound = booklet.bind(found.passages)
-  io.with_stdout(add => add(printing.booklet_text(manuscript.files[0].title, bound.passages)))
+  findings = Report {
+    combinations: found.passages.size,
+    passages: bound.passages.size,
+    loose_ends: loose_ends.find(whole, found),
+    credits: writing.credits(manuscript.pieces(), found.shown),
+  }
+
+  if options.check {
+    print(findings.text())
+    return if findings.is_clean() { 0 } else { 1 }
+  }
+
+  print(printing.booklet_text(manuscript.files[0].title, bound.passages))
+  io.print_error(findings.text().trim_end())
   0
 }
+
+fn print(text: Str) { io.with_stdout(add => add(text)) }
 
 fn over_limit_message(over: OverLimit, limit: Limit) -> Text {
   message = "the story has more combinations than --limit {limit} allows"

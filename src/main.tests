@@ -1,5 +1,5 @@
 // These tests run the real main on a simulated machine.
-import server/scenarios { CommandResult, run_command, start_command }
+import server/scenarios { CommandResult, run_command, start_command, write_file }
 
 fn with_story(source: Str, scene: fn()) {
   scenarios.run(main, autostart: false, files: [("main.story", source)], scene)
@@ -56,4 +56,76 @@ test "a story over the limit gets no booklet, and is told which facts to blame" 
       )
     },
   )
+}
+
+const draft = """
+  @author Ann
+  A fork.
+  * Left
+    @set lamp
+    It stops.
+  * Right -> Attic
+  * Down
+    * [if lmap] Look
+  * Spin -> Spin
+  * Wait -> Wait
+  # Spin
+  -> Spin
+  # Wait
+  Time passes.
+  -> Wait
+  @author Bo
+  Nobody reads
+  this.
+  """
+
+const draft_report = """
+  4 passages, from 7 combinations of place and facts
+
+  Loose ends:
+    main.story:4: the fact "lamp" is set, but never tested
+    main.story:5: the thread stops here, with no ->, @end or @rejoin
+      after: Left
+    main.story:6: there's no chapter called "Attic"
+      after: Right
+    main.story:8: none of these choices is open
+      after: Down
+    main.story:8: the fact "lmap" is tested, but never set
+    main.story:12: the jumps go round for ever, with nothing to read
+      after: Spin
+    main.story:14: the reader goes round for ever, with no way to an ending
+      after: Wait
+
+  Unreachable writing:
+    main.story:8: 1 word by Ann
+    main.story:17-18: 3 words by Bo
+
+  Words by  Written  In the booklet
+  Ann            12              11
+  Bo              3               0
+
+  """
+
+test "a draft is bound, and its report has every kind of finding" with scenarios {
+  with_story(draft, () => {
+    result = run_command("main.story")
+    expect result.exit_code == 0 and result.stdout.contains("(This thread is unfinished.)")
+    expect result.stderr == draft_report
+    expect run_command("main.story --check") == CommandResult { exit_code: 1, stdout: draft_report }
+  })
+}
+
+const lighthouse: [u8] = embed "../example/lighthouse.story"
+const cellar: [u8] = embed "../example/chapters/cellar.story"
+const lamp: [u8] = embed "../example/chapters/lamp.story"
+
+test "the example, by three writers in three files, passes its check" with scenarios {
+  with_story("", () => {
+    write_file("book/lighthouse.story", lighthouse)
+    write_file("book/chapters/cellar.story", cellar)
+    write_file("book/chapters/lamp.story", lamp)
+    result = run_command("book/lighthouse.story --check")
+    expect result.exit_code == 0 and result.stdout.starts_with("11 passages")
+    expect result.stdout.words().list().join(" ").ends_with("Ann 74 74 Bo 51 51 Cy 54 54")
+  })
 }
