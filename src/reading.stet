@@ -37,7 +37,7 @@ type Reader {
   paragraphs: List<Text> = [],
   shown: List<Place> = [],
   is_past_meeting: Bool = false,
-  jumps: Set<Start> = Set(),
+  jumps: Set<Start> = Set(),  // Those taken since the last paragraph.
 }
 
 pub fn read_passage(story: Story, relevance: Relevance, start: Start, limit: Limit) -> Reading {
@@ -66,6 +66,7 @@ fn Reader.advance(edit self, story: Story) -> Close? {
     :say(text) => {
       @paragraphs.push(text)
       @shown.push(story.steps[@step].place)
+      @jumps.clear()
     }
     :meeting => @is_past_meeting = not @paragraphs.is_empty()
     :set(term) => @facts.set(term.fact, term.is_set)

@@ -73,3 +73,7 @@ test "jumps that count for ever without printing stop at the limit" {
   digits = List.filled_by(60, n => "[if f{n}] @unset f{n}\n[else] @set f{n}\n[if f{n}] -> top\n")
   expect versions_of("# Top\n" + digits.join("")) fails OverLimit { .. }
 }
+
+test "taking a jump again isn't a circle if there was something to read in between" {
+  expect bound("# A\n[if x] again\n@set x\n-> a") == ["again >1"]
+}
