@@ -1,4 +1,5 @@
 // Combines the versions that no reader could tell apart, and numbers the passages that are left.
+import ./partition
 import ./passage { Passage, Turn, is_closed, turns_stay_below }
 
 pub type Booklet {
@@ -34,7 +35,9 @@ pub fn bind(versions: [Passage]) -> Booklet {
   loop {
     (passages, found) = distinct_passages(versions, positions)
     if found == positions { return Booklet { passages, positions } }
-    positions = found
+
+    // This loop alone would get there, but needs a round for each turn on the way to a difference.
+    positions = partition.refine(versions, found)
   }
 }
 

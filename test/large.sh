@@ -1,0 +1,34 @@
+#!/bin/sh
+# Binds stories that come close to the default limit, and one that's far over it.
+set -eu
+
+expect_summary() {
+  timeout 10 "$PROGRAM" "$1" > booklet 2> report || { echo "$1 failed or was slow"; exit 1; }
+  grep -qF -- "$2" report || { echo "$1: expected '$2', but got: $(head -1 report)"; exit 1; }
+}
+
+# Prints a story that sets $1 facts, runs through $2 scenes that read alike, and tests the facts.
+story() {
+  awk -v facts="$1" -v scenes="$2" 'BEGIN {
+    for (i = 0; i < 80; i++) prose = prose "word "
+    for (i = 0; i < facts; i++) print "* Yes\n  @set f" i "\n* No\n@rejoin"
+    for (i = 0; i < scenes; i++) print prose "\n* On\n@rejoin"
+    for (i = 0; i < facts; i++) print "[if f" i "] You chose " i "."
+    print "@end"
+  }'
+}
+
+story 0 9999 > long.story
+expect_summary long.story '10,000 passages, from 10,000 combinations'
+
+story 1 4998 > late.story
+expect_summary late.story '9,999 passages, from 9,999 combinations'
+
+story 12 0 > wide.story
+expect_summary wide.story '8,191 passages, from 8,191 combinations'
+
+story 60 0 > huge.story
+code=0
+timeout 10 "$PROGRAM" huge.story > booklet 2> report || code=$?
+[ "$code" = 1 ] && [ ! -s booklet ] || { echo "huge.story wasn't refused"; exit 1; }
+grep -qF 'more combinations than --limit 10000' report
