@@ -1,7 +1,7 @@
 // Lays a booklet out as plain text.
 import unicode
 import extra/ucd/breaks
-import ./passage { Ending, Passage, Turn }
+import ./passage { Ending, Passage, Turn, is_closed }
 
 const columns = 72
 const prose = breaks.WrapOptions { columns }
@@ -13,6 +13,8 @@ table ending_text(ending: Ending) -> Str {
 }
 
 pub fn booklet_text(title: Str?, passages: [Passage]) -> Text {
+  proved require is_closed(passages)
+
   var blocks = List<Text>()
   if title is some(words) { blocks.push(rows(breaks.wrap(words, prose).map(centered))) }
   for position, passage in passages {

@@ -1,7 +1,7 @@
 // Finds every version of every passage that a reader can reach.
-import ./passage { Ending, Passage, Turn, is_closed, turns_stay_below }
+import ./passage { Passage, Turn, is_closed, turns_stay_below }
 import ./place { Place }
-import ./reading { Gap, Reading, Start, over_limit, read_passage }
+import ./reading { Gap, Reading, Start, Way, over_limit, read_passage }
 import ./relevance { Relevance }
 import ./story { Limit, Story }
 
@@ -16,8 +16,32 @@ pub type Versions {
 
 pub data Stop { place: Place, gap: Gap? }
 
+// The passage has the reading's text, and each turn leads to the version that begins with the very
+// place and facts that the reader then has.
+pub spec fn records(passage: Passage, reading: Reading, starts: [Start]) -> Bool {
+  passage.paragraphs == reading.paragraphs and match reading.close {
+    :onward(ways) => passage.ending is none and lead_to(passage.turns, ways, starts)
+    :the_end => passage.ending == :the_end and passage.turns.size == 0
+    :gap(_) => passage.ending == :unfinished and passage.turns.size == 0
+  }
+}
+
+pub spec fn lead_to(turns: [Turn], ways: [Way], starts: [Start]) -> Bool {
+  turns.size == ways.size and every at, turn in turns {
+    turn.label == ways[at].label and turn.to < starts.size and starts[turn.to] == ways[at].start
+  }
+}
+
 pub fn explore(story: Story, limit: Limit) -> Versions {
   claim if succeeds { 1 <= result.passages.size <= limit }
+  claim if succeeds { result.starts[0] == Start {} }
+  claim if succeeds {
+    every at, passage in result.passages {
+      if read_passage(story, Relevance(story), result.starts[at], limit) returns reading {
+        records(passage, reading, result.starts)
+      }
+    }
+  }
 
   relevance = Relevance(story)
 
@@ -26,6 +50,15 @@ pub fn explore(story: Story, limit: Limit) -> Versions {
   var stops = List<Stop>(), shown = Set<Place>()
   starts[Start {}] = ()
   while passages.size < starts.size {
+    invariant passages.size <= starts.size and passages.size <= limit
+    invariant starts.size >= 1 and starts.keys()[0] == Start {}
+    invariant every passage in passages { turns_stay_below(passage, starts.size) }
+    invariant every at, passage in passages {
+      if read_passage(story, relevance, starts.keys()[at], limit) returns earlier {
+        records(passage, earlier, starts.keys())
+      }
+    }
+
     if starts.size > limit { fail over_limit(story, starts.keys()) }
 
     reading = read_passage(story, relevance, starts.key_at(passages.size), limit)
@@ -40,9 +73,15 @@ pub fn explore(story: Story, limit: Limit) -> Versions {
 
 // Turns each way onward into a position among the starts, adding those that are new.
 fn linked(reading: Reading, edit starts: Map<Start, ()>) -> Passage {
+  claim (old starts).keys().is_prefix_of(starts.keys())
+  claim records(result, reading, starts.keys())
+
   var passage = Passage { paragraphs: reading.paragraphs }
   match reading.close {
-    :onward(ways) => for way in ways {
+    :onward(ways) => for at, way in ways {
+      invariant (old starts).keys().is_prefix_of(starts.keys())
+      invariant lead_to(passage.turns, ways[..at], starts.keys())
+
       passage.turns.push(Turn { label: way.label, to: starts.position_or_insert(way.start, ()) })
     }
     :the_end => passage.ending = :the_end
