@@ -108,18 +108,20 @@ fn Parser.add_piece(edit self, place: Place, text: Str) {
 }
 
 fn Parser.choice_body(edit self, choice: Line, chapter: Text?) -> List<Item> {
-  var body = List<Item>()
-  if chapter is some(name) {
-    body.push(Item { place: choice.place, kind: :action(:jump(name)) })
-  }
-
   if @lines.get(@next) is some(line) and is_deeper(line.indent, choice.indent) {
+    // The jump would pass over these lines, and nothing would report a @set that was lost that way.
+    if chapter is not none {
+      fail choice.place.mistake("this choice has lines of its own, so put its -> after them")
+    }
+
     outer_author = @author
-    body.append(@block(line.indent))
+    body = @block(line.indent)
     @author = outer_author
+    return body
   }
 
-  body
+  name = chapter else return []
+  [Item { place: choice.place, kind: :action(:jump(name)) }]
 }
 
 // Indents are compared as text, since writers' editors don't agree on the width of a tab.

@@ -60,6 +60,8 @@ test "a line that's out of place is refused" {
   expect complaint("* A\n    a\n  b") == "a:3: {stray_indent}"
   expect complaint("* A\n    a\n\tb") == "a:3: {stray_indent}"
   expect complaint("* A\n  # One") == "a:2: a chapter can't begin inside a choice"
+  expect complaint("* A -> far\n  @set x")
+    == "a:1: this choice has lines of its own, so put its -> after them"
   expect complaint("@title A\n@title B") == "a:2: this is a second title"
 }
 
