@@ -47,7 +47,10 @@ fn turn_lines(turn: Turn) -> List<Text> {
   lines
 }
 
+// Adds a full stop, unless the label has its own punctuation, perhaps inside quotes or brackets.
 fn as_sentence(label: Str) -> Text {
-  is_punctuated = label.char_list().last() is some(c) and unicode.is_punctuation_or_symbol(c)
+  (words, _) =
+    unicode.split_suffix_where(label, c => c is '"' | '\'' | '”' | '’' | '»' | ')' | ']' | '*')
+  is_punctuated = words.char_list().last() is some(c) and unicode.is_punctuation_or_symbol(c)
   if is_punctuated { label } else { "{label}." }
 }

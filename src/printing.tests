@@ -50,3 +50,9 @@ test "a number is never parted from its Turn to" {
   lines = turn_lines(Turn { label: "a ".repeat(each(25..40)) + "b", to: 99 })
   expect lines.all(line => line.size <= 72) and lines[lines.size - 1].ends_with("Turn to 100.")
 }
+
+test "a choice is closed off before its Turn to" {
+  expect as_sentence("Go (quietly)") == "Go (quietly)."
+  expect as_sentence("Say “no”") == "Say “no”."
+  expect as_sentence("Run!") == "Run!"
+}
