@@ -78,10 +78,7 @@ fn linked(reading: Reading, edit starts: Map<Start, ()>) -> Passage {
 
   var passage = Passage { paragraphs: reading.paragraphs }
   match reading.close {
-    :onward(ways) => for at, way in ways {
-      invariant (old starts).keys().is_prefix_of(starts.keys())
-      invariant lead_to(passage.turns, ways[..at], starts.keys())
-
+    :onward(ways) => for way in ways {
       passage.turns.push(Turn { label: way.label, to: starts.position_or_insert(way.start, ()) })
     }
     :the_end => passage.ending = :the_end
