@@ -59,6 +59,8 @@ fn Loader.include(edit self, place: Place, subfolder: Str, name: Str) {
 }
 
 fn Loader.subfolder_of(self, path: Path) -> Text {
-  below = path.display().trim_prefix(@folder.display()).trim_prefix("/")
+  // A folder such as "book/." is displayed differently once a name follows it.
+  sample = @folder.inside("_") else panic("a file was found in this folder")
+  below = path.display().trim_prefix(sample.display().trim_suffix("_"))
   if below.find_last('/') is some(slash) { below[..slash + 1] } else { "" }
 }

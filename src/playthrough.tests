@@ -2,6 +2,7 @@
 import ./booklet
 import ./loose_ends
 import ./model { Line, Reader, line_number }
+import ./passage { Passage }
 import ./printing
 import ./samples { manuscript_of, story_of, versions_of }
 import ./writing
@@ -64,11 +65,23 @@ fn play_every_route(lines: [Line], pages: Pages) -> Played {
   played
 }
 
+fn can_always_finish(passages: [Passage]) -> Bool {
+  var can_finish = passages.map(passage => passage.ending is not none)
+  for _ in passages {
+    for at, passage in passages {
+      if passage.turns.any(turn => can_finish[turn.to]) { can_finish[at] = true }
+    }
+  }
+
+  not can_finish.has(false)
+}
+
 test "the booklet and the report agree with a reader who keeps a score sheet" {
   lines = model.random_story(each(0..600))
   source = model.source(lines)
   versions = versions_of(source)
-  text = printing.booklet_text(none, booklet.bind(versions.passages).passages)
+  passages = booklet.bind(versions.passages).passages
+  text = printing.booklet_text(none, passages)
   rows: List<Text> = text.lines().filter(row => row != "").map(row => "{row.trim()}")
   played = play_every_route(lines, Pages { rows })
 
@@ -81,6 +94,7 @@ test "the booklet and the report agree with a reader who keeps a score sheet" {
   hanging = ends.filter(end => end.problem is :gap(gap) and gap != :circle)
   expect Set.of(hanging.map(end => end.place.line)) == played.loose
   expect ends.any(end => end.problem == :gap(:circle)) == played.has_circle
+  expect ends.any(end => end.problem == :trap) == not can_always_finish(passages)
 }
 
 test "many of the random stories have versions to keep apart, and versions to combine" {

@@ -27,3 +27,22 @@ expect_text err 'no such file or folder'
 
 expect_exit 0 "$PROGRAM" --help
 expect_text out usage
+
+# Includes are found from the story's folder, however that's named, and a link can't lead out of it.
+mkdir -p book/ann
+echo '@include ann/one.story' > book/main.story
+echo '@include two.story' > book/ann/one.story
+echo 'Found it.' > book/ann/two.story
+for story in book/main.story ./book//main.story book/ann/../main.story book/./main.story "$PWD/book/main.story"; do
+  expect_exit 0 "$PROGRAM" "$story"
+  expect_text out 'Found it.'
+done
+
+expect_exit 1 "$PROGRAM" book/main.story --check
+expect_text out 'the thread stops here'
+
+echo 'Dear diary.' > diary
+ln -sf ../../diary book/ann/two.story
+expect_exit 1 "$PROGRAM" book/main.story
+expect_text err "outside the story's folder"
+[ ! -s out ]
