@@ -21,6 +21,7 @@ pub fn load(main: Path, folder: Path) -> Manuscript {
 // this file's, and is empty or ends with a slash.
 fn Loader.load(edit self, path: Path, subfolder: Str) -> Size {
   stat = io.stat(path) else fail io.error(path, :missing)
+  if stat.kind is :folder { fail io.error(path, :is_folder) }
   if stat.kind is not :file { fail io.error(path, :not_file) }
   if @known.get((stat.device, stat.inode)) is some(earlier) { return earlier }
 

@@ -53,6 +53,7 @@ test "a file can't include itself, or what isn't there" {
   expect complaint() == "book/ann/one:2: ../main would include itself"
   write([("book/main", "@include lost")])
   expect complaint() == "book/main:1: can't include lost: no such file or folder"
+  expect load("book/ann", "book") fails io.Error { reason: :is_folder, .. }
 }
 
 test "an include can't leave the story's folder" {
