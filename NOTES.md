@@ -14,3 +14,16 @@
 5. Writing is called unreachable exactly when no reader can get to it, and every loose end that a reader can meet is reported.
 6. A story with too many combinations is refused, and never bound in part.
 7. Another writer's file can't pull anything from outside the story's folder into the booklet.
+
+## Other rules
+- The text after a rejoin mark or a jump begins a new passage, so that shared text isn't printed again for each thread. Choices or an ending with no text before them stay in the passage that led there.
+- Passages are numbered by how few turns they are from the beginning. Lines are wrapped at spaces, to 72 columns.
+- A choice gets a full stop before its "Turn to" unless it ends in punctuation.
+- Words are divided by spaces and dashes, but not hyphens, and need a letter or a digit. A language that's written without spaces is undercounted, and isn't wrapped.
+- The words of choices count. Titles, chapter names, conditions and comments don't.
+- An included file doesn't inherit an author. Writing with none is listed as "(unsigned)".
+- A file may be included many times, by any name, and its words and chapters count once. It can't include itself, even through others. Repeated includes may not outnumber `--limit`.
+- If the main file has no chapters and nothing happens in it, the story begins at the first included chapter.
+- A loose end is listed once, with up to the last eight choices of one reader who meets it. A thread in unreachable writing isn't a loose end.
+- Story files are UTF-8, with no control characters but tabs and line ends. Lines of one choice have to be indented by the same spaces or tabs.
+- A choice with `->` on its own line can't have lines indented below it.
