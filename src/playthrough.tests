@@ -1,9 +1,10 @@
 // Plays every route through the printed booklet of a random story, beside the model's reader.
 import ./booklet
 import ./loose_ends
-import ./model { Line, Reader, line_number }
+import ./model { Line, Reader, first_reader }
 import ./passage { Passage }
 import ./printing
+import ./random_stories { line_number, random_story }
 import ./samples { manuscript_of, story_of, versions_of }
 import ./writing
 
@@ -25,7 +26,7 @@ type Played { shown: Set<Int> = Set(), loose: Set<Int> = Set(), has_circle: Bool
 
 fn play_every_route(lines: [Line], pages: Pages) -> Played {
   var played = Played {}, seen = Set<(Reader, Size)>()
-  var waiting: List<(Reader, Size)> = [(Reader {}, pages.top_of("1"))]
+  var waiting: List<(Reader, Size)> = [(first_reader(lines), pages.top_of("1"))]
   while waiting.pop() is some((before, row)) {
     if not seen.add((before, row)) { continue }
     if pages.turn(row) is some(("", next)) {
@@ -45,7 +46,7 @@ fn play_every_route(lines: [Line], pages: Pages) -> Played {
         expect pages.turn(row + open.size) is none
         for offset, at in open {
           (label, next) = pages.turn(row + offset) else panic("a choice is missing")
-          expect lines[at].kind == :choice(label)
+          expect lines[at].kind is :choice(words, _) and words == label
           played.shown.add(line_number(at))
           waiting.push((Reader { ..reader, last: at }, next))
         }
@@ -77,8 +78,8 @@ fn can_always_finish(passages: [Passage]) -> Bool {
 }
 
 test "the booklet and the report agree with a reader who keeps a score sheet" {
-  lines = model.random_story(each(0..600))
-  source = model.source(lines)
+  lines = random_story(each(0..600))
+  source = random_stories.source(lines)
   versions = versions_of(source)
   passages = booklet.bind(versions.passages).passages
   text = printing.booklet_text(none, passages)
@@ -88,7 +89,7 @@ test "the booklet and the report agree with a reader who keeps a score sheet" {
   credits = writing.credits(manuscript_of(source).pieces(), versions.shown)
   expect credits.all(credit => credit.is_reachable == played.shown.has(credit.place.line))
   expect writing.words_by_author(credits).values().sum()
-    == lines.count(line => line.kind is :say(_) | :choice(_))
+    == lines.count(line => line.kind is :say(_) | :choice(_, _))
 
   ends = loose_ends.find(story_of(source), versions)
   hanging = ends.filter(end => end.problem is :gap(gap) and gap != :circle)
@@ -100,7 +101,7 @@ test "the booklet and the report agree with a reader who keeps a score sheet" {
 test "many of the random stories have versions to keep apart, and versions to combine" {
   var split = 0, combined = 0
   for seed in 0..100 {
-    versions = versions_of(model.source(model.random_story(seed)))
+    versions = versions_of(random_stories.source(random_story(seed)))
     if Set.of(versions.starts.map(start => start.step)).size < versions.starts.size { split += 1 }
     if booklet.bind(versions.passages).passages.size < versions.passages.size { combined += 1 }
   }

@@ -1,0 +1,130 @@
+// Makes up stories for the model's reader, and writes them in the notation.
+import random { Rng }
+import ./model { Gate, Kind, Line, Term, fact_count }
+
+type Inventor { rng: Rng, chapters: Int, lines: List<Line> = [] }
+
+// There are only a few words and facts, so that versions often agree.
+pub fn random_story(seed: Int) -> List<Line> {
+  var rng = random.new(seed)
+  chapters = 1 + rng.below(4)
+  var inventor = Inventor { rng, chapters }
+  inventor.lines.push(Line { kind: :top })
+  if inventor.rng.chance(0.5) { inventor.add_thread() }
+  for number in 0..chapters {
+    inventor.lines.push(Line { kind: :chapter(number) })
+    inventor.add_thread()
+  }
+
+  inventor.lines
+}
+
+fn Inventor.add_thread(edit self) {
+  @add_block(0)
+  if @rng.chance(0.9) { @add(0, Gate {}, @way_out()) }
+}
+
+fn Inventor.add(edit self, depth: Int, gate: Gate, kind: Kind) {
+  @lines.push(Line { depth, gate, kind })
+}
+
+fn Inventor.add_block(edit self, depth: Int) {
+  for _ in 0..@rng.below(if depth == 0 { 8 } else { 4 }) {
+    if depth < 3 and @rng.chance(if depth == 0 { 0.4 } else { 0.2 }) {
+      @add_choices(depth)
+    } else if @rng.chance(0.5) {
+      @add_branches(depth)
+    } else {
+      @add_action(depth, Gate {})
+    }
+  }
+}
+
+fn Inventor.add_choices(edit self, depth: Int) {
+  for _ in 0..1 + @rng.below(3) {
+    gate = if @rng.chance(0.2) { Gate { alternatives: @condition() } } else { Gate {} }
+    chapter: Int? = if @rng.chance(0.15) { @target() } else { none }
+    @add(depth, gate, :choice("c{@rng.below(2)}", chapter))
+    if chapter is not none { continue }
+    if @rng.chance(0.3) { @add(depth + 1, Gate {}, :set(@term(0.9))) }
+    @add_block(depth + 1)
+  }
+
+  if @rng.chance(0.8) { @add(depth, Gate {}, :rejoin) }
+}
+
+fn Inventor.add_branches(edit self, depth: Int) {
+  @add_action(depth, Gate { alternatives: @condition() })
+  while @rng.chance(0.25) {
+    @add_action(depth, Gate { is_else: true, alternatives: @condition() })
+  }
+
+  if @rng.chance(0.3) { @add_action(depth, Gate { is_else: true }) }
+}
+
+fn Inventor.add_action(edit self, depth: Int, gate: Gate) {
+  kind: Kind = match @rng.below(12) {
+    0 => @way_out()
+    1..=5 if depth > 0 or @rng.chance(0.1) => :set(@term(0.7))
+    else => :say("w{@rng.below(3)}")
+  }
+
+  @add(depth, gate, kind)
+}
+
+fn Inventor.way_out(edit self) -> Kind {
+  if @rng.chance(0.2) { :end } else { :jump(@target()) }
+}
+
+// Nobody has written the chapter after the last.
+fn Inventor.target(edit self) -> Int {
+  if @rng.chance(0.1) { @chapters } else { @rng.below(@chapters) }
+}
+
+fn Inventor.condition(edit self) -> List<List<Term>> {
+  var alternatives: List<List<Term>> = [[@term(0.5)]]
+  while @rng.chance(0.35) {
+    if @rng.chance(0.5) { alternatives.push([]) }
+    alternatives[alternatives.size - 1].push(@term(0.5))
+  }
+
+  alternatives
+}
+
+fn Inventor.term(edit self, chance_set: F64) -> Term {
+  Term { fact: @rng.below(fact_count), is_set: @rng.chance(chance_set) }
+}
+
+// A blank line follows each, so that no two paragraphs run together.
+pub fn line_number(at: Int) -> Int { 2 * at + 1 }
+
+pub fn source(lines: [Line]) -> Text {
+  lines.map(line => "  ".repeat(line.depth) + written(line)).join("\n\n")
+}
+
+fn written(line: Line) -> Text {
+  gate = bracket(line.gate)
+  match line.kind {
+    :say(word) => "{gate}{word}"
+    :choice(word, none) => "* {gate}{word}"
+    :choice(word, some(number)) => "* {gate}{word} -> {number}"
+    :set(term) => "{gate}{if term.is_set { "@set" } else { "@unset" }} f{term.fact}"
+    :jump(number) => "{gate}-> {number}"
+    :end => "{gate}@end"
+    :rejoin => "@rejoin"
+    :chapter(number) => "# {number}"
+    :top => ""
+  }
+}
+
+fn bracket(gate: Gate) -> Text {
+  if gate.alternatives.is_empty() {
+    return if gate.is_else { "[else] " } else { "" }
+  }
+
+  alternatives = gate.alternatives.map(terms => {
+    terms.map(term => "{if term.is_set { "" } else { "not " }}f{term.fact}").join(" and ")
+  })
+
+  "[{if gate.is_else { "else " } else { "" }}if {alternatives.join(" or ")}] "
+}
