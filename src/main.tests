@@ -1,5 +1,9 @@
 // These tests run the real main on a simulated machine.
 import server/scenarios { CommandResult, run_command, start_command, write_file }
+import ./playthrough
+import ./printout { Pages }
+import ./random_stories { random_story }
+import ./samples { versions_of }
 
 fn with_story(source: Str, scene: fn()) {
   scenarios.run(main, autostart: false, files: [("main.story", source)], scene)
@@ -127,5 +131,51 @@ test "the example, by three writers in three files, passes its check" with scena
     result = run_command("book/lighthouse.story --check")
     expect result.exit_code == 0 and result.stdout.starts_with("11 passages")
     expect result.stdout.words().list().join(" ").ends_with("Ann 74 74 Bo 51 51 Cy 54 54")
+  })
+}
+
+test "the booklet and the report agree with a reader who keeps a score sheet" with scenarios {
+  invented = random_story(each(0..600))
+  with_story(invented.source, () => {
+    result = run_command("main.story")
+    expect result.exit_code == 0
+    scenes = playthrough.play_every_route(invented, Pages(result.stdout))
+    playthrough.expect_writing(invented, scenes, result.stderr)
+    playthrough.expect_loose_ends(invented, scenes, printout.loose_ends(result.stderr))
+  })
+}
+
+test "many of the random stories have versions to keep apart, and versions to combine" {
+  var split = 0, combined = 0
+  for seed in 0..100 {
+    found = versions_of(random_story(seed).source)
+    if Set.of(found.starts.map(start => start.step)).size < found.starts.size { split += 1 }
+    if booklet.bind(found.passages).passages.size < found.passages.size { combined += 1 }
+  }
+
+  expect split >= 20 and combined >= 20
+}
+
+test "the random stories have every kind of loose end, and routes that are cut short"
+    with scenarios {
+  with_story("", () => {
+    var reports = ""
+    for seed in 0..200 {
+      write_file("main.story", random_story(seed).source)
+      reports += run_command("main.story --check").stdout
+    }
+
+    for words in [
+      "stops here",
+      "no chapter",
+      "is open",
+      "nothing to read",
+      "no way to an ending",
+      "never set",
+      "never tested",
+      "after: ...",
+    ] {
+      expect reports.contains(words)
+    }
   })
 }

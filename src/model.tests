@@ -23,7 +23,12 @@ pub const fact_count = 3
 pub data Reader { last: Size, sheet: [Bool; fact_count] = [false; fact_count] }
 
 // What a reader comes to next. The numbers are positions of lines.
-pub type Event = paragraph(Size) | choices(List<Size>) | the_end | loose_end(Size) | circle
+pub type Event =
+  | paragraph(Size)
+  | choices(first: Size, open: List<Size>)
+  | the_end
+  | loose_end(Size, message: Text)
+  | circle(jumps: List<Size>)
 
 pub fn first_reader(lines: [Line]) -> Reader {
   Reader { last: if lines[1].kind is :chapter(_) { 1 } else { 0 } }
@@ -35,17 +40,17 @@ fn Reader.passes(self, gate: Gate) -> Bool {
 }
 
 pub fn Reader.read_on(edit self, lines: [Line]) -> Event {
-  var seen = Set<Reader>()
-  while seen.add(self) {
+  var jumps = List<Reader>()
+  loop {
     from = @last
     if lines[from].kind is :choice(_, some(number)) {
-      @last = heading(lines, number) else return :loose_end(from)
+      @last = heading(lines, number) else return no_chapter(from, number)
       continue
     }
 
     depth = lines[from].depth + if lines[from].kind is :choice(_, _) { 1 } else { 0 }
     if not (lines.get(from + 1) is some(next) and next.depth == depth) {
-      @last = rejoin_below(lines, from, depth) else return :loose_end(top_of_else(lines, from))
+      @last = rejoin_below(lines, from, depth) else return ran_out(lines, from)
       continue
     }
 
@@ -58,14 +63,24 @@ pub fn Reader.read_on(edit self, lines: [Line]) -> Event {
     match lines[@last].kind {
       :say(_) => return :paragraph(@last)
       :set(term) => @sheet[term.fact] = term.is_set
-      :jump(number) => @last = heading(lines, number) else return :loose_end(@last)
+      :jump(number) => {
+        if jumps.find(self) is some(first) { return :circle(jumps[first..].map(each => each.last)) }
+        jumps.push(self)
+        @last = heading(lines, number) else return no_chapter(@last, number)
+      }
       :end => return :the_end
-      :chapter(_) | :top => return :loose_end(top_of_else(lines, from))
+      :chapter(_) | :top => return ran_out(lines, from)
       :choice(_, _) | :rejoin => panic("a reader stops at the first choice")
     }
   }
+}
 
-  :circle
+fn ran_out(lines: [Line], last: Size) -> Event {
+  :loose_end(top_of_else(lines, last), "the thread stops here, with no ->, @end or @rejoin")
+}
+
+fn no_chapter(at: Size, number: Int) -> Event {
+  :loose_end(at, "there's no chapter called \"{number}\"")
 }
 
 fn heading(lines: [Line], number: Int) -> Size? {
@@ -86,7 +101,8 @@ fn Reader.open_choices(self, lines: [Line]) -> Event {
     if @passes(lines[at].gate) { open.push(at) }
   }
 
-  if open.is_empty() { :loose_end(@last) } else { :choices(open) }
+  if open.is_empty() { return :loose_end(@last, "none of these choices is open") }
+  :choices(@last, open)
 }
 
 // Passes over the choices that weren't taken, and nothing else.

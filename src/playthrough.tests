@@ -1,110 +1,175 @@
-// Plays every route through the printed booklet of a random story, beside the model's reader.
-import ./booklet
-import ./loose_ends
-import ./model { Line, Reader, first_reader }
-import ./passage { Passage }
-import ./printing
-import ./random_stories { line_number, random_story }
-import ./samples { manuscript_of, story_of, versions_of }
-import ./writing
+// Plays every route through a printed booklet beside the model's reader, and holds the report to
+// what that reader met.
+import graph
+import ./model { Event, Reader, Term, fact_count, first_reader }
+import ./printout { Finding, Pages }
+import ./random_stories { Draft }
 
-// The booklet's lines, without the blank ones.
-type Pages { rows: List<Text> }
+// One thing that a reader meets. `onward` has the scenes that can come next, each with the words
+// of the choice that leads there, if it takes one.
+pub data Scene { event: Event, onward: List<(Text?, Size)> }
 
-fn Pages.top_of(self, number: Str) -> Size {
-  (@rows.find("- {number} -") else panic("there's no passage {number}")) + 1
-}
-
-// A turn's label, and the row that it leads to.
-fn Pages.turn(self, row: Size) -> (Text, Size)? {
-  (label, number) = (try @rows.get(row)).cut_text("Turn to ")
-  (label.trim_suffix(". "), @top_of((try number).trim_suffix(".")))
-}
-
-// The numbers of the lines that some reader saw, and of those where one was left hanging.
-type Played { shown: Set<Int> = Set(), loose: Set<Int> = Set(), has_circle: Bool = false }
-
-fn play_every_route(lines: [Line], pages: Pages) -> Played {
-  var played = Played {}, seen = Set<(Reader, Size)>()
-  var waiting: List<(Reader, Size)> = [(first_reader(lines), pages.top_of("1"))]
-  while waiting.pop() is some((before, row)) {
-    if not seen.add((before, row)) { continue }
+// Expects the booklet to say just what the story does. Returns every scene, the first one first.
+pub fn play_every_route(draft: Draft, pages: Pages) -> List<Scene> {
+  lines = draft.lines
+  var scenes = List<Scene>(), met = Map<(Reader, Size), ()>()
+  met[(first_reader(lines), pages.top_of("1"))] = ()
+  while scenes.size < met.size {
+    var reader = met.key_at(scenes.size).0, row = met.key_at(scenes.size).1
     if pages.turn(row) is some(("", next)) {
       expect pages.turn(next) is none  // A plain turn leads to text, so the reader gets on.
-      waiting.push((before, next))
-      continue
+      row = next
     }
 
-    var reader = before
-    match reader.read_on(lines) {
+    event = reader.read_on(lines)
+    var onward = List<(Text?, Size)>()
+    match event {
       :paragraph(at) => {
         expect lines[at].kind == :say(pages.rows[row])
-        played.shown.add(line_number(at))
-        waiting.push((reader, row + 1))
+        onward.push((none, met.position_or_insert((reader, row + 1), ())))
       }
-      :choices(open) => {
+      :choices(_, open) => {
         expect pages.turn(row + open.size) is none
         for offset, at in open {
           (label, next) = pages.turn(row + offset) else panic("a choice is missing")
           expect lines[at].kind is :choice(words, _) and words == label
-          played.shown.add(line_number(at))
-          waiting.push((Reader { ..reader, last: at }, next))
+          onward.push((label, met.position_or_insert((Reader { ..reader, last: at }, next), ())))
         }
       }
       :the_end => expect pages.rows[row] == "THE END"
-      :loose_end(at) => {
-        expect pages.rows[row] == "(This thread is unfinished.)"
-        played.loose.add(line_number(at))
-      }
-      :circle => {
-        expect pages.rows[row] == "(This thread is unfinished.)"
-        played.has_circle = true
-      }
+      :loose_end(_, _) | :circle(_) => expect pages.rows[row] == "(This thread is unfinished.)"
+    }
+
+    scenes.push(Scene { event, onward })
+  }
+
+  scenes
+}
+
+// The positions of the lines that some reader is shown.
+fn shown_lines(scenes: [Scene]) -> Set<Size> {
+  var shown = Set<Size>()
+  for scene in scenes {
+    if scene.event is :paragraph(at) { shown.add(at) }
+    if scene.event is :choices(_, open) { shown.extend(open) }
+  }
+
+  shown
+}
+
+pub fn expect_writing(draft: Draft, scenes: [Scene], report: Str) {
+  shown = shown_lines(scenes)
+  var lost = List<Text>(), written = 0
+  for at, line in draft.lines {
+    if line.kind is not :say(_) | :choice(_, _) { continue }
+    written += 1
+    if not shown.has(at) { lost.push(draft.place(at)) }
+  }
+
+  var listed = List<Text>()
+  for row in printout.section(report, "Unreachable writing") {
+    (from, to) = row.split(':').list()[1].cut('-')
+    for at, line in draft.lines {
+      is_inside = (from.to_int() else 0) <= 2 * at + 1 <= ((to else from).to_int() else 0)
+      if is_inside and line.kind is :say(_) | :choice(_, _) { listed.push(draft.place(at)) }
     }
   }
 
-  played
+  expect listed == lost
+  expect printout.section(report, "Words by").join("")
+    == if written == 0 { "" } else { "(unsigned) {written} {shown.size}" }
 }
 
-fn can_always_finish(passages: [Passage]) -> Bool {
-  var can_finish = passages.map(passage => passage.ending is not none)
-  for _ in passages {
-    for at, passage in passages {
-      if passage.turns.any(turn => can_finish[turn.to]) { can_finish[at] = true }
+const circle = "the jumps go round for ever, with nothing to read"
+const trap = "the reader goes round for ever, with no way to an ending"
+
+pub fn expect_loose_ends(draft: Draft, scenes: [Scene], findings: [Finding]) {
+  expect Set.of(findings.map(finding => (finding.place, finding.message))).size == findings.size
+  for fact in 0..fact_count { expect_fact(draft, fact, findings) }
+
+  // Each thread that's listed is met by a reader who makes the choices after it.
+  threads = findings.filter(finding => not is_about_a_fact(finding))
+  for finding in threads {
+    expect scenes_after(finding.after, scenes).any(at => meets(draft, scenes, at, finding))
+  }
+
+  // And none is left out, since every reader can get to an ending or to one that's listed.
+  var settled = Set<Size>()
+  for at, scene in scenes {
+    if scene.event is :the_end or threads.any(finding => meets(draft, scenes, at, finding)) {
+      settled.add(at)
     }
   }
 
-  not can_finish.has(false)
+  for at in reverse 0..scenes.size {
+    if scenes[at].onward.any(((_, next)) => settled.has(next)) { settled.add(at) }
+    expect settled.has(at) or ahead([at], scenes, :choosing).any(next => settled.has(next))
+  }
 }
 
-test "the booklet and the report agree with a reader who keeps a score sheet" {
-  lines = random_story(each(0..600))
-  source = random_stories.source(lines)
-  versions = versions_of(source)
-  passages = booklet.bind(versions.passages).passages
-  text = printing.booklet_text(none, passages)
-  rows: List<Text> = text.lines().filter(row => row != "").map(row => "{row.trim()}")
-  played = play_every_route(lines, Pages { rows })
+fn is_about_a_fact(finding: Finding) -> Bool { finding.message.starts_with("the fact") }
 
-  credits = writing.credits(manuscript_of(source).pieces(), versions.shown)
-  expect credits.all(credit => credit.is_reachable == played.shown.has(credit.place.line))
-  expect writing.words_by_author(credits).values().sum()
-    == lines.count(line => line.kind is :say(_) | :choice(_, _))
-
-  ends = loose_ends.find(story_of(source), versions)
-  hanging = ends.filter(end => end.problem is :gap(gap) and gap != :circle)
-  expect Set.of(hanging.map(end => end.place.line)) == played.loose
-  expect ends.any(end => end.problem == :gap(:circle)) == played.has_circle
-  expect ends.any(end => end.problem == :trap) == not can_always_finish(passages)
+fn meets(draft: Draft, scenes: [Scene], scene: Size, finding: Finding) -> Bool {
+  match scenes[scene].event {
+    :loose_end(at, message) => finding.message == message and finding.place == draft.place(at)
+    :circle(round) =>
+      finding.message == circle and round.any(at => finding.place == draft.place(at))
+    :paragraph(at) | :choices(at, _) => {
+      finding.message == trap and finding.place == draft.place(at) and is_trapped(scene, scenes)
+    }
+    :the_end => false
+  }
 }
 
-test "many of the random stories have versions to keep apart, and versions to combine" {
-  var split = 0, combined = 0
-  for seed in 0..100 {
-    versions = versions_of(random_stories.source(random_story(seed)))
-    if Set.of(versions.starts.map(start => start.step)).size < versions.starts.size { split += 1 }
-    if booklet.bind(versions.passages).passages.size < versions.passages.size { combined += 1 }
+// Wherever the reader goes from this scene, the story never stops.
+fn is_trapped(scene: Size, scenes: [Scene]) -> Bool {
+  ahead([scene], scenes, :choosing).all(at => not scenes[at].onward.is_empty())
+}
+
+// The scenes between the last of these choices and the next. Several choices may have the same
+// words, and "..." stands for at least one choice.
+fn scenes_after(labels: [Text], scenes: [Scene]) -> List<Size> {
+  var here = ahead([0], scenes, :only_reading)
+  for label in labels {
+    if label == "..." { here = ahead(here, scenes, :choosing) }
+    ways = here.flat_map(at => scenes[at].onward)
+    taken = ways.filter(((words, _)) => words == label or (label == "..." and words is not none))
+    here = ahead(taken.map(((_, next)) => next), scenes, :only_reading)
   }
 
-  expect split >= 20 and combined >= 20
+  here
+}
+
+type Going = only_reading | choosing
+
+// These scenes, and all that a reader can go on to.
+fn ahead(from: [Size], scenes: [Scene], going: Going) -> List<Size> {
+  graph
+    .reachable(from, at => {
+      scenes[at].onward
+        .filter(((label, _)) => going is :choosing or label is none)
+        .map(way => way.1)
+    })
+    .keys()
+}
+
+// A fact is listed if it's only set or only tested, at one of the lines that do so.
+fn expect_fact(draft: Draft, fact: Size, findings: [Finding]) {
+  var sets = List<Text>(), tests = List<Text>()
+  for at, line in draft.lines {
+    if line.kind == :set(Term { fact, is_set: true }) { sets.push(draft.place(at)) }
+    if line.gate.alternatives.any(terms => terms.any(term => term.fact == fact)) {
+      tests.push(draft.place(at))
+    }
+  }
+
+  subject = "the fact \"f{fact}\""
+  listed = findings.filter(finding => finding.message.starts_with(subject))
+  if sets.is_empty() == tests.is_empty() {
+    expect listed == []
+  } else {
+    problem = if tests.is_empty() { "set, but never tested" } else { "tested, but never set" }
+    expect listed.map(finding => finding.message) == ["{subject} is {problem}"]
+    expect (sets + tests).has(listed[0].place)
+  }
 }

@@ -2,10 +2,12 @@
 import random { Rng }
 import ./model { Gate, Kind, Line, Term, fact_count }
 
+pub data Draft { lines: List<Line>, source: Text }
+
 type Inventor { rng: Rng, chapters: Int, lines: List<Line> = [] }
 
 // There are only a few words and facts, so that versions often agree.
-pub fn random_story(seed: Int) -> List<Line> {
+pub fn random_story(seed: Int) -> Draft {
   var rng = random.new(seed)
   chapters = 1 + rng.below(4)
   var inventor = Inventor { rng, chapters }
@@ -16,7 +18,7 @@ pub fn random_story(seed: Int) -> List<Line> {
     inventor.add_thread()
   }
 
-  inventor.lines
+  Draft { lines: inventor.lines, source: source(inventor.lines) }
 }
 
 fn Inventor.add_thread(edit self) {
@@ -96,9 +98,9 @@ fn Inventor.term(edit self, chance_set: F64) -> Term {
 }
 
 // A blank line follows each, so that no two paragraphs run together.
-pub fn line_number(at: Int) -> Int { 2 * at + 1 }
+pub fn Draft.place(self, at: Size) -> Text { "main.story:{2 * at + 1}" }
 
-pub fn source(lines: [Line]) -> Text {
+fn source(lines: [Line]) -> Text {
   lines.map(line => "  ".repeat(line.depth) + written(line)).join("\n\n")
 }
 

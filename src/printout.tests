@@ -1,0 +1,41 @@
+// Reads back what the command prints, as a person would.
+
+// The booklet, with a row for each heading, paragraph, turn and ending.
+pub type Pages { pub readonly rows: List<Text> }
+
+pub fn Pages.new(booklet: Str) -> Pages {
+  Pages { rows: booklet.lines().filter(row => row != "").map(row => "{row.trim()}") }
+}
+
+pub fn Pages.top_of(self, number: Str) -> Size {
+  (@rows.find("- {number} -") else panic("there's no passage {number}")) + 1
+}
+
+// A turn's label, and the row that it leads to.
+pub fn Pages.turn(self, row: Size) -> (Text, Size)? {
+  (label, number) = (try @rows.get(row)).cut_text("Turn to ")
+  (label.trim_suffix(". "), @top_of((try number).trim_suffix(".")))
+}
+
+// The lines that are listed under one of the report's headings.
+pub fn section(report: Str, heading: Str) -> List<Text> {
+  part = report.split_text("\n\n").first_where(each => each.starts_with(heading))
+    else panic("the report has no {heading}")
+  part.lines()[1..].map(line => line.words().list().join(" "))
+}
+
+pub data Finding { place: Text, message: Text, after: List<Text> = [] }
+
+pub fn loose_ends(report: Str) -> List<Finding> {
+  var findings = List<Finding>()
+  for line in section(report, "Loose ends") {
+    (before, some(rest)) = line.cut_text(": ") else panic("a loose end has no place")
+    if before == "after" {
+      findings[findings.size - 1].after = rest.split_text(" > ").map(label => "{label}")
+    } else {
+      findings.push(Finding { place: before, message: rest })
+    }
+  }
+
+  findings
+}
