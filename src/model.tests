@@ -1,7 +1,8 @@
 // A story as a list of lines, and a reader who follows them one by one with a full score sheet.
 // This is written from the words of README.md and NOTES.md, and calls none of the program's code.
 
-pub data Line { depth: Int = 0, gate: Gate = Gate {}, kind: Kind }
+// `signed` is an @author just above the line, with the same indent.
+pub data Line { depth: Int = 0, signed: Text? = none, gate: Gate = Gate {}, kind: Kind }
 
 // With no alternatives, this is a plain line or a plain [else].
 pub data Gate { is_else: Bool = false, alternatives: List<List<Term>> = [] }
@@ -80,7 +81,7 @@ fn ran_out(lines: [Line], last: Size) -> Event {
 }
 
 fn no_chapter(at: Size, number: Int) -> Event {
-  :loose_end(at, "there's no chapter called \"{number}\"")
+  :loose_end(at, "there's no chapter called \"part {number}\"")
 }
 
 fn heading(lines: [Line], number: Int) -> Size? {
@@ -116,4 +117,22 @@ fn rejoin_below(lines: [Line], last: Size, depth: Int) -> Size? {
   }
 
   none
+}
+
+// Looks up the page for a signature, passing over the choices that have ended.
+pub fn author_of(lines: [Line], at: Size) -> Text {
+  var level = lines[at].depth
+  for line in reverse lines[..at + 1] {
+    if line.depth > level { continue }
+    level = line.depth
+    if line.signed is some(name) { return name }
+  }
+
+  "(unsigned)"
+}
+
+// Returns none for a line that isn't writing.
+pub fn Line.word_count(self) -> Int? {
+  :say(text) | :choice(text, _) = @kind else return none
+  text.words().count()
 }

@@ -1,9 +1,9 @@
 // Plays every route through a printed booklet beside the model's reader, and holds the report to
 // what that reader met.
 import graph
-import ./model { Event, Reader, Term, fact_count, first_reader }
+import ./drafts { Draft }
+import ./model { Event, Reader, Term, author_of, fact_count, first_reader }
 import ./printout { Finding, Pages }
-import ./random_stories { Draft }
 
 // One thing that a reader meets. `onward` has the scenes that can come next, each with the words
 // of the choice that leads there, if it takes one.
@@ -57,28 +57,37 @@ fn shown_lines(scenes: [Scene]) -> Set<Size> {
   shown
 }
 
+// A line that's a paragraph or a choice.
+type Writing { at: Size, author: Text, words: Int, is_shown: Bool }
+
 pub fn expect_writing(draft: Draft, scenes: [Scene], report: Str) {
   shown = shown_lines(scenes)
-  var lost = List<Text>(), written = 0
+  var all = List<Writing>()
   for at, line in draft.lines {
-    if line.kind is not :say(_) | :choice(_, _) { continue }
-    written += 1
-    if not shown.has(at) { lost.push(draft.place(at)) }
+    words = line.word_count() else continue
+    all.push(Writing { at, author: author_of(draft.lines, at), words, is_shown: shown.has(at) })
   }
 
-  var listed = List<Text>()
-  for row in printout.section(report, "Unreachable writing") {
-    (from, to) = row.split(':').list()[1].cut('-')
-    for at, line in draft.lines {
-      is_inside = (from.to_int() else 0) <= 2 * at + 1 <= ((to else from).to_int() else 0)
-      if is_inside and line.kind is :say(_) | :choice(_, _) { listed.push(draft.place(at)) }
-    }
+  totals = all.group_by(each => each.author).map((author, own) => {
+    in_booklet = own.filter(each => each.is_shown)
+    "{author} {words_in(own).with_commas()} {words_in(in_booklet).with_commas()}"
+  })
+
+  expect printout.section(report, "Words by").map(row => row.lower_ascii()) == totals
+
+  var lost = List<Text>()
+  for run in all.chunks_by(each => (each.author, each.is_shown)) {
+    if run[0].is_shown { continue }
+    last = draft.spans[run[run.size - 1].at].last
+    range = if last == draft.spans[run[0].at].first { "" } else { "-{last}" }
+    words = words_in(run).with_noun("word", "words")
+    lost.push("{draft.place(run[0].at)}{range}: {words} by {run[0].author}")
   }
 
-  expect listed == lost
-  expect printout.section(report, "Words by").join("")
-    == if written == 0 { "" } else { "(unsigned) {written} {shown.size}" }
+  expect printout.section(report, "Unreachable writing").map(row => row.lower_ascii()) == lost
 }
+
+fn words_in(writing: [Writing]) -> Int { writing.sum(each => each.words) }
 
 const circle = "the jumps go round for ever, with nothing to read"
 const trap = "the reader goes round for ever, with no way to an ending"

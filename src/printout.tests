@@ -4,7 +4,19 @@
 pub type Pages { pub readonly rows: List<Text> }
 
 pub fn Pages.new(booklet: Str) -> Pages {
-  Pages { rows: booklet.lines().filter(row => row != "").map(row => "{row.trim()}") }
+  var rows = List<Text>()
+  for block in booklet.split_text("\n\n") {
+    for at, line in block.lines() {
+      begins_turn = line.size - line.trim_start().size == 4
+      if at == 0 or begins_turn {
+        rows.push(line.trim())
+      } else {
+        rows[rows.size - 1] += " {line.trim()}"
+      }
+    }
+  }
+
+  Pages { rows }
 }
 
 pub fn Pages.top_of(self, number: Str) -> Size {

@@ -1,24 +1,26 @@
-// Makes up stories for the model's reader, and writes them in the notation.
+// Makes up stories for the model's reader.
 import random { Rng }
+import ./drafts { Draft }
 import ./model { Gate, Kind, Line, Term, fact_count }
 
-pub data Draft { lines: List<Line>, source: Text }
+const authors: List<Text> = ["ann", "bo", "cy lee"]
 
-type Inventor { rng: Rng, chapters: Int, lines: List<Line> = [] }
+type Inventor { rng: Rng, chapters: Int, vocabulary: Int, lines: List<Line> = [] }
 
-// There are only a few words and facts, so that versions often agree.
+// Most have only a few words, so that versions often agree. The rest have so many that a wrong
+// paragraph or choice can't pass for the right one.
 pub fn random_story(seed: Int) -> Draft {
   var rng = random.new(seed)
   chapters = 1 + rng.below(4)
-  var inventor = Inventor { rng, chapters }
+  var inventor = Inventor { rng, chapters, vocabulary: if seed % 3 == 0 { 1000 } else { 2 } }
   inventor.lines.push(Line { kind: :top })
   if inventor.rng.chance(0.5) { inventor.add_thread() }
   for number in 0..chapters {
-    inventor.lines.push(Line { kind: :chapter(number) })
+    inventor.add(0, Gate {}, :chapter(number))
     inventor.add_thread()
   }
 
-  Draft { lines: inventor.lines, source: source(inventor.lines) }
+  drafts.write(inventor.lines, edit inventor.rng)
 }
 
 fn Inventor.add_thread(edit self) {
@@ -27,7 +29,14 @@ fn Inventor.add_thread(edit self) {
 }
 
 fn Inventor.add(edit self, depth: Int, gate: Gate, kind: Kind) {
-  @lines.push(Line { depth, gate, kind })
+  signed: Text? = if @rng.chance(0.15) { authors[@rng.below(authors.size)] } else { none }
+  @lines.push(Line { depth, signed, gate, kind })
+}
+
+// Some are long enough to be wrapped in the booklet.
+fn Inventor.words(edit self, letter: Str) -> Text {
+  count = if @rng.chance(0.7) { 1 } else { 2 + @rng.below(30) }
+  List.filled_by(count, _ => "{letter}{@rng.below(@vocabulary)}").join(" ")
 }
 
 fn Inventor.add_block(edit self, depth: Int) {
@@ -46,7 +55,7 @@ fn Inventor.add_choices(edit self, depth: Int) {
   for _ in 0..1 + @rng.below(3) {
     gate = if @rng.chance(0.2) { Gate { alternatives: @condition() } } else { Gate {} }
     chapter: Int? = if @rng.chance(0.15) { @target() } else { none }
-    @add(depth, gate, :choice("c{@rng.below(2)}", chapter))
+    @add(depth, gate, :choice(@words("c"), chapter))
     if chapter is not none { continue }
     if @rng.chance(0.3) { @add(depth + 1, Gate {}, :set(@term(0.9))) }
     @add_block(depth + 1)
@@ -68,7 +77,7 @@ fn Inventor.add_action(edit self, depth: Int, gate: Gate) {
   kind: Kind = match @rng.below(12) {
     0 => @way_out()
     1..=5 if depth > 0 or @rng.chance(0.1) => :set(@term(0.7))
-    else => :say("w{@rng.below(3)}")
+    else => :say(@words("w"))
   }
 
   @add(depth, gate, kind)
@@ -95,38 +104,4 @@ fn Inventor.condition(edit self) -> List<List<Term>> {
 
 fn Inventor.term(edit self, chance_set: F64) -> Term {
   Term { fact: @rng.below(fact_count), is_set: @rng.chance(chance_set) }
-}
-
-// A blank line follows each, so that no two paragraphs run together.
-pub fn Draft.place(self, at: Size) -> Text { "main.story:{2 * at + 1}" }
-
-fn source(lines: [Line]) -> Text {
-  lines.map(line => "  ".repeat(line.depth) + written(line)).join("\n\n")
-}
-
-fn written(line: Line) -> Text {
-  gate = bracket(line.gate)
-  match line.kind {
-    :say(word) => "{gate}{word}"
-    :choice(word, none) => "* {gate}{word}"
-    :choice(word, some(number)) => "* {gate}{word} -> {number}"
-    :set(term) => "{gate}{if term.is_set { "@set" } else { "@unset" }} f{term.fact}"
-    :jump(number) => "{gate}-> {number}"
-    :end => "{gate}@end"
-    :rejoin => "@rejoin"
-    :chapter(number) => "# {number}"
-    :top => ""
-  }
-}
-
-fn bracket(gate: Gate) -> Text {
-  if gate.alternatives.is_empty() {
-    return if gate.is_else { "[else] " } else { "" }
-  }
-
-  alternatives = gate.alternatives.map(terms => {
-    terms.map(term => "{if term.is_set { "" } else { "not " }}f{term.fact}").join(" and ")
-  })
-
-  "[{if gate.is_else { "else " } else { "" }}if {alternatives.join(" or ")}] "
 }
