@@ -1,7 +1,10 @@
 import system { FakeDisk }
+import ./booklet
 import ./place { Mistake }
+import ./random_stories { random_story }
 import ./samples { sketches }
-import ./story
+import ./story { Story }
+import ./versions
 
 with Fs, Disk, FileInfo, FileControl = FakeDisk.new()
 
@@ -75,4 +78,21 @@ test "includes that double at each level stop at the limit" {
   }
 
   expect complaint().ends_with("files are included again more often than --limit 100 allows")
+}
+
+fn load_random_story(seed: Int) -> Story {
+  io.make_folders("book/bo")
+  for name, source in random_story(seed).sources { write([("book/{name}", source)]) }
+  story.assemble(load("book/main.story", "book"), 10_000)
+}
+
+test "many of the random stories have versions to keep apart, and versions to combine" {
+  var split = 0, combined = 0
+  for seed in 0..100 {
+    found = versions.explore(load_random_story(seed), 10_000)
+    if Set.of(found.starts.map(start => start.step)).size < found.starts.size { split += 1 }
+    if booklet.bind(found.passages).passages.size < found.passages.size { combined += 1 }
+  }
+
+  expect split >= 20 and combined >= 20
 }

@@ -1,9 +1,9 @@
 // These tests run the real main on a simulated machine.
 import server/scenarios { CommandResult, run_command, start_command, write_file }
+import ./drafts { Draft }
 import ./playthrough
 import ./printout { Pages }
 import ./random_stories { random_story }
-import ./samples { versions_of }
 
 fn with_story(source: Str, scene: fn()) {
   scenarios.run(main, autostart: false, files: [("main.story", source)], scene)
@@ -134,9 +134,16 @@ test "the example, by three writers in three files, passes its check" with scena
   })
 }
 
+fn write_random_story(seed: Int) -> ignorable Draft {
+  invented = random_story(seed)
+  for name, source in invented.sources { write_file(name, source) }
+  invented
+}
+
 test "the booklet and the report agree with a reader who keeps a score sheet" with scenarios {
-  invented = random_story(each(0..600))
-  with_story(invented.source, () => {
+  seed = each(0..2000)
+  with_story("", () => {
+    invented = write_random_story(seed)
     result = run_command("main.story")
     expect result.exit_code == 0
     scenes = playthrough.play_every_route(invented, Pages(result.stdout))
@@ -145,23 +152,12 @@ test "the booklet and the report agree with a reader who keeps a score sheet" wi
   })
 }
 
-test "many of the random stories have versions to keep apart, and versions to combine" {
-  var split = 0, combined = 0
-  for seed in 0..100 {
-    found = versions_of(random_story(seed).source)
-    if Set.of(found.starts.map(start => start.step)).size < found.starts.size { split += 1 }
-    if booklet.bind(found.passages).passages.size < found.passages.size { combined += 1 }
-  }
-
-  expect split >= 20 and combined >= 20
-}
-
 test "the random stories have every kind of loose end, and routes that are cut short"
     with scenarios {
   with_story("", () => {
     var reports = ""
     for seed in 0..200 {
-      write_file("main.story", random_story(seed).source)
+      write_random_story(seed)
       reports += run_command("main.story --check").stdout
     }
 
@@ -177,5 +173,22 @@ test "the random stories have every kind of loose end, and routes that are cut s
     ] {
       expect reports.contains(words)
     }
+  })
+}
+
+test "readers of the random stories go into every kind of include" with scenarios {
+  with_story("", () => {
+    var conditional = 0, in_a_choice = 0, nested = 0, repeated = 0
+    for seed in 0..200 {
+      invented = write_random_story(seed)
+      scenes = playthrough.play_every_route(invented, Pages(run_command("main.story").stdout))
+      entered = Set.of(scenes.flat_map(scene => scene.includes)).map(at => invented.lines[at])
+      if entered.any(line => not line.gate.alternatives.is_empty()) { conditional += 1 }
+      if entered.any(line => line.depth > 0) { in_a_choice += 1 }
+      if scenes.any(scene => scene.includes.size > 1) { nested += 1 }
+      if Set.of(entered.map(line => line.kind)).size < entered.size { repeated += 1 }
+    }
+
+    expect conditional >= 10 and in_a_choice >= 10 and nested >= 10 and repeated >= 10
   })
 }

@@ -1,8 +1,13 @@
 // A story as a list of lines, and a reader who follows them one by one with a full score sheet.
 // This is written from the words of README.md and NOTES.md, and calls none of the program's code.
 
-// `signed` is an @author just above the line, with the same indent.
-pub data Line { depth: Int = 0, signed: Text? = none, gate: Gate = Gate {}, kind: Kind }
+pub data Line {
+  depth: Int = 0,
+  gate: Gate = Gate {},
+  kind: Kind,
+  signed: Text? = none,       // An @author just above the line, with the same indent.
+  chapters_of: Size? = none,  // An @include there, of a file that has nothing but chapters.
+}
 
 // With no alternatives, this is a plain line or a plain [else].
 pub data Gate { is_else: Bool = false, alternatives: List<List<Term>> = [] }
@@ -16,12 +21,17 @@ pub type Kind =
   | end
   | rejoin
   | chapter(Int)
-  | top  // The top of the file, which isn't written.
+  | include(file: Size)
+  | top(file: Size)  // A file begins here. The main file is first, and the rest are as they're met.
 
 pub const fact_count = 3
 
-// `last` is the line that the reader has just read.
-pub data Reader { last: Size, sheet: [Bool; fact_count] = [false; fact_count] }
+// `last` is the line that the reader has just read, and `includes` has those to go back to.
+pub data Reader {
+  last: Size,
+  includes: List<Size> = [],
+  sheet: [Bool; fact_count] = [false; fact_count],
+}
 
 // What a reader comes to next. The numbers are positions of lines.
 pub type Event =
@@ -45,13 +55,14 @@ pub fn Reader.read_on(edit self, lines: [Line]) -> Event {
   loop {
     from = @last
     if lines[from].kind is :choice(_, some(number)) {
-      @last = heading(lines, number) else return no_chapter(from, number)
+      if not @turn_to(lines, number) { return no_chapter(from, number) }
       continue
     }
 
     depth = lines[from].depth + if lines[from].kind is :choice(_, _) { 1 } else { 0 }
-    if not (lines.get(from + 1) is some(next) and next.depth == depth) {
-      @last = rejoin_below(lines, from, depth) else return ran_out(lines, from)
+    if is_break(lines, from + 1) or lines[from + 1].depth != depth {
+      next = if depth == 0 { @includes.pop() } else { @rejoin_below(lines, depth) }
+      @last = next else return ran_out(lines, from)
       continue
     }
 
@@ -67,11 +78,15 @@ pub fn Reader.read_on(edit self, lines: [Line]) -> Event {
       :jump(number) => {
         if jumps.find(self) is some(first) { return :circle(jumps[first..].map(each => each.last)) }
         jumps.push(self)
-        @last = heading(lines, number) else return no_chapter(@last, number)
+        if not @turn_to(lines, number) { return no_chapter(@last, number) }
       }
       :end => return :the_end
-      :chapter(_) | :top => return ran_out(lines, from)
-      :choice(_, _) | :rejoin => panic("a reader stops at the first choice")
+      :include(file) => {
+        @includes.push(@last)
+        @last = lines.find_where(line => line.kind == :top(file)) else panic("a file is missing")
+      }
+      :rejoin => {}  // The choices above are in a file that this reader's conditions left out.
+      :chapter(_) | :top(_) | :choice(_, _) => panic("a reader stops before these")
     }
   }
 }
@@ -84,8 +99,14 @@ fn no_chapter(at: Size, number: Int) -> Event {
   :loose_end(at, "there's no chapter called \"part {number}\"")
 }
 
-fn heading(lines: [Line], number: Int) -> Size? {
-  lines.find_where(line => line.kind == :chapter(number))
+fn Reader.turn_to(edit self, lines: [Line], number: Int) -> Bool {
+  @last = lines.find_where(line => line.kind == :chapter(number)) else return false
+  @includes.clear()
+  true
+}
+
+fn is_break(lines: [Line], at: Int) -> Bool {
+  at == lines.size or lines[at].kind is :chapter(_) | :top(_)
 }
 
 fn is_else(lines: [Line], at: Int) -> Bool { lines.get(at) is some(line) and line.gate.is_else }
@@ -106,17 +127,24 @@ fn Reader.open_choices(self, lines: [Line]) -> Event {
   :choices(@last, open)
 }
 
-// Passes over the choices that weren't taken, and nothing else.
-fn rejoin_below(lines: [Line], last: Size, depth: Int) -> Size? {
-  var level = depth - 1
-  for at in last + 1..lines.size {
-    if lines[at].depth > level { continue }
-    level = lines[at].depth
-    if lines[at].kind is :rejoin { return at }
-    if lines[at].kind is not :choice(_, _) { return none }
+// Passes over the choices that weren't taken and the end of an included opening, and nothing else.
+fn Reader.rejoin_below(edit self, lines: [Line], depth: Int) -> Size? {
+  var level = depth - 1, at = @last
+  loop {
+    at += 1
+    if is_break(lines, at) {
+      at = try @includes.pop()
+      while is_else(lines, at + 1) { at += 1 }
+      level = lines[at].depth
+      if not is_break(lines, at + 1) and lines[at + 1].depth == level {
+        return if lines[at + 1].kind is :rejoin { at + 1 } else { none }
+      }
+    } else if lines[at].depth <= level {
+      level = lines[at].depth
+      if lines[at].kind is :rejoin { return at }
+      if lines[at].kind is not :choice(_, _) { return none }
+    }
   }
-
-  none
 }
 
 // Looks up the page for a signature, passing over the choices that have ended.
@@ -126,6 +154,7 @@ pub fn author_of(lines: [Line], at: Size) -> Text {
     if line.depth > level { continue }
     level = line.depth
     if line.signed is some(name) { return name }
+    if line.kind is :top(_) { break }
   }
 
   "(unsigned)"

@@ -5,9 +5,9 @@ import ./drafts { Draft }
 import ./model { Event, Reader, Term, author_of, fact_count, first_reader }
 import ./printout { Finding, Pages }
 
-// One thing that a reader meets. `onward` has the scenes that can come next, each with the words
-// of the choice that leads there, if it takes one.
-pub data Scene { event: Event, onward: List<(Text?, Size)> }
+// One thing that a reader meets, inside these includes. `onward` has the scenes that can come next,
+// each with the words of the choice that leads there, if it takes one.
+pub data Scene { event: Event, includes: List<Size>, onward: List<(Text?, Size)> }
 
 // Expects the booklet to say just what the story does. Returns every scene, the first one first.
 pub fn play_every_route(draft: Draft, pages: Pages) -> List<Scene> {
@@ -40,7 +40,7 @@ pub fn play_every_route(draft: Draft, pages: Pages) -> List<Scene> {
       :loose_end(_, _) | :circle(_) => expect pages.rows[row] == "(This thread is unfinished.)"
     }
 
-    scenes.push(Scene { event, onward })
+    scenes.push(Scene { event, includes: reader.includes, onward })
   }
 
   scenes
@@ -76,7 +76,7 @@ pub fn expect_writing(draft: Draft, scenes: [Scene], report: Str) {
   expect printout.section(report, "Words by").map(row => row.lower_ascii()) == totals
 
   var lost = List<Text>()
-  for run in all.chunks_by(each => (each.author, each.is_shown)) {
+  for run in all.chunks_by(each => (draft.spans[each.at].file, each.author, each.is_shown)) {
     if run[0].is_shown { continue }
     last = draft.spans[run[run.size - 1].at].last
     range = if last == draft.spans[run[0].at].first { "" } else { "-{last}" }
