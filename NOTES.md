@@ -23,6 +23,7 @@
 - The words of choices count. Titles, chapter names, conditions and comments don't.
 - An included file doesn't inherit an author. Writing with none is listed as "(unsigned)".
 - A file may be included many times, by any name, and its words and chapters count once. It can't include itself, even through others. Repeated includes may not outnumber `--limit`.
+- A file that's hard-linked into two folders is refused if one of its includes names a different file in each.
 - If the main file has no chapters and nothing happens in it, the story begins at the first included chapter.
 - A loose end is listed once, with up to the last eight choices of one reader who meets it. A thread in unreachable writing isn't a loose end.
 - Story files are UTF-8, with no control characters but tabs and line ends. Lines of one choice have to be indented by the same spaces or tabs.

@@ -9,6 +9,7 @@ type Loader {
   manuscript: Manuscript = Manuscript {},
   known: Map<(Int, Int), Size> = Map(),  // By device and inode, as one file may have many names.
   unfinished: Set<Size> = Set(),
+  followed: Set<(Size, Text)> = Set(),  // Each file, with the subfolders that it was met in.
 }
 
 pub fn load(main: Path, folder: Path) -> Manuscript {
@@ -20,6 +21,24 @@ pub fn load(main: Path, folder: Path) -> Manuscript {
 // Returns the file's position in the manuscript. `subfolder` leads from the main file's folder to
 // this file's, and is empty or ends with a slash.
 fn Loader.load(edit self, path: Path, subfolder: Str) -> Size {
+  position = @position_of(path)
+
+  // A hard link puts one file in two folders, and its includes are relative to each.
+  if @unfinished.has(position) or not @followed.add((position, subfolder)) { return position }
+
+  @unfinished.add(position)
+  for (place, name) in copy @manuscript.files[position].includes {
+    @include(place, subfolder, name) catch io.Error(cause) {
+      fail place.mistake("can't include {name}: {cause.reason}")
+    }
+  }
+
+  @unfinished.swap_remove(position)
+  position
+}
+
+// Reads the file, unless it has been read already.
+fn Loader.position_of(edit self, path: Path) -> Size {
   stat = io.stat(path) else fail io.error(path, :missing)
   if stat.kind is :folder { fail io.error(path, :is_folder) }
   if stat.kind is not :file { fail io.error(path, :not_file) }
@@ -29,15 +48,6 @@ fn Loader.load(edit self, path: Path, subfolder: Str) -> Size {
   position = @manuscript.files.size
   @known[(stat.device, stat.inode)] = position
   @manuscript.files.push(file)
-
-  @unfinished.add(position)
-  for (place, name) in file.includes {
-    @include(place, subfolder, name) catch io.Error(cause) {
-      fail place.mistake("can't include {name}: {cause.reason}")
-    }
-  }
-
-  @unfinished.swap_remove(position)
   position
 }
 
@@ -56,7 +66,9 @@ fn Loader.include(edit self, place: Place, subfolder: Str, name: Str) {
 
   position = @load(path, @subfolder_of(path))
   if @unfinished.has(position) { fail place.mistake("{name} would include itself") }
-  @manuscript.included[place] = position
+  if @manuscript.included.get_or_insert(place, position) != position {
+    fail place.mistake("this file is in two folders, where {name} names different files")
+  }
 }
 
 fn Loader.subfolder_of(self, path: Path) -> Text {

@@ -96,3 +96,20 @@ test "many of the random stories have versions to keep apart, and versions to co
 
   expect split >= 20 and combined >= 20
 }
+
+test "a file that's linked into two folders can't include a different file from each" {
+  write([
+    ("book/main", "@include ann/both\n@include both\n@end"),
+    ("book/ann/both", "@include verse"),
+    ("book/ann/verse", "Ann's"),
+    ("book/verse", "everyone's"),
+  ])
+  file_details.make_hard_link("book/ann/both", "book/both")
+  expect complaint()
+    == "book/ann/both:1: this file is in two folders, where verse names different files"
+
+  io.remove("book/verse")
+  file_details.make_hard_link("book/ann/verse", "book/verse")
+  expect bound() == ["Ann's Ann's (the_end)"]
+  expect load("book/main", "book").pieces().size == 1
+}
