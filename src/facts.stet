@@ -28,7 +28,15 @@ pub data Term { fact: Text, is_set: Bool }
 
 pub fn Condition.always() -> Condition { Condition { alternatives: [[]] } }
 
+pub spec fn Condition.names(self, fact: Text) -> Bool {
+  any terms in @alternatives {
+    any term in terms { term.fact == fact }
+  }
+}
+
 pub fn Condition.facts(self) -> List<Text> {
+  claim every fact: Text { result.has(fact) == @names(fact) }
+
   @alternatives.flat_map(terms => terms.map(term => term.fact))
 }
 

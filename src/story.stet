@@ -27,8 +27,22 @@ pub data Offer { place: Place, condition: Condition, label: Text, first_step: Si
 
 pub fn Story.chapter_start(self, name: Str) -> Size? { try @chapters.get(name_key(name)) }
 
+pub spec fn Story.leads(self, from: Int, to: Int) -> Bool {
+  step = @steps.get(from) else return false
+  match step.kind {
+    :say(_) | :set(_) | :meeting => to == from + 1
+    :only_if(_, otherwise) => to == from + 1 or to == otherwise
+    :offer(offers) => any offer in offers { to == offer.first_step }
+    :go_to(target) => to == target
+    :jump(name) => @chapter_start(name) is some(start) and to == start
+    :end | :run_out => false
+  }
+}
+
 // Everywhere that a reader might go from this step, whatever the facts.
 pub fn Story.next_steps(self, step: Size) -> List<Int> {
+  claim every next: Size { result.has(next) == @leads(step, next) }
+
   match @steps[step].kind {
     :say(_) | :set(_) | :meeting => [step + 1]
     :only_if(_, otherwise) => [step + 1, otherwise]
@@ -41,15 +55,52 @@ pub fn Story.next_steps(self, step: Size) -> List<Int> {
 
 // For each fact, the steps whose conditions name it.
 pub fn Story.tests_by_fact(self) -> Map<Text, List<Size>> {
+  claim every at, step in @steps {
+    every fact: Text {
+      if step.tests(fact) { is_listed(result, fact, at) }
+    }
+  }
+
   var tests = Map<Text, List<Size>>()
   for at, step in @steps {
-    for fact in step.tested_facts() { tests.get_or_insert(fact, []).push(at) }
+    invariant every earlier in 0..at {
+      every fact: Text {
+        if @steps[earlier].tests(fact) { is_listed(tests, fact, earlier) }
+      }
+    }
+
+    spec before = tests
+    facts = step.tested_facts()
+    for done, fact in facts {
+      invariant every name in facts[..done] { is_listed(tests, name, at) }
+      invariant every earlier in 0..at {
+        every name: Text {
+          if is_listed(before, name, earlier) { is_listed(tests, name, earlier) }
+        }
+      }
+
+      tests.get_or_insert(fact, []).push(at)
+    }
   }
 
   tests
 }
 
+pub spec fn is_listed(tests: Map<Text, List<Size>>, fact: Text, step: Int) -> Bool {
+  tests.get(fact) is some(steps) and steps.has(step)
+}
+
+pub spec fn Step.tests(self, fact: Text) -> Bool {
+  match @kind {
+    :only_if(condition, _) => condition.names(fact)
+    :offer(offers) => any offer in offers { offer.condition.names(fact) }
+    else => false
+  }
+}
+
 fn Step.tested_facts(self) -> List<Text> {
+  claim every fact: Text { result.has(fact) == @tests(fact) }
+
   match @kind {
     :only_if(condition, _) => condition.facts()
     :offer(offers) => offers.flat_map(offer => offer.condition.facts())
