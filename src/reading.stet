@@ -1,7 +1,11 @@
 // Follows the story from one starting point, as far as the end of a passage.
+part proofs/reading
+
 import ./facts { Facts }
+import ./forgetting { is_a_circle, is_silent_between }
 import ./place { Place }
 import ./relevance { Relevance }
+import ./score_sheet { Moves, Player, allows, is_silent }
 import ./story { Limit, Offer, Story }
 
 // All that decides what a reader sees from here on.
@@ -14,6 +18,45 @@ pub data Way { label: Text?, start: Start }
 
 // Why a thread stops short of an ending.
 pub type Gap = ran_out | no_chapter(Text) | no_open_choice | circle
+
+// The facts are those on the sheet, as far as they're remembered at this step.
+pub spec fn agree(relevance: Relevance, step: Int, facts: Facts, sheet: SpecSet<Text>) -> Bool {
+  every fact: Text {
+    if relevance.remembers(fact, step) { facts.has(fact) == sheet.has(fact) }
+  }
+}
+
+// This version is the one for a player who has just turned here.
+pub spec fn Start.suits(self, relevance: Relevance, player: Player) -> Bool {
+  @step == player.step
+    and agree(relevance, @step, @facts, player.sheet)
+    and player.paragraphs.size == 0
+    and player.places.size == 0
+}
+
+// The player has read just this text, and has come to just this close.
+pub spec fn Reading.matches(self, story: Story, relevance: Relevance, player: Player) -> Bool {
+  @paragraphs == player.paragraphs
+    and @shown == player.places + player.open_choices(story).map(offer => offer.place)
+    and @close.matches(story, relevance, player)
+}
+
+pub spec fn Close.matches(self, story: Story, relevance: Relevance, player: Player) -> Bool {
+  here = story.steps.get(player.step) else return false
+  exits = player.exits(story)
+  match self {
+    :onward(ways) => 0 < ways.size and ways.size == exits.size and every at, way in ways {
+      way.label == exits[at].label
+        and way.start.step == exits[at].step
+        and agree(relevance, way.start.step, way.start.facts, player.sheet)
+    }
+    :the_end => here.kind is :end
+    :gap(:ran_out) => here.kind is :run_out
+    :gap(:no_chapter(name)) => here.kind == :jump(name) and story.chapter_start(name) is none
+    :gap(:no_open_choice) => here.kind is :offer(_) and exits.size == 0
+    :gap(:circle) => player.goes_round_for_ever(story)
+  }
+}
 
 // The place that had the most combinations, and the facts in which they differed.
 pub data OverLimit { place: Place, facts: List<Text> }
@@ -41,12 +84,61 @@ type Reader {
 }
 
 pub fn read_passage(story: Story, relevance: Relevance, start: Start, limit: Limit) -> Reading {
-  var reader = Reader { relevance, step: start.step, facts: start.facts }
-  loop {
-    if reader.advance(story) is some(close) {
-      closes_at = story.steps[reader.step].place
-      return Reading { paragraphs: reader.paragraphs, shown: reader.shown, close, closes_at }
+  proved require relevance.covers(story)
+
+  // Whatever was forgotten on the way here, the passage is what a full score sheet would give.
+  claim every player: Player {
+    if succeeds and start.suits(relevance, player) {
+      any moves: Moves {
+        result.matches(story, relevance, player.after(story, moves.count))
+      }
     }
+  }
+
+  var reader = Reader { relevance, step: start.step, facts: start.facts }
+  spec var count = 0
+  spec var times: List<Int> = []  // The count at each of the reader's jumps.
+  loop {
+    invariant identical(reader.relevance, relevance)
+      and count >= 0
+      and times.size == reader.jumps.size
+    invariant every player: Player {
+      if start.suits(relevance, player) { reader.follows(player.after(story, count)) }
+    }
+
+    invariant every player: Player {
+      if start.suits(relevance, player) {
+        every nth, jump in reader.jumps.keys() {
+          jump.was_met(story, relevance, player, times[nth], count)
+        }
+      }
+    }
+
+    spec before = reader
+    if reader.advance(story) is some(close) {
+      prove every player: Player {
+        if start.suits(relevance, player) and close == :gap(:circle) {
+          player.after(story, count).goes_round_for_ever(story)
+        }
+      } by {
+        if before.jumps.keys().find(before.start_at(before.step)) is some(nth) {
+          is_a_circle(story, relevance, player, times[nth], count)
+        }
+      }
+
+      closes_at = story.steps[reader.step].place
+      reading = Reading { paragraphs: reader.paragraphs, shown: reader.shown, close, closes_at }
+      prove every player: Player {
+        if start.suits(relevance, player) {
+          reading.matches(story, relevance, player.after(story, Moves { count }.count))
+        }
+      }
+
+      return reading
+    }
+
+    spec times = (times + [count])[..reader.jumps.size]
+    spec count += 1
 
     // Jumps can go round through ever more combinations without printing a word.
     if reader.jumps.size - story.steps.size > limit { fail over_limit(story, reader.jumps.keys()) }
@@ -59,6 +151,30 @@ fn Reader.start_at(self, step: Size) -> Start {
 
 // Takes one step, or else says how the passage closes there.
 fn Reader.advance(edit self, story: Story) -> Close? {
+  proved require @relevance.covers(story)
+  claim identical(@relevance, old @relevance)
+  claim every player: Player {
+    if (old self).follows(player) and result is none { @follows(player.moved(story)) }
+  }
+
+  claim every player: Player {
+    if (old self).follows(player) and result is some(close) {
+      @paragraphs == player.paragraphs
+        and @shown == player.places + player.open_choices(story).map(offer => offer.place)
+        and (close == :gap(:circle) or close.matches(story, @relevance, player))
+    }
+  }
+
+  spec here = (old self).start_at(old @step)
+  claim if result == :gap(:circle) { is_silent(story, old @step) and (old @jumps).has(here) }
+  claim if result is none {
+    if is_silent(story, old @step) {
+      @jumps.keys() == (old @jumps).keys() or @jumps.keys() == (old @jumps).keys() + [here]
+    } else {
+      @jumps.size == 0
+    }
+  }
+
   var next = @step + 1
   match story.steps[@step].kind {
     // Text that threads share gets its own passage, so that it isn't printed again for each one.
@@ -71,7 +187,16 @@ fn Reader.advance(edit self, story: Story) -> Close? {
     :meeting => @is_past_meeting = not @paragraphs.is_empty()
     :set(term) => @facts.set(term.fact, term.is_set)
     :only_if(condition, otherwise) => if not condition.holds(@facts) { next = otherwise }
-    :offer(offers) => return @close_with(offers.filter(offer => offer.condition.holds(@facts)))
+    :offer(offers) => {
+      open = offers.filter(offer => offer.condition.holds(@facts))
+      prove every player: Player {
+        if @follows(player) { @offers(open, story, player) }
+      } by {
+        opens_alike(story, self, player, offers)
+      }
+
+      return @close_with(open)
+    }
     :go_to(step) => next = step
     :jump(name) => {
       next = story.chapter_start(name) else return :gap(:no_chapter(name))
@@ -86,6 +211,16 @@ fn Reader.advance(edit self, story: Story) -> Close? {
 }
 
 fn Reader.close_with(edit self, open: [Offer]) -> Close {
+  claim identical(self, Reader { ..old self, shown: @shown })
+  claim @shown == old @shown + open.map(offer => offer.place)
+  claim if open.is_empty() {
+    result == :gap(:no_open_choice)
+  } else {
+    result is :onward(ways) and ways.size == open.size and every at, way in ways {
+      way.label == open[at].label and way.start == @start_at(open[at].first_step)
+    }
+  }
+
   if open.is_empty() { return :gap(:no_open_choice) }
   for offer in open { @shown.push(offer.place) }
   :onward(open.map(offer => Way { label: offer.label, start: @start_at(offer.first_step) }))

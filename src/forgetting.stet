@@ -1,0 +1,112 @@
+// Proves that forgetting the facts that can't matter never changes what a reader sees.
+import ./facts { Condition }
+import ./relevance { Relevance }
+import ./score_sheet { Moves, Player, allows, is_silent }
+import ./story { Story }
+
+// They're at the same step, and their sheets differ only in facts that are forgotten there.
+pub spec fn are_alike(relevance: Relevance, a: Player, b: Player) -> Bool {
+  a.step == b.step and every fact: Text {
+    if relevance.remembers(fact, a.step) { a.sheet.has(fact) == b.sheet.has(fact) }
+  }
+}
+
+// Players who are alike take the same steps, and are offered the same choices.
+pub proof fn stay_alike(story: Story, relevance: Relevance, a: Player, b: Player, moves: Int) {
+  require relevance.covers(story), are_alike(relevance, a, b)
+  claim are_alike(relevance, a.after(story, moves), b.after(story, moves))
+
+  if moves > 0 {
+    stay_alike(story, relevance, a, b, moves - 1)
+    move_alike(story, relevance, a.after(story, moves - 1), b.after(story, moves - 1))
+  }
+}
+
+proof fn move_alike(story: Story, relevance: Relevance, a: Player, b: Player) {
+  require relevance.covers(story), are_alike(relevance, a, b)
+  claim are_alike(relevance, a.moved(story), b.moved(story))
+
+  if story.steps.get(a.step) is some(here) and here.kind is :only_if(condition, _) {
+    prove every fact: Text {
+      if condition.names(fact) { here.tests(fact) and relevance.remembers(fact, a.step) }
+    }
+
+    allow_alike(a.sheet, b.sheet, condition)
+  }
+
+  prove a.moved(story).step == b.moved(story).step
+  prove every fact: Text {
+    if relevance.remembers(fact, a.moved(story).step) {
+      a.moved(story).sheet.has(fact) == b.moved(story).sheet.has(fact)
+    }
+  } by {
+    was_remembered(story, relevance, a, fact)
+  }
+}
+
+// What's remembered after a move was remembered before it, unless that move changed it.
+pub proof fn was_remembered(story: Story, relevance: Relevance, player: Player, fact: Text) {
+  require relevance.covers(story), relevance.remembers(fact, player.moved(story).step)
+  claim relevance.remembers(fact, player.step)
+    or (story.steps.get(player.step) is some(here)
+      and here.kind is :set(term)
+      and term.fact == fact)
+
+  prove player.moved(story).step == player.step
+    or story.leads(player.step, player.moved(story).step)
+}
+
+proof fn allow_alike(a: SpecSet<Text>, b: SpecSet<Text>, condition: Condition) {
+  require every fact: Text {
+    if condition.names(fact) { a.has(fact) == b.has(fact) }
+  }
+
+  claim allows(a, condition) == allows(b, condition)
+}
+
+proof fn moves_add_up(story: Story, player: Player, first: Int, more: Int) {
+  require first >= 0, more >= 0
+  claim identical(player.after(story, first).after(story, more), player.after(story, first + more))
+
+  if more > 0 { moves_add_up(story, player, first, more - 1) }
+}
+
+pub spec fn is_silent_between(story: Story, player: Player, from: Int, to: Int) -> Bool {
+  every moves in from..to { is_silent(story, player.after(story, moves).step) }
+}
+
+// A player who comes back in silence, with nothing changed that's remembered, never gets out.
+pub proof fn is_a_circle(story: Story, relevance: Relevance, player: Player, from: Int, to: Int) {
+  require relevance.covers(story), 0 <= from < to, is_silent_between(story, player, from, to)
+  require are_alike(relevance, player.after(story, from), player.after(story, to))
+  claim player.after(story, to).goes_round_for_ever(story)
+
+  prove every more: Moves {
+    is_silent(story, player.after(story, to).after(story, more.count).step)
+  } by {
+    moves_add_up(story, player, to, max(more.count, 0))
+    stays_silent(story, relevance, player, from, to, to + max(more.count, 0))
+  }
+}
+
+proof fn stays_silent(
+  story: Story,
+  relevance: Relevance,
+  player: Player,
+  from: Int,
+  to: Int,
+  moves: Int,
+) {
+  require relevance.covers(story), 0 <= from < to, is_silent_between(story, player, from, to)
+  require are_alike(relevance, player.after(story, from), player.after(story, to)), from <= moves
+  claim is_silent(story, player.after(story, moves).step)
+  decreases moves
+
+  if moves >= to {
+    more = moves - to
+    stays_silent(story, relevance, player, from, to, from + more)
+    stay_alike(story, relevance, player.after(story, from), player.after(story, to), more)
+    moves_add_up(story, player, from, more)
+    moves_add_up(story, player, to, more)
+  }
+}
