@@ -1,6 +1,11 @@
 // Combines the versions that no reader could tell apart, and numbers the passages that are left.
+part proofs/booklet
+
+import ./fidelity { is_faithful, says_the_same, tells }
 import ./partition
 import ./passage { Passage, Turn, is_closed, turns_stay_below }
+import ./score_sheet { Moves, Player, player_at }
+import ./story { Story }
 
 pub type Booklet {
   pub readonly passages: List<Passage>,
@@ -29,6 +34,13 @@ pub fn bind(versions: [Passage]) -> Booklet {
   proved require is_closed(versions)
   claim stand_for_all(result.passages, versions, result.positions)
   claim if versions.size > 0 { result.positions[0] == 0 }
+
+  // Combining them changes nothing for any reader.
+  claim every story: Story {
+    if is_faithful(versions, story) { is_faithful(result.passages, story) }
+  } by {
+    stay_faithful(result.passages, versions, result.positions, story)
+  }
 
   // Starting with everything combined, and splitting, also combines versions that lead in circles.
   var positions = List<Size>.filled(versions.size, 0)

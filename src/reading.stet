@@ -12,7 +12,14 @@ import ./story { Limit, Offer, Story }
 pub data Start { step: Size = 0, facts: Facts = Facts() }
 
 // `shown` has the places of the paragraphs and choices.
-pub data Reading { paragraphs: List<Text>, shown: List<Place>, close: Close, closes_at: Place }
+pub data Reading {
+  paragraphs: List<Text>,
+  shown: List<Place>,
+  close: Close,
+  closes_at: Place,
+  moves: ProofOnly<Moves>,
+}
+
 pub type Close = onward(List<Way>) | the_end | gap(Gap)
 pub data Way { label: Text?, start: Start }
 
@@ -32,6 +39,14 @@ pub spec fn Start.suits(self, relevance: Relevance, player: Player) -> Bool {
     and agree(relevance, @step, @facts, player.sheet)
     and player.paragraphs.size == 0
     and player.places.size == 0
+}
+
+pub spec fn Reading.is_right_from(self, start: Start, story: Story, relevance: Relevance) -> Bool {
+  @moves.count >= 0 and every player: Player {
+    if start.suits(relevance, player) {
+      @matches(story, relevance, player.after(story, @moves.count))
+    }
+  }
 }
 
 // The player has read just this text, and has come to just this close.
@@ -87,13 +102,7 @@ pub fn read_passage(story: Story, relevance: Relevance, start: Start, limit: Lim
   proved require relevance.covers(story)
 
   // Whatever was forgotten on the way here, the passage is what a full score sheet would give.
-  claim every player: Player {
-    if succeeds and start.suits(relevance, player) {
-      any moves: Moves {
-        result.matches(story, relevance, player.after(story, moves.count))
-      }
-    }
-  }
+  claim if succeeds { result.is_right_from(start, story, relevance) }
 
   var reader = Reader { relevance, step: start.step, facts: start.facts }
   spec var count = 0
@@ -127,14 +136,13 @@ pub fn read_passage(story: Story, relevance: Relevance, start: Start, limit: Lim
       }
 
       closes_at = story.steps[reader.step].place
-      reading = Reading { paragraphs: reader.paragraphs, shown: reader.shown, close, closes_at }
-      prove every player: Player {
-        if start.suits(relevance, player) {
-          reading.matches(story, relevance, player.after(story, Moves { count }.count))
-        }
+      return Reading {
+        paragraphs: reader.paragraphs,
+        shown: reader.shown,
+        close,
+        closes_at,
+        moves: proof_only(Moves { count }),
       }
-
-      return reading
     }
 
     spec times = (times + [count])[..reader.jumps.size]

@@ -73,6 +73,24 @@ pub spec fn Player.exits(self, story: Story) -> [Exit] {
   }
 }
 
+pub spec fn Player.turned(self, story: Story, nth: Int) -> Player {
+  if @exits(story).get(nth) is some(exit) { player_at(exit.step, @sheet) } else { self }
+}
+
+pub spec fn Player.has_finished(self, story: Story) -> Bool {
+  story.steps.get(@step) is some(here) and here.kind is :end
+}
+
+pub spec fn Player.is_left_hanging(self, story: Story) -> Bool {
+  here = story.steps.get(@step) else return false
+  @goes_round_for_ever(story) or match here.kind {
+    :run_out => true
+    :jump(name) => story.chapter_start(name) is none
+    :offer(_) => @open_choices(story).size == 0
+    else => false
+  }
+}
+
 // The player goes on from this step, with nothing to read.
 pub spec fn is_silent(story: Story, step: Int) -> Bool {
   opaque

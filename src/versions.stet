@@ -1,8 +1,12 @@
 // Finds every version of every passage that a reader can reach.
+part proofs/versions
+
+import ./fidelity { is_faithful, says_the_same, tells }
 import ./passage { Passage, Turn, is_closed, turns_stay_below }
 import ./place { Place }
 import ./reading { Gap, Reading, Start, Way, over_limit, read_passage }
 import ./relevance { Relevance }
+import ./score_sheet { Moves, Player, player_at }
 import ./story { Limit, Story }
 
 pub type Versions {
@@ -33,6 +37,7 @@ pub spec fn lead_to(turns: [Turn], ways: [Way], starts: [Start]) -> Bool {
 }
 
 pub fn explore(story: Story, limit: Limit) -> Versions {
+  claim if succeeds { is_faithful(result.passages, story) }
   claim if succeeds { 1 <= result.passages.size <= limit }
   claim if succeeds { result.starts[0] == Start {} }
   claim if succeeds {
@@ -48,11 +53,15 @@ pub fn explore(story: Story, limit: Limit) -> Versions {
   // The starts that have no passage yet are the queue of a breadth-first search.
   var starts = Map<Start, ()>(), passages = List<Passage>()
   var stops = List<Stop>(), shown = Set<Place>()
+  spec var readings: List<Reading> = []
+  spec var longest = Moves { count: 0 }
   starts[Start {}] = ()
   while passages.size < starts.size {
     invariant passages.size <= starts.size and passages.size <= limit
     invariant starts.size >= 1 and starts.keys()[0] == Start {}
     invariant every passage in passages { turns_stay_below(passage, starts.size) }
+    invariant are_right(passages, readings, starts.keys(), story, relevance)
+    invariant every each in readings { each.moves.count <= longest.count }
     invariant every at, passage in passages {
       if read_passage(story, relevance, starts.keys()[at], limit) returns earlier {
         records(passage, earlier, starts.keys())
@@ -62,10 +71,27 @@ pub fn explore(story: Story, limit: Limit) -> Versions {
     if starts.size > limit { fail over_limit(story, starts.keys()) }
 
     reading = read_passage(story, relevance, starts.key_at(passages.size), limit)
+    spec readings += [reading]
+    spec longest = Moves { count: max(longest.count, reading.moves.count) }
     passages.push(linked(reading, edit starts))
     gap: Gap? = if reading.close is :gap(why) { why } else { none }
     stops.push(Stop { place: reading.closes_at, gap })
     shown.extend(reading.shown)
+  }
+
+  spec first = player_at(0, SpecSet())
+  prove every turns: Moves { tells(passages, 0, story, first, turns.count, longest.count) } by {
+    tell_the_story(
+      passages,
+      readings,
+      starts.keys(),
+      story,
+      relevance,
+      0,
+      first,
+      turns.count,
+      longest.count,
+    )
   }
 
   Versions { passages, starts: starts.keys(), stops, shown }

@@ -1,0 +1,78 @@
+// From single passages to every route through them.
+part of versions
+
+// Each passage is right for every player whom its start suits.
+spec fn are_right(
+  passages: [Passage],
+  readings: [Reading],
+  starts: [Start],
+  story: Story,
+  relevance: Relevance,
+) -> Bool {
+  readings.size == passages.size
+    and passages.size <= starts.size
+    and every at, passage in passages {
+      records(passage, readings[at], starts)
+        and readings[at].is_right_from(starts[at], story, relevance)
+    }
+}
+
+proof fn tell_the_story(
+  passages: [Passage],
+  readings: [Reading],
+  starts: [Start],
+  story: Story,
+  relevance: Relevance,
+  at: Int,
+  player: Player,
+  turns: Int,
+  longest: Int,
+) {
+  require are_right(passages, readings, starts, story, relevance), passages.size == starts.size
+  require 0 <= at < starts.size, starts[at].suits(relevance, player)
+  require every reading in readings { reading.moves.count <= longest }
+  claim tells(passages, at, story, player, turns, longest)
+  decreases max(turns, 0)
+
+  if turns <= 0 { return }
+  passage = passages[at]
+  prove readings[at].is_right_from(starts[at], story, relevance)
+  prove every moves in 0..=longest {
+    if readings[at].matches(story, relevance, player.after(story, moves)) {
+      tells(passages, at, story, player, turns, longest)
+    }
+  } by {
+    then = player.after(story, moves)
+    record_is_right(passage, readings[at], starts, story, relevance, then)
+    prove every nth, turn in passage.turns {
+      tells(passages, turn.to, story, then.turned(story, nth), turns - 1, longest)
+    } by {
+      tell_the_story(
+        passages,
+        readings,
+        starts,
+        story,
+        relevance,
+        turn.to,
+        then.turned(story, nth),
+        turns - 1,
+        longest,
+      )
+    }
+  }
+}
+
+proof fn record_is_right(
+  passage: Passage,
+  reading: Reading,
+  starts: [Start],
+  story: Story,
+  relevance: Relevance,
+  player: Player,
+) {
+  require records(passage, reading, starts), reading.matches(story, relevance, player)
+  claim says_the_same(passage, story, player)
+  claim every nth, turn in passage.turns {
+    turn.to < starts.size and starts[turn.to].suits(relevance, player.turned(story, nth))
+  }
+}
