@@ -2,6 +2,18 @@
 
 // The facts that are set. They're kept sorted, so that the order of setting them doesn't matter.
 pub type Facts { pub readonly names: List<Text> = [] }
+  claim @names.strictly_sorted((a, b) => a < b)
+
+// So one combination is never counted as two.
+pub proof fn same_facts_are_equal(one: Facts, other: Facts) {
+  require every fact: Text { one.has(fact) == other.has(fact) }
+  claim one == other
+
+  prove every name in one.names { one.has(name) and other.has(name) }
+  prove every name in other.names { other.has(name) and one.has(name) }
+
+  same_members_sorted(one.names, other.names, (a, b) => a < b)
+}
 
 pub fn Facts.new() -> Facts { Facts {} }
 

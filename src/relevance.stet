@@ -1,7 +1,10 @@
 // Works out where each fact can still matter. Forgetting it everywhere else stops the facts of
 // chapters gone by from multiplying the combinations to follow.
+part proofs/relevance
+
 import bitset { BitSet }
 import ./facts { Facts }
+import ./score_sheet { Moves }
 import ./story { Story }
 
 // For each fact, the steps from which it may be tested before it's next set or unset.
@@ -24,13 +27,32 @@ pub spec fn Relevance.covers(self, story: Story) -> Bool {
   }
 }
 
+// Some way on from this step tests the fact within this many moves, and doesn't change it first.
+pub spec fn can_matter(story: Story, fact: Text, at: Int, moves: Int) -> Bool {
+  step = story.steps.get(at) else return false
+  step.tests(fact)
+    or (moves > 0 and not step.changes(fact) and any next in 0..story.steps.size {
+      story.leads(at, next) and can_matter(story, fact, next, moves - 1)
+    })
+}
+
 pub fn Relevance.new(story: Story) -> Relevance {
   claim result.covers(story)
+
+  // Nothing else is remembered, so nothing else counts toward the limit.
+  claim every fact: Text {
+    every at: Size {
+      if result.remembers(fact, at) {
+        any moves: Moves { can_matter(story, fact, at, moves.count) }
+      }
+    }
+  }
 
   earlier = earlier_steps(story)
   tested = story.tests_by_fact()
   var steps = Map<Text, BitSet>()
   for fact, tests in tested {
+    invariant every name, found in steps { matters_at_each(found, story, name) }
     invariant every name: Text {
       if tested.has(name) and not _rest.has(name) { steps.has(name) }
     }
@@ -47,20 +69,13 @@ pub fn Relevance.new(story: Story) -> Relevance {
   Relevance { steps }
 }
 
-spec fn reverses(earlier: [List<Size>], story: Story) -> Bool {
-  earlier.size == story.steps.size and every at in 0..story.steps.size {
-    every next: Size {
-      if story.leads(at, next) { next < earlier.size and earlier[next].has(at) }
-    }
-  }
-}
-
 // For each step, those that a reader might come from.
 fn earlier_steps(story: Story) -> List<List<Size>> {
-  claim reverses(result, story)
+  claim reverses(result, story) and has_only_sources(result, story)
 
   var earlier = List.filled(story.steps.size, List<Size>())
   for step in 0..story.steps.size {
+    invariant has_only_sources(earlier, story)
     invariant earlier.size == story.steps.size and every at in 0..step {
       every next: Size {
         if story.leads(at, next) { next < earlier.size and earlier[next].has(at) }
@@ -70,6 +85,7 @@ fn earlier_steps(story: Story) -> List<List<Size>> {
     spec before = earlier
     onward = story.next_steps(step)
     for done, next in onward {
+      invariant has_only_sources(earlier, story)
       invariant earlier.size == before.size
       invariant every each in onward[..done] {
         0 <= each < earlier.size and earlier[each].has(step)
@@ -84,30 +100,30 @@ fn earlier_steps(story: Story) -> List<List<Size>> {
   earlier
 }
 
-spec fn reaches_back(found: BitSet, story: Story, fact: Text, tests: [Size]) -> Bool {
-  (every at in tests { found.has(at) }) and every at, step in story.steps {
-    every next: Size {
-      if story.leads(at, next) and found.has(next) and not step.changes(fact) { found.has(at) }
-    }
-  }
-}
-
 // The steps from which a reader might get to one of the tests, with the fact unchanged.
 fn ways_to(story: Story, earlier: [List<Size>], fact: Text, tests: [Size]) -> BitSet {
-  proved require reverses(earlier, story)
+  proved require reverses(earlier, story), has_only_sources(earlier, story)
+  proved require every at in tests { can_matter(story, fact, at, 0) }
+  claim matters_at_each(result, story, fact)
   claim reaches_back(result, story, fact, tests)
 
   var found = BitSet.of(tests), queue = copy tests, done: Size = 0
   while done < queue.size {
+    invariant every at in queue { can_matter(story, fact, at, done) }
     invariant done <= queue.size and tests.is_prefix_of(queue)
     invariant every at: Size { found.has(at) == queue.has(at) }
     invariant every nth in 0..done {
       queue[nth] < earlier.size and has_each(found, earlier[queue[nth]], story, fact)
     }
 
+    prove every at in queue { can_matter(story, fact, at, done + 1) } by {
+      matters_later(story, fact, at, done)
+    }
+
     spec before = queue
     sources = earlier[queue[done]]
     for count, at in sources {
+      invariant every each in queue { can_matter(story, fact, each, done + 1) }
       invariant before.is_prefix_of(queue)
       invariant every each: Size { found.has(each) == queue.has(each) }
       invariant every nth in 0..done { has_each(found, earlier[before[nth]], story, fact) }
@@ -119,13 +135,8 @@ fn ways_to(story: Story, earlier: [List<Size>], fact: Text, tests: [Size]) -> Bi
     done += 1
   }
 
+  prove every at in queue { can_matter(story, fact, at, Moves { count: done }.count) }
   found
-}
-
-spec fn has_each(found: BitSet, sources: [Size], story: Story, fact: Text) -> Bool {
-  every at in sources {
-    at < story.steps.size and (story.steps[at].changes(fact) or found.has(at))
-  }
 }
 
 pub fn Relevance.facts_at(self, step: Size, facts: Facts) -> Facts {

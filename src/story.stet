@@ -61,8 +61,11 @@ pub fn Story.tests_by_fact(self) -> Map<Text, List<Size>> {
     }
   }
 
+  claim @has_each_test(result)
+
   var tests = Map<Text, List<Size>>()
   for at, step in @steps {
+    invariant @has_each_test(tests)
     invariant every earlier in 0..at {
       every fact: Text {
         if @steps[earlier].tests(fact) { is_listed(tests, fact, earlier) }
@@ -72,6 +75,7 @@ pub fn Story.tests_by_fact(self) -> Map<Text, List<Size>> {
     spec before = tests
     facts = step.tested_facts()
     for done, fact in facts {
+      invariant @has_each_test(tests)
       invariant every name in facts[..done] { is_listed(tests, name, at) }
       invariant every earlier in 0..at {
         every name: Text {
@@ -88,6 +92,12 @@ pub fn Story.tests_by_fact(self) -> Map<Text, List<Size>> {
 
 pub spec fn is_listed(tests: Map<Text, List<Size>>, fact: Text, step: Int) -> Bool {
   tests.get(fact) is some(steps) and steps.has(step)
+}
+
+pub spec fn Story.has_each_test(self, tests: Map<Text, List<Size>>) -> Bool {
+  every fact, steps in tests {
+    every at in steps { at < @steps.size and @steps[at].tests(fact) }
+  }
 }
 
 pub spec fn Step.tests(self, fact: Text) -> Bool {
