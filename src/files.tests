@@ -2,6 +2,7 @@ import system { FakeDisk }
 import ./booklet
 import ./place { Mistake }
 import ./random_stories { random_story }
+import ./reading { OverLimit }
 import ./samples { sketches }
 import ./story { Story }
 import ./versions
@@ -112,4 +113,20 @@ test "a file that's linked into two folders can't include a different file from 
   file_details.make_hard_link("book/ann/verse", "book/verse")
   expect bound() == ["Ann's Ann's (the_end)"]
   expect load("book/main", "book").pieces().size == 1
+}
+
+test "a random story is bound at just its number of combinations, and refused below that" {
+  whole = load_random_story(each(0..200))
+  passages = versions.explore(whole, 10_000).passages
+  expect versions.explore(whole, passages.size).passages == passages
+  if passages.size > 1 {
+    expect versions.explore(whole, passages.size - 1) fails OverLimit { .. }
+  }
+}
+
+test "files may be included again as often as the limit, but no more" {
+  write([("book/main", "@include song\n".repeat(101)), ("book/song", "la")])
+  expect complaint() == "accepted"
+  write([("book/main", "@include song\n".repeat(102))])
+  expect complaint() == "book/main:102: files are included again more often than --limit 100 allows"
 }

@@ -1,8 +1,10 @@
 // Follows the story from one starting point, as far as the end of a passage.
 part proofs/reading
 
-import ./facts { Facts }
-import ./forgetting { is_a_circle, is_silent_between }
+import ./facts { Facts, same_facts_are_equal }
+import ./forgetting {
+  Points, are_alike, are_different_jumps, is_a_circle, is_jump, is_silent_between, wanders,
+}
 import ./place { Place }
 import ./relevance { Relevance }
 import ./score_sheet { Moves, Player, allows, is_silent }
@@ -39,6 +41,12 @@ pub spec fn Start.suits(self, relevance: Relevance, player: Player) -> Bool {
     and agree(relevance, @step, @facts, player.sheet)
     and player.paragraphs.size == 0
     and player.places.size == 0
+}
+
+pub spec fn Start.has_no_spare_fact(self, relevance: Relevance) -> Bool {
+  every fact: Text {
+    if @facts.has(fact) { relevance.remembers(fact, @step) }
+  }
 }
 
 pub spec fn Reading.is_right_from(self, start: Start, story: Story, relevance: Relevance) -> Bool {
@@ -103,6 +111,16 @@ pub fn read_passage(story: Story, relevance: Relevance, start: Start, limit: Lim
 
   // Whatever was forgotten on the way here, the passage is what a full score sheet would give.
   claim if succeeds { result.is_right_from(start, story, relevance) }
+  claim if succeeds and result.close is :onward(ways) {
+    every way in ways { way.start.has_no_spare_fact(relevance) }
+  }
+
+  // It gives up only on a run of silent jumps that's longer than the limit.
+  claim every player: Player {
+    if fails and start.suits(relevance, player) {
+      wanders(story, relevance, player, limit + story.steps.size)
+    }
+  }
 
   var reader = Reader { relevance, step: start.step, facts: start.facts }
   spec var count = 0
@@ -121,6 +139,10 @@ pub fn read_passage(story: Story, relevance: Relevance, start: Start, limit: Lim
           jump.was_met(story, relevance, player, times[nth], count)
         }
       }
+    }
+
+    invariant every jump in reader.jumps.keys() {
+      is_jump(story, jump.step) and jump.has_no_spare_fact(relevance)
     }
 
     spec before = reader
@@ -149,7 +171,20 @@ pub fn read_passage(story: Story, relevance: Relevance, start: Start, limit: Lim
     spec count += 1
 
     // Jumps can go round through ever more combinations without printing a word.
-    if reader.jumps.size - story.steps.size > limit { fail over_limit(story, reader.jumps.keys()) }
+    if reader.jumps.size - story.steps.size > limit {
+      prove every player: Player {
+        if start.suits(relevance, player) {
+          wanders(story, relevance, player, limit + story.steps.size)
+        }
+      } by {
+        jumps_differ(story, relevance, player, reader.jumps.keys(), Points {
+          counts: times,
+          before: count,
+        })
+      }
+
+      fail over_limit(story, reader.jumps.keys())
+    }
   }
 }
 
@@ -177,7 +212,8 @@ fn Reader.advance(edit self, story: Story) -> Close? {
   claim if result == :gap(:circle) { is_silent(story, old @step) and (old @jumps).has(here) }
   claim if result is none {
     if is_silent(story, old @step) {
-      @jumps.keys() == (old @jumps).keys() or @jumps.keys() == (old @jumps).keys() + [here]
+      @jumps.keys() == (old @jumps).keys()
+        or (is_jump(story, old @step) and @jumps.keys() == (old @jumps).keys() + [here])
     } else {
       @jumps.size == 0
     }

@@ -36,6 +36,21 @@ pub spec fn lead_to(turns: [Turn], ways: [Way], starts: [Start]) -> Bool {
   }
 }
 
+// These combinations include the beginning, and all that any of them leads to.
+pub spec fn are_enough(
+  combinations: [Start],
+  story: Story,
+  relevance: Relevance,
+  limit: Limit,
+) -> Bool {
+  relevance.covers(story) and combinations.has(Start {}) and every start in combinations {
+    read_passage(story, relevance, start, limit) returns reading
+      and (if reading.close is :onward(ways) {
+        every way in ways { combinations.has(way.start) }
+      })
+  }
+}
+
 pub fn explore(story: Story, limit: Limit) -> Versions {
   claim if succeeds { is_faithful(result.passages, story) }
   claim if succeeds { 1 <= result.passages.size <= limit }
@@ -45,6 +60,13 @@ pub fn explore(story: Story, limit: Limit) -> Versions {
       if read_passage(story, Relevance(story), result.starts[at], limit) returns reading {
         records(passage, reading, result.starts)
       }
+    }
+  }
+
+  // A story that's within the limit is never refused, and no combination is counted in vain.
+  claim every combinations: List<Start> {
+    if combinations.size <= limit and are_enough(combinations, story, Relevance(story), limit) {
+      succeeds and result.passages.size <= combinations.size
     }
   }
 
@@ -68,6 +90,14 @@ pub fn explore(story: Story, limit: Limit) -> Versions {
       }
     }
 
+    invariant are_needed(starts.keys(), story, relevance, limit)
+
+    prove every combinations: List<Start> {
+      if are_enough(combinations, story, relevance, limit) { starts.size <= combinations.size }
+    } by {
+      pigeonhole(starts.keys(), start => start, combinations)
+    }
+
     if starts.size > limit { fail over_limit(story, starts.keys()) }
 
     reading = read_passage(story, relevance, starts.key_at(passages.size), limit)
@@ -77,6 +107,12 @@ pub fn explore(story: Story, limit: Limit) -> Versions {
     gap: Gap? = if reading.close is :gap(why) { why } else { none }
     stops.push(Stop { place: reading.closes_at, gap })
     shown.extend(reading.shown)
+  }
+
+  prove every combinations: List<Start> {
+    if are_enough(combinations, story, relevance, limit) { starts.size <= combinations.size }
+  } by {
+    pigeonhole(starts.keys(), start => start, combinations)
   }
 
   spec first = player_at(0, SpecSet())
@@ -101,6 +137,10 @@ pub fn explore(story: Story, limit: Limit) -> Versions {
 fn linked(reading: Reading, edit starts: Map<Start, ()>) -> Passage {
   claim (old starts).keys().is_prefix_of(starts.keys())
   claim records(result, reading, starts.keys())
+  claim every start in starts.keys() {
+    (old starts).has(start)
+      or (reading.close is :onward(ways) and any way in ways { way.start == start })
+  }
 
   var passage = Passage { paragraphs: reading.paragraphs }
   match reading.close {

@@ -74,6 +74,16 @@ test "jumps that count for ever without printing stop at the limit" {
   expect versions_of("# Top\n" + digits.join("")) fails OverLimit { .. }
 }
 
+test "a run of silent jumps may be as long as the limit plus the story's steps" {
+  digits = List.filled_by(8, n => "[if f{n}] @unset f{n}\n[else] @set f{n}\n[if f{n}] -> top\n")
+  counter = story_of("# Top\n" + digits.join("") + "@end")  // It jumps 255 times.
+  expect explore(counter, 255 - counter.steps.size).passages == [Passage { ending: :the_end }]
+  expect explore(counter, 254 - counter.steps.size) fails OverLimit { .. }
+
+  chain = story_of(List.filled_by(50, n => "# {n}\n-> {n + 1}\n").join("") + "# 50\n@end")
+  expect explore(chain, 1).passages == [Passage { ending: :the_end }]
+}
+
 test "taking a jump again isn't a circle if there was something to read in between" {
   expect bound("# A\n[if x] again\n@set x\n-> a") == ["again >1"]
 }

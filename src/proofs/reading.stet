@@ -52,3 +52,34 @@ proof fn opens_alike(story: Story, reader: Reader, player: Player, offers: [Offe
   )
   prove every offer in offers { story.leads(reader.step, offer.first_step) }
 }
+
+proof fn jumps_differ(
+  story: Story,
+  relevance: Relevance,
+  player: Player,
+  jumps: [Start],
+  points: Points,
+) {
+  require jumps.size == points.counts.size, jumps.all_distinct(jump => jump)
+  require every nth, jump in jumps {
+    is_jump(story, jump.step)
+      and jump.has_no_spare_fact(relevance)
+      and jump.was_met(story, relevance, player, points.counts[nth], points.before)
+  }
+
+  claim are_different_jumps(story, relevance, player, points)
+
+  prove every nth, count in points.counts {
+    every other in 0..nth {
+      not are_alike(
+        relevance,
+        player.after(story, count),
+        player.after(story, points.counts[other]),
+      )
+    }
+  } by {
+    if are_alike(relevance, player.after(story, count), player.after(story, points.counts[other])) {
+      same_facts_are_equal(jumps[nth].facts, jumps[other].facts)
+    }
+  }
+}

@@ -76,3 +76,11 @@ proof fn record_is_right(
     turn.to < starts.size and starts[turn.to].suits(relevance, player.turned(story, nth))
   }
 }
+
+spec fn are_needed(starts: [Start], story: Story, relevance: Relevance, limit: Limit) -> Bool {
+  every combinations: List<Start> {
+    if are_enough(combinations, story, relevance, limit) {
+      every start in starts { combinations.has(start) }
+    }
+  }
+}
