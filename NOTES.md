@@ -2,7 +2,7 @@
 
 ## Open questions
 - **What should happen at the limit?** The spec follows combinations "up to a limit". Part of a booklet would have turn-to numbers that lead nowhere, so a story over the limit gets no booklet, and `--limit` raises it.
-- **Do silent jumps count toward the limit?** They do, since jumps that only change facts could run on for years inside one passage. A run of them may be as long as `--limit` plus the story's steps, of which a line makes up to three. So a story with few passages can still be refused, and a higher `--limit` binds it.
+- **Do silent jumps count toward the limit?** They do, since jumps that only change facts could run on for years inside one passage. A run of them may be as long as `--limit` plus the story's steps, of which a line makes a few. So a story with few passages can still be refused, and a higher `--limit` binds it.
 - **Should a draft with loose ends be bound?** It is, so that the circle can read it. Each unfinished thread says so in the booklet.
 - **Do unreachable words count for their author?** The report gives both figures: the words written, and those that are in the booklet.
 - **The spec gives no notation.** README.md has the one that was chosen.

@@ -2,10 +2,12 @@
 import cli
 import io
 import ./booklet
+import ./fidelity { is_faithful }
 import ./files
 import ./loose_ends
+import ./passage { is_closed }
 import ./place { Mistake }
-import ./printing
+import ./printing { prints_numbers }
 import ./reading { OverLimit }
 import ./report { Report }
 import ./story { Limit }
@@ -22,6 +24,23 @@ data Options {
 Options is cli.Cli { story as "STORY" }
 
 fn run(options: Options) -> u8 {
+  // What's printed has the numbers of passages that tell the story, and each turn leads to one.
+  claim if succeeds and not options.check {
+    io.printed() is some(text) and any booklet.bind(_) returned bound {
+      prints_numbers(text, bound.passages)
+        and is_closed(bound.passages)
+        and any story.assemble(_, _) returned whole { is_faithful(bound.passages, whole) }
+    }
+  }
+
+  // Nothing is printed until the whole story has been followed, within the limit.
+  claim before print(_) {
+    any versions.explore(_, _) returned found { found.passages.size <= options.limit }
+  }
+
+  claim before versions.explore(_, limit) { limit == options.limit }
+  claim never uses Stdout except [print]
+
   manuscript = files.load(options.story.path(), "{options.story.setting().parent_folder()}")
   whole = story.assemble(manuscript, options.limit)
   found = versions.explore(whole, options.limit)
