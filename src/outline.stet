@@ -1,4 +1,5 @@
 // One story file as a tree, in which each choice holds the lines that are indented below it.
+import ./authorship { account_for, action_on, runs_on, signature, writing_in }
 import ./facts { Condition }
 import ./notation { Action, Line }
 import ./place { Place }
@@ -33,11 +34,33 @@ pub type Kind =
 
 type Parser { lines: [Line], next: Size = 0, author: Text? = none, outline: Outline }
 
+// The parser has collected all the writing so far, and knows whose comes next at this indent.
+spec fn Parser.is_up_to_date(self, indent: Int) -> Bool {
+  @next <= @lines.size
+    and account_for(@outline.pieces, @lines, @next)
+    and not runs_on(@lines, @next)
+    and @author == signature(@lines, @next, indent)
+}
+
+// Nothing that was read since `from` changes the author of lines that are indented less than this.
+spec fn Parser.has_stayed_inside(self, from: Int, indent: Int) -> Bool {
+  every outer in 0..indent {
+    signature(@lines, @next, outer) == signature(@lines, from, outer)
+  }
+}
+
 pub fn parse(file: Str, source: Str) -> Outline {
+  // Every line of writing is collected once, and goes to its own author.
+  claim if succeeds and notation.read_lines(file, source) returns all {
+    account_for(result.pieces, all, all.size)
+  }
+
   lines = notation.read_lines(file, source)
   var parser = Parser { lines, outline: Outline { file } }
   parser.outline.opening = parser.block("")
   while lines.get(parser.next) is some(line) {
+    invariant identical(parser.lines, lines) and parser.is_up_to_date(0)
+
     // A block at the margin stops only for a chapter, or for an indent that no choice accounts for.
     if line.indent != "" { fail line.place.mistake(stray_indent) }
 
@@ -54,8 +77,17 @@ const stray_indent = "only a choice's lines are indented, all by the same spaces
 
 // Reads the lines that have this indent, along with those under their choices.
 fn Parser.block(edit self, indent: Str) -> List<Item> {
+  proved require @is_up_to_date(indent.size)
+  claim identical(@lines, old @lines)
+  claim if succeeds {
+    @is_up_to_date(indent.size) and @has_stayed_inside(old @next, indent.size)
+  }
+
   var items = List<Item>()
   while @lines.get(@next) is some(line) and line.indent == indent {
+    invariant identical(@lines, old @lines)
+    invariant @is_up_to_date(indent.size) and @has_stayed_inside(old @next, indent.size)
+
     if line.mark is :chapter(_) and indent == "" { break }
 
     @next += 1
@@ -87,9 +119,24 @@ fn Parser.block(edit self, indent: Str) -> List<Item> {
 
 // Notes an include, or runs a paragraph on over the lines of prose directly below it.
 fn Parser.completed(edit self, take action: Action, first: Line) -> Action {
+  proved require 0 < @next <= @lines.size
+    and first == @lines[@next - 1]
+    and action_on(first) == action
+  proved require Parser { ..self, next: @next - 1 }.is_up_to_date(first.indent.size)
+  claim identical(@lines, old @lines)
+  claim @is_up_to_date(first.indent.size) and @has_stayed_inside(old @next - 1, first.indent.size)
+
   if action is :include(file) { @outline.includes.push((first.place, file)) }
   if edit action is :say(text) {
     while @lines.get(@next) is some(line) and line.mark is :action(:say(more)) {
+      invariant old @next <= @next <= @lines.size
+        and @has_stayed_inside(old @next - 1, first.indent.size + 1)
+      invariant action_on(@lines[@next - 1]) is some(:say(_))
+        and @lines[@next - 1].indent == first.indent
+      invariant writing_in(@lines, @next)
+        == writing_in(@lines, old @next - 1)
+          + [authorship.Writing { place: first.place, author: @author, text: text.bytes }]
+
       if line.follows_blank or line.indent != first.indent { break }
       text += " {more}"
       @next += 1
@@ -108,6 +155,13 @@ fn Parser.add_piece(edit self, place: Place, text: Str) {
 }
 
 fn Parser.choice_body(edit self, choice: Line, chapter: Text?) -> List<Item> {
+  proved require @is_up_to_date(choice.indent.size)
+  proved require @lines.get(@next - 1) == choice and choice.mark is :choice(_, _, _)
+  claim identical(@lines, old @lines)
+  claim if succeeds {
+    @is_up_to_date(choice.indent.size) and @has_stayed_inside(old @next, choice.indent.size)
+  }
+
   if @lines.get(@next) is some(line) and is_deeper(line.indent, choice.indent) {
     // The jump would pass over these lines, and nothing would report a @set that was lost that way.
     if chapter is not none {
