@@ -11,8 +11,21 @@ type Loader {
   unfinished: Set<Size> = Set(),
   followed: Set<(Size, Text)> = Set(),  // Each file, with the subfolders that it was met in.
 }
+  // The manuscript has one outline for each file on the disk, however many names lead to it.
+  claim @known.size == @manuscript.files.size
+  claim every at, position in @known.values() { position == at }
+
+spec fn was_found_inside(folder: Path, path: Path) -> Bool {
+  any file_details.resolve_inside(top, _, link) returned inside {
+    top == folder and link is :follow and inside == path
+  }
+}
 
 pub fn load(main: Path, folder: Path) -> Manuscript {
+  // Every file but the main one was first found to be inside the folder.
+  claim before io.read_text(path, _) { path == main or was_found_inside(folder, path) }
+  claim never uses files except [io.stat, io.read_text, file_details.resolve_inside]
+
   var loader = Loader { folder }
   _ = loader.load(main, "")
   loader.manuscript
@@ -21,6 +34,9 @@ pub fn load(main: Path, folder: Path) -> Manuscript {
 // Returns the file's position in the manuscript. `subfolder` leads from the main file's folder to
 // this file's, and is empty or ends with a slash.
 fn Loader.load(edit self, path: Path, subfolder: Str) -> Size {
+  claim before io.read_text(each, _) { each == path or was_found_inside(old @folder, each) }
+  claim @folder == old @folder
+
   position = @position_of(path)
 
   // A hard link puts one file in two folders, and its includes are relative to each.
@@ -39,6 +55,15 @@ fn Loader.load(edit self, path: Path, subfolder: Str) -> Size {
 
 // Reads the file, unless it has been read already.
 fn Loader.position_of(edit self, path: Path) -> Size {
+  claim if succeeds {
+    any io.stat(asked) returned answer {
+      asked == path and answer is some(found) and @known.get((found.device, found.inode)) == result
+    }
+  }
+
+  claim (old @known).keys().is_prefix_of(@known.keys())
+  claim @known.size == if succeeds { max(old @known.size, result + 1) } else { old @known.size }
+
   stat = io.stat(path) else fail io.error(path, :missing)
   if stat.kind is :folder { fail io.error(path, :is_folder) }
   if stat.kind is not :file { fail io.error(path, :not_file) }

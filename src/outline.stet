@@ -19,7 +19,14 @@ pub data Outline {
 // A paragraph, or the words of a choice.
 pub data Piece { place: Place, last_line: Int, author: Text?, text: Text }
 
-pub fn Manuscript.pieces(self) -> List<Piece> { @files.flat_map(file => file.pieces) }
+pub fn Manuscript.pieces(self) -> List<Piece> {
+  // How often a file is included makes no difference.
+  claim every piece: Piece {
+    result.count_of(piece) == @files.sum(file => file.pieces.count_of(piece))
+  }
+
+  @files.flat_map(file => file.pieces)
+}
 
 pub data Chapter { place: Place, name: Text, body: List<Item> }
 pub data Choice { place: Place, condition: Condition, label: Text, body: List<Item> }

@@ -14,6 +14,8 @@ pub fn count_words(text: Str) -> Size {
 // A piece, measured. `author` is the same for all the spellings of a name.
 pub data Credit { place: Place, last_line: Int, author: Text?, words: Size, is_reachable: Bool }
 
+spec fn author_key(author: Text?) -> Text? { name_key(try author) }
+
 pub fn credits(pieces: [Piece], shown: Set<Place>) -> List<Credit> {
   claim result.size == pieces.size
   claim every at, piece in pieces {
@@ -21,8 +23,23 @@ pub fn credits(pieces: [Piece], shown: Set<Place>) -> List<Credit> {
       and result[at].is_reachable == shown.has(piece.place)
   }
 
+  // A piece goes to its own author, and the spellings of one name share a total.
+  claim every at, piece in pieces {
+    result[at].place == piece.place and author_key(result[at].author) == author_key(piece.author)
+  }
+
+  claim every at, piece in pieces {
+    every other in 0..at {
+      if author_key(piece.author) == author_key(pieces[other].author) {
+        result[at].author == result[other].author
+      }
+    }
+  }
+
   var spellings = Map<Text, Text>()
   for piece in pieces {
+    invariant every key, name in spellings { name_key(name) == key }
+
     if piece.author is some(name) { _ = spellings.get_or_insert(name_key(name), name) }
   }
 
