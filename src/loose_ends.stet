@@ -4,7 +4,7 @@ import ./passage { Passage }
 import ./place { Place }
 import ./reading { Gap }
 import ./story { Story }
-import ./versions { Versions }
+import ./versions { Stop, Versions }
 
 // `route` has the choices of one reader who meets it.
 pub data LooseEnd { place: Place, problem: Problem, route: List<Text> = [] }
@@ -13,14 +13,25 @@ pub type Problem = gap(Gap) | trap | never_set(fact: Text) | never_tested(fact: 
 
 // Each is listed once, however many versions have it.
 pub fn find(story: Story, versions: Versions) -> List<LooseEnd> {
+  // No thread that stops short is left out.
+  claim every stop in versions.stops {
+    if stop.gap is some(gap) {
+      any end in result { end.place == stop.place and end.problem == :gap(gap) }
+    }
+  }
+
   var first_versions = Map<(Place, Problem), Size>()
   for version, stop in versions.stops {
+    invariant has_each_gap(first_versions, versions.stops[..version])
+
     if stop.gap is some(gap) {
       _ = first_versions.get_or_insert((stop.place, :gap(gap)), version)
     }
   }
 
   for version in traps(versions.passages) {
+    invariant has_each_gap(first_versions, versions.stops)
+
     _ = first_versions.get_or_insert((versions.stops[version].place, :trap), version)
   }
 
@@ -29,7 +40,17 @@ pub fn find(story: Story, versions: Versions) -> List<LooseEnd> {
     LooseEnd { place, problem, route: route_to(version, arrivals) }
   })
 
+  prove every at, key in first_versions.keys() {
+    at < threads.size and threads[at].place == key.0 and threads[at].problem == key.1
+  }
+
   (threads + half_used_facts(story)).sorted_by(end => (end.place.file, end.place.line))
+}
+
+spec fn has_each_gap(found: Map<(Place, Problem), Size>, stops: [Stop]) -> Bool {
+  every stop in stops {
+    if stop.gap is some(gap) { found.has((stop.place, :gap(gap))) }
+  }
 }
 
 // A trap is a ring of passages that lead only to each other. Returns the first passage of each.

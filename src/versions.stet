@@ -17,6 +17,10 @@ pub type Versions {
 }
   claim @starts.size == @passages.size and @stops.size == @passages.size
   claim is_closed(@passages)
+  // Each unfinished passage has a reason for the report.
+  claim every at, passage in @passages {
+    (passage.ending == :unfinished) == (@stops[at].gap is not none)
+  }
 
 pub data Stop { place: Place, gap: Gap? }
 
