@@ -9,9 +9,7 @@ pub proof fn same_facts_are_equal(one: Facts, other: Facts) {
   require every fact: Text { one.has(fact) == other.has(fact) }
   claim one == other
 
-  prove every name in one.names { one.has(name) and other.has(name) }
-  prove every name in other.names { other.has(name) and one.has(name) }
-
+  // This is why the names are kept sorted.
   same_members_sorted(one.names, other.names, (a, b) => a < b)
 }
 

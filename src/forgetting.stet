@@ -1,5 +1,5 @@
-// Proves that forgetting the facts that can't matter never changes what a reader sees.
-import ./facts { Condition }
+// Proves that a forgotten fact never changes where a player goes. The reading module's claims carry
+// that on to what the player sees.
 import ./relevance { Relevance }
 import ./score_sheet { Moves, Player, allows, is_silent }
 import ./story { Story }
@@ -11,7 +11,7 @@ pub spec fn are_alike(relevance: Relevance, a: Player, b: Player) -> Bool {
   }
 }
 
-// Players who are alike take the same steps, and are offered the same choices.
+// Players who are alike take the same steps.
 pub proof fn stay_alike(story: Story, relevance: Relevance, a: Player, b: Player, moves: Int) {
   require relevance.covers(story), are_alike(relevance, a, b)
   claim are_alike(relevance, a.after(story, moves), b.after(story, moves))
@@ -25,43 +25,6 @@ pub proof fn stay_alike(story: Story, relevance: Relevance, a: Player, b: Player
 proof fn move_alike(story: Story, relevance: Relevance, a: Player, b: Player) {
   require relevance.covers(story), are_alike(relevance, a, b)
   claim are_alike(relevance, a.moved(story), b.moved(story))
-
-  if story.steps.get(a.step) is some(here) and here.kind is :only_if(condition, _) {
-    prove every fact: Text {
-      if condition.names(fact) { here.tests(fact) and relevance.remembers(fact, a.step) }
-    }
-
-    allow_alike(a.sheet, b.sheet, condition)
-  }
-
-  prove a.moved(story).step == b.moved(story).step
-  prove every fact: Text {
-    if relevance.remembers(fact, a.moved(story).step) {
-      a.moved(story).sheet.has(fact) == b.moved(story).sheet.has(fact)
-    }
-  } by {
-    was_remembered(story, relevance, a, fact)
-  }
-}
-
-// What's remembered after a move was remembered before it, unless that move changed it.
-pub proof fn was_remembered(story: Story, relevance: Relevance, player: Player, fact: Text) {
-  require relevance.covers(story), relevance.remembers(fact, player.moved(story).step)
-  claim relevance.remembers(fact, player.step)
-    or (story.steps.get(player.step) is some(here)
-      and here.kind is :set(term)
-      and term.fact == fact)
-
-  prove player.moved(story).step == player.step
-    or story.leads(player.step, player.moved(story).step)
-}
-
-proof fn allow_alike(a: SpecSet<Text>, b: SpecSet<Text>, condition: Condition) {
-  require every fact: Text {
-    if condition.names(fact) { a.has(fact) == b.has(fact) }
-  }
-
-  claim allows(a, condition) == allows(b, condition)
 }
 
 proof fn moves_add_up(story: Story, player: Player, first: Int, more: Int) {
@@ -139,6 +102,5 @@ proof fn stays_silent(
     stays_silent(story, relevance, player, from, to, from + more)
     stay_alike(story, relevance, player.after(story, from), player.after(story, to), more)
     moves_add_up(story, player, from, more)
-    moves_add_up(story, player, to, more)
   }
 }

@@ -40,10 +40,6 @@ pub fn find(story: Story, versions: Versions) -> List<LooseEnd> {
     LooseEnd { place, problem, route: route_to(version, arrivals) }
   })
 
-  prove every at, key in first_versions.keys() {
-    at < threads.size and threads[at].place == key.0 and threads[at].problem == key.1
-  }
-
   (threads + half_used_facts(story)).sorted_by(end => (end.place.file, end.place.line))
 }
 

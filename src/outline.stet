@@ -92,7 +92,6 @@ fn Parser.block(edit self, indent: Str) -> List<Item> {
 
   var items = List<Item>()
   while @lines.get(@next) is some(line) and line.indent == indent {
-    invariant identical(@lines, old @lines)
     invariant @is_up_to_date(indent.size) and @has_stayed_inside(old @next, indent.size)
 
     if line.mark is :chapter(_) and indent == "" { break }

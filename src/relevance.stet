@@ -52,7 +52,6 @@ pub fn Relevance.new(story: Story) -> Relevance {
   tested = story.tests_by_fact()
   var steps = Map<Text, BitSet>()
   for fact, tests in tested {
-    invariant every name, found in steps { matters_at_each(found, story, name) }
     invariant every name: Text {
       if tested.has(name) and not _rest.has(name) { steps.has(name) }
     }
@@ -82,16 +81,11 @@ fn earlier_steps(story: Story) -> List<List<Size>> {
       }
     }
 
-    spec before = earlier
     onward = story.next_steps(step)
     for done, next in onward {
-      invariant has_only_sources(earlier, story)
-      invariant earlier.size == before.size
       invariant every each in onward[..done] {
         0 <= each < earlier.size and earlier[each].has(step)
       }
-
-      invariant every at, sources in before { sources.is_prefix_of(earlier[at]) }
 
       earlier[next].push(step)
     }
@@ -120,13 +114,9 @@ fn ways_to(story: Story, earlier: [List<Size>], fact: Text, tests: [Size]) -> Bi
       matters_later(story, fact, at, done)
     }
 
-    spec before = queue
     sources = earlier[queue[done]]
     for count, at in sources {
       invariant every each in queue { can_matter(story, fact, each, done + 1) }
-      invariant before.is_prefix_of(queue)
-      invariant every each: Size { found.has(each) == queue.has(each) }
-      invariant every nth in 0..done { has_each(found, earlier[before[nth]], story, fact) }
       invariant has_each(found, sources[..count], story, fact)
 
       if not story.steps[at].changes(fact) and found.add(at) { queue.push(at) }
@@ -135,7 +125,6 @@ fn ways_to(story: Story, earlier: [List<Size>], fact: Text, tests: [Size]) -> Bi
     done += 1
   }
 
-  prove every at in queue { can_matter(story, fact, at, Moves { count: done }.count) }
   found
 }
 

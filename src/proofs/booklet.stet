@@ -13,7 +13,6 @@ proof fn stay_faithful(passages: [Passage], versions: [Passage], positions: [Siz
     }
   } by {
     prove every turns: Moves { tells(passages, 0, story, first, turns.count, longest.count) } by {
-      prove tells(versions, 0, story, first, turns.count, longest.count)
       if turns.count > 0 {
         tell_alike(passages, versions, positions, story, 0, first, turns.count, longest.count)
       }
@@ -55,7 +54,6 @@ proof fn tell_alike(
     }
   } by {
     then = player.after(story, moves)
-    prove says_the_same(printed, story, then)
     prove every nth, turn in printed.turns {
       tells(passages, turn.to, story, then.turned(story, nth), turns - 1, longest)
     } by {

@@ -36,14 +36,12 @@ proof fn tell_the_story(
 
   if turns <= 0 { return }
   passage = passages[at]
-  prove readings[at].is_right_from(starts[at], story, relevance)
   prove every moves in 0..=longest {
     if readings[at].matches(story, relevance, player.after(story, moves)) {
       tells(passages, at, story, player, turns, longest)
     }
   } by {
     then = player.after(story, moves)
-    record_is_right(passage, readings[at], starts, story, relevance, then)
     prove every nth, turn in passage.turns {
       tells(passages, turn.to, story, then.turned(story, nth), turns - 1, longest)
     } by {
@@ -59,21 +57,6 @@ proof fn tell_the_story(
         longest,
       )
     }
-  }
-}
-
-proof fn record_is_right(
-  passage: Passage,
-  reading: Reading,
-  starts: [Start],
-  story: Story,
-  relevance: Relevance,
-  player: Player,
-) {
-  require records(passage, reading, starts), reading.matches(story, relevance, player)
-  claim says_the_same(passage, story, player)
-  claim every nth, turn in passage.turns {
-    turn.to < starts.size and starts[turn.to].suits(relevance, player.turned(story, nth))
   }
 }
 
