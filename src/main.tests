@@ -119,6 +119,22 @@ test "a draft is bound, and its report has every kind of finding" with scenarios
   })
 }
 
+test "a loose end alone fails the check, and so does unreachable writing" with scenarios {
+  with_story(each("a", "a\n@end\nb"), () => {
+    expect run_command("main.story --check").exit_code == 1
+  })
+}
+
+test "the title is the main file's, and --limit covers repeated includes" with scenarios {
+  with_story("@title Night\n" + "@include song\n".repeat(3), () => {
+    write_file("song", "@title Song\nla")
+    expect Pages(run_command("main.story --limit 2").stdout).rows
+      == ["Night", "- 1 -", "la", "la", "la", "(This thread is unfinished.)"]
+    expect run_command("main.story --limit 1")
+      == refusal(1, "main.story:4: files are included again more often than --limit 1 allows")
+  })
+}
+
 const lighthouse: [u8] = embed "../example/lighthouse.story"
 const cellar: [u8] = embed "../example/chapters/cellar.story"
 const lamp: [u8] = embed "../example/chapters/lamp.story"
