@@ -5,6 +5,7 @@
 - **Do silent jumps count toward the limit?** They do, since jumps that only change facts could run on for years inside one passage. A run of them may be as long as `--limit` plus the story's steps, of which a line makes a few. So a story with few passages can still be refused, and a higher `--limit` binds it.
 - **Should a draft with loose ends be bound?** It is, so that the circle can read it. Each unfinished thread says so in the booklet.
 - **Do unreachable words count for their author?** The report gives both figures: the words written, and those that are in the booklet.
+- **Should writing that looks like the booklet's own marks be refused?** It isn't. A paragraph that says "Turn to 99." is printed as it's written, and rule 1 covers only the numbers that Binder adds.
 - **The spec gives no notation.** README.md has the one that was chosen.
 
 ## Rules that must always hold
@@ -13,7 +14,7 @@
 3. Versions are combined only when their text and onward choices agree.
 4. My words are counted once, however many versions contain them.
 5. Writing is called unreachable exactly when no reader can get to it, and every loose end that a reader can meet is reported.
-6. A story with too many combinations is refused, and never bound in part.
+6. A story with too many combinations is refused, and never bound in part. One that's within the limit isn't refused for its size.
 7. Another writer's file can't pull anything from outside the story's folder into the booklet.
 
 ## Other rules
@@ -25,7 +26,9 @@
 - An included file doesn't inherit an author. Writing with none is listed as "(unsigned)".
 - A file may be included many times, by any name, and its words and chapters count once. It can't include itself, even through others. Repeated includes may not outnumber `--limit`.
 - A file that's hard-linked into two folders is refused if one of its includes names a different file in each.
+- Choices in an included file aren't offered together with those next to its `@include`. If they end its opening, the including file can `@rejoin` them.
 - If the main file has no chapters and nothing happens in it, the story begins at the first included chapter.
 - A loose end is listed once, with up to the last eight choices of one reader who meets it. A thread in unreachable writing isn't a loose end.
+- `@unset` doesn't count as setting a fact, so a fact that's only unset isn't reported.
 - Story files are UTF-8, with no control characters but tabs and line ends. Lines of one choice have to be indented by the same spaces or tabs.
 - A choice with `->` on its own line can't have lines indented below it.
