@@ -69,8 +69,8 @@ Proved, for every run that finishes. That it finishes, and doesn't crash, is onl
 - **Versions are combined only when they agree** in their text, ending and choices, and those choices lead to the same passages. That all such versions are combined is only tested.
 - **The limit is exact.** No booklet or report is printed for a story with more combinations. Following a story refuses it only then, or when a reader takes a longer run of silent jumps than NOTES.md allows. A combination holds just the facts that some way onward tests before changing them. Where passages break, and the limit on repeated includes, are only tested.
 - **Words are counted once, for their own author.** A file is loaded once, whatever its names. Each of its lines of writing is collected once, under the `@author` that's in force there, and the spellings of a name share one total. Telling what a line says, what a word is and which names are the same is only tested, and so is passing these results on to the report's table.
-- **Every unfinished passage gives a loose end.** Its line, its kind and its "after:" choices are only tested, as are rings with no way out, half-used facts and unreachable writing.
-- **An included file is read only after it's found to be inside the story's folder.** That is checked on every include, by the standard library.
+- **Every unfinished passage gives a loose end.** Its line, its kind, its "after:" choices and printing it are only tested, as are rings with no way out, half-used facts and unreachable writing.
+- **An included file is read only after it's found to be inside the story's folder.** That is checked on every include, by the standard library. Working out that folder from the command line is only tested.
 
 The main test runs the command on 2,000 random stories, and plays every route through each printed booklet beside a separate reader with a score sheet. The stories have up to four files and three authors, long paragraphs, `and`, `or` and `[else if]`, choices that jump, text before the first chapter, and includes that are repeated, nested, conditional or inside a choice. The printed word counts, unreachable writing and loose ends have to match what that reader met, and each "after:" has to lead to its loose end.
 

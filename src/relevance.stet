@@ -30,8 +30,9 @@ pub spec fn Relevance.covers(self, story: Story) -> Bool {
 // Some way on from this step tests the fact within this many moves, and doesn't change it first.
 pub spec fn can_matter(story: Story, fact: Text, at: Int, moves: Int) -> Bool {
   step = story.steps.get(at) else return false
+  is_changed = step.kind is :set(term) and term.fact == fact
   step.tests(fact)
-    or (moves > 0 and not step.changes(fact) and any next in 0..story.steps.size {
+    or (moves > 0 and not is_changed and any next in 0..story.steps.size {
       story.leads(at, next) and can_matter(story, fact, next, moves - 1)
     })
 }
