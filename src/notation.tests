@@ -65,3 +65,8 @@ test "a condition that makes no sense is refused" {
     expect complaint(line).starts_with("expected a fact's name")
   }
 }
+
+test "a comment doesn't swallow a file that has old Mac line ends" {
+  expect complaint("// Bo's part\r@author Bo\rMy chapter.\r")
+    == "this line has a control character, U+000D"
+}
