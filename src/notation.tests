@@ -70,3 +70,14 @@ test "a comment doesn't swallow a file that has old Mac line ends" {
   expect complaint("// Bo's part\r@author Bo\rMy chapter.\r")
     == "this line has a control character, U+000D"
 }
+
+test "whatever an editor may show as a new line is read as one, or else refused" {
+  line_end = each("\r\n", "\r", "\n\r", "\u{b}", "\u{c}", "\u{85}", "\u{2028}", "\u{2029}")
+  first = each("", "// note", "Words", "* Go", "# Hall", "-> Hall", "@author Bo", "[if a] Lit")
+  source = "{first}{line_end}@set lamp"
+  if line_end == "\r\n" {
+    expect read_lines("a", source) == read_lines("a", "{first}\n@set lamp")
+  } else {
+    expect complaint(source).starts_with("this line has a control character")
+  }
+}
