@@ -28,21 +28,28 @@ pub fn read_lines(file: Str, source: Str) -> List<Line> {
   for index, line in source.trim_prefix("\u{feff}").lines() {
     place = Place { file, line: index + 1 }
     (indent, rest) = unicode.split_prefix_where(line, c => c.is_space())
-    if rest.starts_with("//") { continue }
-    if rest.chars.any(is_control) { fail place.mistake("this line has a control character") }
-    if not rest.is_empty() {
-      mark = read_mark(unicode.trim(rest), place)
-      lines.push(Line { place, indent, follows_blank, mark })
+    if rest.is_empty() {
+      follows_blank = true
+      continue
     }
 
-    follows_blank = rest.is_empty()
+    if line.chars.first_where(is_control) is some(c) {
+      fail place.mistake("this line has a control character, U+{Int(c).hex(4).upper_ascii()}")
+    }
+
+    if rest.starts_with("//") { continue }
+    lines.push(Line { place, indent, follows_blank, mark: read_mark(unicode.trim(rest), place) })
+    follows_blank = false
   }
 
   lines
 }
 
-// These would act on the terminal that shows the booklet. A tab is only white space.
-fn is_control(c: Char) -> Bool { c != '\t' and c is '\u{0}'..='\u{1f}' | '\u{7f}'..='\u{9f}' }
+// These would act on the terminal that shows the booklet, or look like line ends in an editor. A
+// tab is only white space.
+fn is_control(c: Char) -> Bool {
+  c != '\t' and c is '\u{0}'..='\u{1f}' | '\u{7f}'..='\u{9f}' | '\u{2028}' | '\u{2029}'
+}
 
 fn first_word(text: Str) -> (Str, Str) {
   (word, rest) = unicode.split_prefix_where(text, c => not c.is_space())

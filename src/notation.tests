@@ -32,7 +32,7 @@ test "a line that makes no sense is refused" {
   expect complaint("@end now") == "expected nothing after @end"
   expect complaint("@ned") == `@ned means nothing here. To print it, write \@ned`
   expect complaint("* * *") == `* means nothing here. To print it, write \*`
-  expect complaint("a\u{1b}[2J") == "this line has a control character"
+  expect complaint("a\u{1b}[2J") == "this line has a control character, U+001B"
 }
 
 test "lines keep their numbers past comments, a byte-order mark and Windows line ends" {
