@@ -42,3 +42,7 @@ test "writing is unreachable if no reader has the facts that it needs" {
     "* A\n  @set a\n* B\n  @set b\n@rejoin\n[if a and b] x\n[if a or b] y\n* [if a and b] Z\n  z"
   expect lost_lines(source) == [(6, 6), (8, 9)]
 }
+
+test "a no-break space doesn't make two authors of one" {
+  expect totals("@author Ann Lee\na\n@author Ann\u{a0}Lee\nb") == ["Ann Lee 2"]
+}
