@@ -81,3 +81,17 @@ test "whatever an editor may show as a new line is read as one, or else refused"
     expect complaint(source).starts_with("this line has a control character")
   }
 }
+
+fn chars_where(keep: fn(Char) -> Bool) -> List<Char> {
+  List.filled_by(0x10000, code => Char.of(u32(code))).filter_map(c => c).filter(keep)
+}
+
+test "names that look the same are the same" {
+  for space in chars_where(c => c.is_space()) {
+    expect name_key("Ann{space}Lee") == "ann lee" and name_key("Ann {space}Lee") == "ann lee"
+  }
+
+  for unseen in chars_where(unicode.is_default_ignorable) {
+    expect name_key("{unseen}An{unseen}n {unseen} Lee{unseen}") == "ann lee"
+  }
+}
