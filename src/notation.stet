@@ -17,8 +17,12 @@ pub type Mark =
 
 pub data Line { place: Place, indent: Text, follows_blank: Bool, mark: Mark }
 
-// Two names are the same if they differ only in case, spacing or how an accent was typed.
-pub fn name_key(name: Str) -> Text { unicode.name_key(single_spaced(name)) }
+// Two names are the same if they differ only in case, spacing, invisible characters or how an
+// accent was typed.
+pub fn name_key(name: Str) -> Text {
+  visible = unicode.split_where(name, unicode.is_default_ignorable).join("")
+  unicode.name_key(unicode.words(visible).join(" "))
+}
 
 fn single_spaced(text: Str) -> Text { text.words().list().join(" ") }
 
