@@ -46,3 +46,7 @@ test "writing is unreachable if no reader has the facts that it needs" {
 test "a no-break space doesn't make two authors of one" {
   expect totals("@author Ann Lee\na\n@author Ann\u{a0}Lee\nb") == ["Ann Lee 2"]
 }
+
+test "two files that were joined with their byte-order marks keep their authors" {
+  expect totals("\u{feff}@author Ann\na\n\u{feff}@author Bo\nb b") == ["Ann 1", "Bo 2"]
+}
