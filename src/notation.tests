@@ -95,3 +95,12 @@ test "names that look the same are the same" {
     expect name_key("{unseen}An{unseen}n {unseen} Lee{unseen}") == "ann lee"
   }
 }
+
+test "an invisible character doesn't hide a mark, an indent or a blank line" {
+  // One goes in place of each ^.
+  source = "^# Hall\n^a\n^\n^b\n^// note\n^* ^[if a] Go\n^ ^ ^@set a\n  [if a] ^-> Hall\n^@end"
+  expected = read_lines("a", source.replace("^", ""))
+  for unseen in chars_where(unicode.is_default_ignorable) {
+    expect read_lines("a", source.replace("^", "{unseen}")) == expected
+  }
+}
