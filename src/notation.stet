@@ -20,8 +20,12 @@ pub data Line { place: Place, indent: Text, follows_blank: Bool, mark: Mark }
 // Two names are the same if they differ only in case, spacing, invisible characters or how an
 // accent was typed.
 pub fn name_key(name: Str) -> Text {
-  visible = unicode.split_where(name, unicode.is_default_ignorable).join("")
-  unicode.name_key(unicode.words(visible).join(" "))
+  unicode.name_key(unicode.words(without_invisibles(name)).join(" "))
+}
+
+// Pasted text brings such things as byte-order marks and zero-width spaces with it.
+fn without_invisibles(text: Str) -> Text {
+  unicode.split_where(text, unicode.is_default_ignorable).join("")
 }
 
 fn single_spaced(text: Str) -> Text { text.words().list().join(" ") }
@@ -29,9 +33,9 @@ fn single_spaced(text: Str) -> Text { text.words().list().join(" ") }
 // Leaves out blank lines and comments.
 pub fn read_lines(file: Str, source: Str) -> List<Line> {
   var lines = List<Line>(), follows_blank = false
-  for index, line in source.trim_prefix("\u{feff}").lines() {
+  for index, line in source.lines() {
     place = Place { file, line: index + 1 }
-    (indent, rest) = unicode.split_prefix_where(line, c => c.is_space())
+    (indent, rest) = split_indent(line)
     if rest.is_empty() {
       follows_blank = true
       continue
@@ -55,9 +59,16 @@ fn is_control(c: Char) -> Bool {
   c != '\t' and c is '\u{0}'..='\u{1f}' | '\u{7f}'..='\u{9f}' | '\u{2028}' | '\u{2029}'
 }
 
+// The rest begins at the first character that can be seen.
+fn split_indent(text: Str) -> (Text, Str) {
+  (margin, rest) =
+    unicode.split_prefix_where(text, c => c.is_space() or unicode.is_default_ignorable(c))
+  (without_invisibles(margin), rest)
+}
+
 fn first_word(text: Str) -> (Str, Str) {
   (word, rest) = unicode.split_prefix_where(text, c => not c.is_space())
-  (word, unicode.trim(rest))
+  (word, split_indent(rest).1)
 }
 
 fn read_mark(text: Str, place: Place) -> Mark {
@@ -130,7 +141,7 @@ fn read_bracket(text: Str, place: Place) -> Bracket {
     else => fail place.mistake("expected [if ...], [else if ...] or [else]")
   }
 
-  Bracket { is_else: words[0] == "else", condition, rest }
+  Bracket { is_else: words[0] == "else", condition, rest: split_indent(rest).1 }
 }
 
 fn read_condition(words: [Str], place: Place) -> Condition {
