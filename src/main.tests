@@ -208,3 +208,12 @@ test "readers of the random stories go into every kind of include" with scenario
     expect conditional >= 10 and in_a_choice >= 10 and nested >= 10 and repeated >= 10
   })
 }
+
+test "a misspelled @unset fails the check" with scenarios {
+  with_story("@set lamp\n@unset lmap\n[if lamp] Still lit.\n@end", () => {
+    result = run_command("main.story --check")
+    expect result.exit_code == 1
+    expect printout.section(result.stdout, "Loose ends")
+      == [`main.story:2: the fact "lmap" is unset, but never set or tested`]
+  })
+}
