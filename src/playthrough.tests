@@ -162,11 +162,12 @@ fn ahead(from: [Size], scenes: [Scene], going: Going) -> List<Size> {
     .keys()
 }
 
-// A fact is listed if it's only set or only tested, at one of the lines that do so.
+// Any fact that the story names is listed, unless it's both set and tested.
 fn expect_fact(draft: Draft, fact: Size, findings: [Finding]) {
-  var sets = List<Text>(), tests = List<Text>()
+  var sets = List<Text>(), unsets = List<Text>(), tests = List<Text>()
   for at, line in draft.lines {
     if line.kind == :set(Term { fact, is_set: true }) { sets.push(draft.place(at)) }
+    if line.kind == :set(Term { fact, is_set: false }) { unsets.push(draft.place(at)) }
     if line.gate.alternatives.any(terms => terms.any(term => term.fact == fact)) {
       tests.push(draft.place(at))
     }
@@ -174,11 +175,19 @@ fn expect_fact(draft: Draft, fact: Size, findings: [Finding]) {
 
   subject = "the fact \"f{fact}\""
   listed = findings.filter(finding => finding.message.starts_with(subject))
-  if sets.is_empty() == tests.is_empty() {
+  if (sets + unsets + tests).is_empty() or (not sets.is_empty() and not tests.is_empty()) {
     expect listed == []
-  } else {
-    problem = if tests.is_empty() { "set, but never tested" } else { "tested, but never set" }
-    expect listed.map(finding => finding.message) == ["{subject} is {problem}"]
-    expect (sets + tests).has(listed[0].place)
+    return
   }
+
+  (problem, places) = if not sets.is_empty() {
+    ("set, but never tested", sets)
+  } else if not tests.is_empty() {
+    ("tested, but never set", tests)
+  } else {
+    ("unset, but never set or tested", unsets)
+  }
+
+  expect listed.map(finding => finding.message) == ["{subject} is {problem}"]
+  expect places.has(listed[0].place)
 }
