@@ -29,6 +29,6 @@
 - Choices in an included file aren't offered together with those next to its `@include`. If they end its opening, the including file can `@rejoin` them.
 - If the main file has no chapters and nothing happens in it, the story begins at the first included chapter.
 - A loose end is listed once, with up to the last eight choices of one reader who meets it. A thread in unreachable writing isn't a loose end.
-- `@unset` doesn't count as setting a fact, so a fact that's only unset isn't reported.
+- `@unset` doesn't count as setting a fact.
 - Story files are UTF-8, with no control characters but tabs and line ends. Lines of one choice have to be indented by the same spaces or tabs.
 - A choice with `->` on its own line can't have lines indented below it.

@@ -9,7 +9,12 @@ import ./versions { Stop, Versions }
 // `route` has the choices of one reader who meets it.
 pub data LooseEnd { place: Place, problem: Problem, route: List<Text> = [] }
 
-pub type Problem = gap(Gap) | trap | never_set(fact: Text) | never_tested(fact: Text)
+pub type Problem =
+  | gap(Gap)
+  | trap
+  | never_set(fact: Text)
+  | never_tested(fact: Text)
+  | only_unset(fact: Text)
 
 // Each is listed once, however many versions have it.
 pub fn find(story: Story, versions: Versions) -> List<LooseEnd> {
@@ -115,6 +120,14 @@ fn half_used_facts(story: Story) -> List<LooseEnd> {
       place: story.steps[steps[0]].place_of_test(fact),
       problem: :never_set(fact),
     })
+  }
+
+  var unset_facts = Set<Text>()
+  for step in story.steps {
+    :set(term) = step.kind else continue
+    if not set_facts.has(term.fact) and not tests.has(term.fact) and unset_facts.add(term.fact) {
+      ends.push(LooseEnd { place: step.place, problem: :only_unset(term.fact) })
+    }
   }
 
   ends

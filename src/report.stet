@@ -45,6 +45,7 @@ fn describe(problem: Problem) -> Text {
     :trap => "the reader goes round for ever, with no way to an ending"
     :never_set(fact) => "the fact \"{fact}\" is tested, but never set"
     :never_tested(fact) => "the fact \"{fact}\" is set, but never tested"
+    :only_unset(fact) => "the fact \"{fact}\" is unset, but never set or tested"
   }
 }
 
