@@ -217,3 +217,12 @@ test "a misspelled @unset fails the check" with scenarios {
       == [`main.story:2: the fact "lmap" is unset, but never set or tested`]
   })
 }
+
+test "a turn-to number that a writer typed fails the check" with scenarios {
+  with_story("A door.\n* Knock\n  It opens. Turn to 99.\n  @end", () => {
+    result = run_command("main.story --check")
+    expect result.exit_code == 1
+    expect printout.section(result.stdout, "Loose ends")
+      == [`main.story:3: "turn to 99" is typed by hand, and could lead anywhere. Use -> instead`]
+  })
+}
