@@ -1,3 +1,5 @@
+import unicode
+import ./printing
 import ./samples { story_of, versions_of }
 
 fn ends(source: Str) -> List<LooseEnd> { find(story_of(source), versions_of(source)) }
@@ -44,4 +46,14 @@ test "a long route is cut to its last choices" {
 test "a misspelled fact is reported on both sides" {
   expect problems("@set lamp\n* A\n* [if lmap] B\n@rejoin\n@end")
     == [(1, :never_tested("lamp")), (3, :never_set("lmap"))]
+}
+
+test "a number that isn't Binder's is reported just when the booklet says to turn to it" {
+  verb = each("Turn", "then TURN", "(turn", "run—turn", "Saturn", "turn.")
+  words = verb + each(" to ", "\u{a0}To\u{a0}", " it to ") + each("99", "99.)", "stone")
+  source =
+    each("{words}", "* {words}\n@rejoin", "{"a ".repeat(33)}{words}", "@end\n{words}") + "\n@end"
+  printed = printing.booklet_text(none, versions_of(source).passages)
+  read_aloud = unicode.words(printed.lower_ascii().replace("(", " ").replace("—", " ")).join(" ")
+  expect ends(source).size == read_aloud.count(" turn to 99")
 }
