@@ -5,11 +5,11 @@
 - **Do silent jumps count toward the limit?** They do, since jumps that only change facts could run on for years inside one passage. A run of them may be as long as `--limit` plus the story's steps, of which a line makes a few. So a story with few passages can still be refused, and a higher `--limit` binds it.
 - **Should a draft with loose ends be bound?** It is, so that the circle can read it. Each unfinished thread says so in the booklet.
 - **Do unreachable words count for their author?** The report gives both figures: the words written, and those that are in the booklet.
-- **Should writing that looks like the booklet's own marks be refused?** It isn't. A paragraph that says "Turn to 99." is printed as it's written, and rule 1 covers only the numbers that Binder adds.
+- **Should a writer's own "Turn to 99." be refused?** It's a loose end, but is still printed, since it may be innocent, as in "turn to 90 degrees". Writing the number in words clears it. Other wordings, such as "go to 99" or "turn to page 99", aren't noticed.
 - **The spec gives no notation.** README.md has the one that was chosen.
 
 ## Rules that must always hold
-1. Every turn-to number leads to a passage that exists.
+1. Every turn-to number that Binder adds leads to a passage that exists, and one that a writer typed is reported.
 2. Whatever I choose, the booklet tells me just what the story would have, had I kept a score sheet.
 3. Versions are combined only when their text and onward choices agree.
 4. My words are counted once, however many versions contain them.

@@ -57,7 +57,7 @@ It exits with 1 for a mistake in the story, a story over the limit, or anything 
 
 The story begins at the top of the main file, or at the first chapter if nothing happens before that. Names of chapters, facts and authors ignore case.
 
-A **loose end** is a thread that stops with no `->`, `@end` or `@rejoin`, a jump to a chapter that isn't written, a place where no choice is open, a ring with no way out, or a fact that's never set or never tested. **Unreachable writing** is any paragraph or choice that no reader can be shown.
+A **loose end** is a thread that stops with no `->`, `@end` or `@rejoin`, a jump to a chapter that isn't written, a place where no choice is open, a ring with no way out, a fact that's never set or never tested, or a "turn to 12" that a writer typed. **Unreachable writing** is any paragraph or choice that no reader can be shown.
 
 ## What's proved, and what's tested
 

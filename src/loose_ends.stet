@@ -1,5 +1,7 @@
-// Finds the threads that don't come to an ending, and the facts that are only half used.
+// Finds the threads that don't come to an ending, the facts that are only half used, and the
+// turn-to numbers that writers typed themselves.
 import graph { Graph }
+import unicode
 import ./passage { Passage }
 import ./place { Place }
 import ./reading { Gap }
@@ -15,6 +17,7 @@ pub type Problem =
   | never_set(fact: Text)
   | never_tested(fact: Text)
   | only_unset(fact: Text)
+  | typed_turn(number: Text)
 
 // Each is listed once, however many versions have it.
 pub fn find(story: Story, versions: Versions) -> List<LooseEnd> {
@@ -45,7 +48,8 @@ pub fn find(story: Story, versions: Versions) -> List<LooseEnd> {
     LooseEnd { place, problem, route: route_to(version, arrivals) }
   })
 
-  (threads + half_used_facts(story)).sorted_by(end => (end.place.file, end.place.line))
+  ends = threads + half_used_facts(story) + typed_turns(story, versions.shown)
+  ends.sorted_by(end => (end.place.file, end.place.line))
 }
 
 spec fn has_each_gap(found: Map<(Place, Problem), Size>, stops: [Stop]) -> Bool {
@@ -131,4 +135,31 @@ fn half_used_facts(story: Story) -> List<LooseEnd> {
   }
 
   ends
+}
+
+// A reader would follow these like any other turn, but no writer can know a passage's number.
+fn typed_turns(story: Story, shown: Set<Place>) -> List<LooseEnd> {
+  var texts = Map<Place, Text>()
+  for step in story.steps {
+    if step.kind is :say(text) { texts[step.place] = text }
+    if step.kind is :offer(offers) {
+      for offer in offers { texts[offer.place] = offer.label }
+    }
+  }
+
+  texts.retain((place, _) => shown.has(place))
+  texts.filter_map((place, text) => LooseEnd { place, problem: :typed_turn(try turn_number(text)) })
+}
+
+// The first number that follows the words "turn to".
+fn turn_number(text: Str) -> Text? {
+  words = unicode.words(text)
+  for at in 2..words.size {
+    if not words[at - 1].equals_no_case_ascii("to") { continue }
+    (_, verb) = unicode.split_suffix_where(words[at - 2], unicode.is_letter)
+    (number, _) = unicode.split_prefix_where(words[at], unicode.is_digit)
+    if verb.equals_no_case_ascii("turn") and not number.is_empty() { return number }
+  }
+
+  none
 }

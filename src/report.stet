@@ -46,6 +46,8 @@ fn describe(problem: Problem) -> Text {
     :never_set(fact) => "the fact \"{fact}\" is tested, but never set"
     :never_tested(fact) => "the fact \"{fact}\" is set, but never tested"
     :only_unset(fact) => "the fact \"{fact}\" is unset, but never set or tested"
+    :typed_turn(number) =>
+      "\"turn to {number}\" is typed by hand, and could lead anywhere. Use -> instead"
   }
 }
 
