@@ -226,3 +226,10 @@ test "a turn-to number that a writer typed fails the check" with scenarios {
       == [`main.story:3: "turn to 99" is typed by hand, and could lead anywhere. Use -> instead`]
   })
 }
+
+test "a choice can't make its turn-to number show backward" with scenarios {
+  with_story("* Go \u{202e}on\n  @end", () => {
+    expect run_command("main.story")
+      == refusal(1, "main.story:1: this line has a control character, U+202E")
+  })
+}

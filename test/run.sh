@@ -46,3 +46,11 @@ ln -sf ../../diary book/ann/two.story
 expect_exit 1 "$PROGRAM" book/main.story
 expect_text err "outside the story's folder"
 [ ! -s out ]
+
+# A link can lead to a file whose name would clear the terminal.
+escape=$(printf '\033')
+echo 'Nobody reads this.' > "$escape[2J"
+ln -s "$escape[2J" verse
+printf '@end\n@include verse\n' > sly.story
+expect_exit 1 "$PROGRAM" sly.story --check
+expect_text out '�[2J:1: 3 words'
