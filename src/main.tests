@@ -233,3 +233,25 @@ test "a choice can't make its turn-to number show backward" with scenarios {
       == refusal(1, "main.story:1: this line has a control character, U+202E")
   })
 }
+
+test "no code that acts on a screen gets into the output, wherever it's written" with scenarios {
+  code = each("\u{7}", "\u{1b}[31m", "\u{7f}", "\u{9b}", "\u{202d}", "\u{202e}")
+  (name, source) = each(
+    ("a", "@title b^c\nd"),
+    ("a", "@end\n@author b^c\nd"),
+    ("a", "b^c"),
+    ("a", "* b^c"),
+    ("a", "-> b^c"),
+    ("a", "@set b^c"),
+    ("a", "@include b^c"),
+    ("a^", "b"),
+    ("a^", "@b"),
+  )
+  with_story("", () => {
+    write_file(name.replace("^", code), source.replace("^", code))
+    for options in ["", " --check"] {
+      result = run_command(name.replace("^", code) + options)
+      expect result.exit_code != 2 and not (result.stdout + result.stderr).contains(code)
+    }
+  })
+}
