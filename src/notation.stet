@@ -53,10 +53,12 @@ pub fn read_lines(file: Str, source: Str) -> List<Line> {
   lines
 }
 
-// These would act on the terminal that shows the booklet, or look like line ends in an editor. A
-// tab is only white space.
-fn is_control(c: Char) -> Bool {
-  c != '\t' and c is '\u{0}'..='\u{1f}' | '\u{7f}'..='\u{9f}' | '\u{2028}' | '\u{2029}'
+table is_control(c: Char) -> Bool {
+  '\t'                                      => false
+  '\u{0}'..='\u{1f}' or '\u{7f}'..='\u{9f}' => true  // These would act on a terminal.
+  '\u{2028}' or '\u{2029}'                  => true  // An editor shows these as line ends.
+  '\u{202d}' or '\u{202e}'                  => true  // These can show a number backward.
+  else                                      => false
 }
 
 // The rest begins at the first character that can be seen.

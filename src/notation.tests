@@ -101,6 +101,11 @@ test "an invisible character doesn't hide a mark, an indent or a blank line" {
   source = "^# Hall\n^a\n^\n^b\n^// note\n^* ^[if a] Go\n^ ^ ^@set a\n  [if a] ^-> Hall\n^@end"
   expected = read_lines("a", source.replace("^", ""))
   for unseen in chars_where(unicode.is_default_ignorable) {
-    expect read_lines("a", source.replace("^", "{unseen}")) == expected
+    pasted = source.replace("^", "{unseen}")
+    if unseen is '\u{202d}' | '\u{202e}' {
+      expect complaint(pasted).starts_with("this line has a control character")
+    } else {
+      expect read_lines("a", pasted) == expected
+    }
   }
 }
