@@ -255,3 +255,10 @@ test "no code that acts on a screen gets into the output, wherever it's written"
     }
   })
 }
+
+test "the report keeps a choice's right-to-left mark, with or without --check" with scenarios {
+  with_story("* שלום!\u{200f}", () => {
+    expect run_command("main.story").stderr.contains("after: שלום!\u{200f}\n")
+    expect run_command("main.story").stderr == run_command("main.story --check").stdout
+  })
+}

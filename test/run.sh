@@ -54,3 +54,8 @@ ln -s "$escape[2J" verse
 printf '@end\n@include verse\n' > sly.story
 expect_exit 1 "$PROGRAM" sly.story --check
 expect_text out '�[2J:1: 3 words'
+
+# A report that can't be saved isn't lost in silence.
+code=0
+"$PROGRAM" door.story > out 2> /dev/full || code=$?
+[ "$code" = 2 ] || { echo "a lost report gave exit code $code"; exit 1; }
