@@ -33,6 +33,13 @@ fn run(options: Options) -> u8 {
     }
   }
 
+  // If all seems well, the whole report has been delivered too.
+  claim if succeeds and not options.check {
+    any Report.text(_) returned text {
+      any Stderr.write(sent) returned answer { sent == text and answer is :done }
+    }
+  }
+
   // Nothing is printed until the whole story has been followed, within the limit.
   claim before print(_) {
     any versions.explore(_, _) returned found { found.passages.size <= options.limit }
