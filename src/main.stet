@@ -65,11 +65,16 @@ fn run(options: Options) -> u8 {
   }
 
   print(printing.booklet_text(manuscript.files[0].title, bound.passages))
-  io.print_error(findings.text().trim_end())
+  print_aside(findings.text())
   0
 }
 
 fn print(text: Str) { io.with_stdout(add => add(text)) }
+
+// Unlike io.print_error, this fails if the text is lost.
+fn print_aside(text: Str) {
+  if Stderr.write(text) is :failed(reason) { fail io.error("standard error", reason) }
+}
 
 fn over_limit_message(over: OverLimit, limit: Limit) -> Text {
   message = "the story has more combinations than --limit {limit} allows"
