@@ -45,8 +45,10 @@ fn run(options: Options) -> u8 {
     any versions.explore(_, _) returned found { found.passages.size <= options.limit }
   }
 
+  claim before print_aside(_) { print returned _ }
   claim before versions.explore(_, limit) { limit == options.limit }
   claim never uses Stdout except [print]
+  claim never uses Stderr except [print_aside]
 
   manuscript = files.load(options.story.path(), "{options.story.setting().parent_folder()}")
   whole = story.assemble(manuscript, options.limit)
