@@ -15,6 +15,7 @@ fn lost_lines(source: Str) -> List<(Int, Int)> {
 test "what a word is" {
   expect count_words("It's a well-lit café, No. 9") == 6
   expect count_words("Wait—no -- yes--well ... * * *") == 4
+  expect count_words("Wait―no") == 2
 }
 
 test "words in several versions are counted once, and marks aren't words" {
