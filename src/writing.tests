@@ -51,3 +51,12 @@ test "a no-break space doesn't make two authors of one" {
 test "two files that were joined with their byte-order marks keep their authors" {
   expect totals("\u{feff}@author Ann\na\n\u{feff}@author Bo\nb b") == ["Ann 1", "Bo 2"]
 }
+
+test "every dash in Unicode divides words, unless it's a hyphen" {
+  hyphens = "-\u{58a}\u{5be}\u{1400}\u{1806}\u{2010}\u{2011}\u{2e17}\u{2e1a}\u{2e40}\u{2e5d}\u{30a0}\u{fe63}\u{ff0d}"
+  for code in 0..0x10000 {
+    if Char.of(u32(code)) is some(c) and unicode.category(c) is :dash_punctuation {
+      expect (c, count_words("a{c}b")) == (c, if hyphens.chars.has(c) { 1 } else { 2 })
+    }
+  }
+}
