@@ -7,8 +7,13 @@ import ./place { Place }
 
 // Words are divided by spaces and dashes, but not by hyphens, and have a letter or a digit.
 pub fn count_words(text: Str) -> Size {
-  unicode.words(text.replace("--", " ").replace("—", " ").replace("–", " "))
+  unicode
+    .split_where(text.replace("--", " "), c => c.is_space() or is_dash(c))
     .count(word => word.chars.any(c => unicode.is_letter(c) or unicode.is_digit(c)))
+}
+
+fn is_dash(c: Char) -> Bool {
+  c is '‒' | '–' | '—' | '―' | '⸺' | '⸻' | '〜' | '〰' | '︱' | '︲' | '﹘'
 }
 
 // A piece, measured. `author` is the same for all the spellings of a name.
