@@ -262,3 +262,9 @@ test "the report keeps a choice's right-to-left mark, with or without --check" w
     expect run_command("main.story").stderr == run_command("main.story --check").stdout
   })
 }
+
+test "a doubled slash doesn't move the story to the root in messages" with scenarios {
+  with_story("@end it", () => {
+    expect run_command(".//main.story") == refusal(1, "main.story:1: expected nothing after @end")
+  })
+}
