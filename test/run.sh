@@ -33,9 +33,15 @@ mkdir -p book/ann
 echo '@include ann/one.story' > book/main.story
 echo '@include two.story' > book/ann/one.story
 echo 'Found it.' > book/ann/two.story
-for story in book/main.story ./book//main.story book/ann/../main.story book/./main.story "$PWD/book/main.story"; do
-  expect_exit 0 "$PROGRAM" "$story"
-  expect_text out 'Found it.'
+for top in "" ./ .// ././ .//./ "$PWD/"; do
+  for story in book/main.story book//main.story book/ann/../main.story book/./main.story; do
+    expect_exit 0 "$PROGRAM" "$top$story"
+    expect_text out 'Found it.'
+
+    # The name in the report opens the same file.
+    named=$(sed -n 's/^  \(.*\):1: the thread stops.*/\1/p' err)
+    [ "$named" -ef book/main.story ] || { echo "$top$story was reported as $named"; exit 1; }
+  done
 done
 
 expect_exit 1 "$PROGRAM" book/main.story --check
