@@ -69,11 +69,17 @@ fn Loader.position_of(edit self, path: Path) -> Size {
   if stat.kind is not :file { fail io.error(path, :not_file) }
   if @known.get((stat.device, stat.inode)) is some(earlier) { return earlier }
 
-  file = outline.parse(path.display().trim_prefix("./"), io.read_text(path))
+  file = outline.parse(short_name(path), io.read_text(path))
   position = @manuscript.files.size
   @known[(stat.device, stat.inode)] = position
   @manuscript.files.push(file)
   position
+}
+
+fn short_name(path: Path) -> Text {
+  name = path.display()
+  rest = name.strip_prefix("./") else return name
+  rest.trim_chars("/")
 }
 
 fn Loader.include(edit self, place: Place, subfolder: Str, name: Str) {
