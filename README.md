@@ -8,9 +8,9 @@ Binder turns a branching story, written as nested choices and rejoining threads,
 
 The booklet goes to standard output, and the report to standard error. `--check` prints just the report.
 
-Binder follows up to 10,000 combinations, or the number after `--limit`. A combination is a place where a passage begins, with the facts that can still matter there. A story with more gets no booklet, and you're told where it's busiest. The limit also bounds repeated includes, and runs of jumps with nothing to read.
+Binder follows up to 10,000 combinations, or the number after `--limit`. A combination is a place where a passage begins, with the facts that can still matter there. A story with more gets no booklet. If facts are to blame, you're told where it's busiest. The limit also bounds repeated includes, and runs of jumps with nothing to read.
 
-It exits with 1 for a mistake in the story, a story over the limit, or anything that `--check` finds, and with 2 for a wrong command line, a main file that can't be read, or output that can't be written.
+It exits with 1 for a mistake in the story, a story over the limit, or anything that `--check` finds, and with 2 for a wrong command line, a main file that can't be read, or a booklet or report that can't be written. If a pipe on standard output is closed early, it exits with 141.
 
 ## Writing a story
 
@@ -61,17 +61,18 @@ A **loose end** is a thread that stops with no `->`, `@end` or `@rejoin`, a jump
 
 ## What's proved, and what's tested
 
-Binder first turns the files into one list of steps, with includes filled in and threads tied to their rejoin marks. That part is only tested, and the proofs about the booklet start from those steps. src/score_sheet.stet says what they mean to a reader who keeps a full score sheet.
+Binder first turns the files into one list of steps, with includes filled in and threads tied to their rejoin marks. That part is only tested, as is finding the chapter that a jump names, and the proofs about the booklet start from those steps. src/score_sheet.stet says what they mean to a reader who keeps a full score sheet.
 
 Proved, for every run that finishes. That it finishes, and doesn't crash, is only tested.
 - **The booklet needs no score sheet.** On every route from passage 1, each passage has the paragraphs, open choices and ending that such a reader comes to. Neither forgetting facts nor combining versions changes that, and a thread is marked unfinished only if that reader is left hanging.
-- **Every turn-to number leads to its passage.** The text on standard output has each passage under its number, and each of its turns ends with the number of the passage that it leads to, which exists. Printing the words around those numbers is only tested.
+- **Every turn-to number that Binder adds leads to its passage.** The text on standard output has each passage under its number, and each of its turns ends with the number of the passage that it leads to, which exists. Printing the words around those numbers is only tested, and so is noticing a number that a writer typed.
 - **Versions are combined only when they agree** in their text, ending and choices, and those choices lead to the same passages. That all such versions are combined is only tested.
 - **The limit is exact.** No booklet or report is printed for a story with more combinations. Following a story refuses it only then, or when a reader takes a longer run of silent jumps than NOTES.md allows. A combination holds just the facts that some way onward tests before changing them. Where passages break, and the limit on repeated includes, are only tested.
-- **Words are counted once, for their own author.** A file is loaded once, whatever its names. Each of its lines of writing is collected once, under the `@author` that's in force there, and the spellings of a name share one total. Telling what a line says, what a word is and which names are the same is only tested, and so is passing these results on to the report's table.
+- **Words are counted once, for their own author.** A file is loaded once, whatever its names. Each of its lines of writing is collected once, under the `@author` that's in force there, and the spellings of a name share one total. Telling where a line ends and what it says, what a word is and which names are the same is only tested, and so is passing these results on to the report's table.
 - **Every unfinished passage gives a loose end.** Its line, its kind, its "after:" choices and printing it are only tested, as are rings with no way out, half-used facts and unreachable writing.
+- **The report isn't lost in silence.** A run that binds a booklet succeeds only if the whole report was written to standard error.
 - **An included file is read only after it's found to be inside the story's folder.** That is checked on every include, by the standard library. Working out that folder from the command line is only tested.
 
 The main test runs the command on 2,000 random stories, and plays every route through each printed booklet beside a separate reader with a score sheet. The stories have up to four files and three authors, long paragraphs, `and`, `or` and `[else if]`, choices that jump, text before the first chapter, and includes that are repeated, nested, conditional or inside a choice. The printed word counts, unreachable writing and loose ends have to match what that reader met, and each "after:" has to lead to its loose end.
 
-Written cases test mistakes in the notation, the layout, links on a real disk, and stories at the default limit.
+Written cases test mistakes in the notation, Unicode's spaces, dashes and invisible characters, the layout, links on a real disk, and stories at the default limit.
