@@ -10,6 +10,8 @@ The booklet goes to standard output, and the report to standard error. `--check`
 
 Binder follows up to 10,000 combinations, or the number after `--limit`. A combination is a place where a passage begins, with the facts that can still matter there. A story with more gets no booklet. If facts are to blame, you're told where it's busiest. The limit also bounds repeated includes, and runs of jumps with nothing to read.
 
+`--limit` doesn't bound time or memory. Within the default limit, a contrived story of 1 KB takes a minute or more, and one of 150 KB takes 5 GB.
+
 It exits with 1 for a mistake in the story, a story over the limit, or anything that `--check` finds, and with 2 for a wrong command line, a main file that can't be read, or a booklet or report that can't be written. If a pipe on standard output is closed early, it exits with 141.
 
 ## Writing a story
@@ -58,6 +60,8 @@ It exits with 1 for a mistake in the story, a story over the limit, or anything 
 The story begins at the top of the main file, or at the first chapter if nothing happens before that. Names of chapters, facts and authors ignore case.
 
 A **loose end** is a thread that stops with no `->`, `@end` or `@rejoin`, a jump to a chapter that isn't written, a place where no choice is open, a ring with no way out, a fact that's never set or never tested, or a "turn to 12" that a writer typed. **Unreachable writing** is any paragraph or choice that no reader can be shown.
+
+A **typed turn** is "turn to" and then a number in digits, in any case of letters, in a paragraph or choice that some reader is shown. The first in a paragraph is listed, at the paragraph's first line. "Turn to 90 degrees" is listed too. Writing the number in words clears it, and a backslash doesn't. Other wordings, such as "go to 99" or "turn to page 99", aren't noticed.
 
 ## What's proved, and what's tested
 
