@@ -57,3 +57,15 @@ test "a number that isn't Binder's is reported just when the booklet says to tur
   read_aloud = unicode.words(printed.lower_ascii().replace("(", " ").replace("—", " ")).join(" ")
   expect ends(source).size == read_aloud.count(" turn to 99")
 }
+
+test "each open choice's typed turn is reported at its own line" {
+  labels = List.filled_by(3, _ => each("Wait", "Turn to 7", "[if not x] Turn to 7"))
+  source = "@set x\n" + labels.map(label => "* {label}\n").join("") + "@rejoin\n[if x] @end"
+  var expected = List<(Int, Problem)>()
+  for at, label in labels {
+    if label == "Turn to 7" { expected.push((at + 2, :typed_turn("7"))) }
+  }
+
+  if labels.all(label => label.starts_with("[if")) { expected.push((2, :gap(:no_open_choice))) }
+  expect problems(source) == expected
+}

@@ -268,3 +268,31 @@ test "a doubled slash doesn't move the story to the root in messages" with scena
     expect run_command(".//main.story") == refusal(1, "main.story:1: expected nothing after @end")
   })
 }
+
+test "a first choice's typed turn is reported, and its jump finds a chapter in capitals"
+    with scenarios {
+  source = """
+    @author Ann
+    A gate.
+    * Give up and turn to 40 -> THE  CAFÉ
+    * Knock -> the café
+    # The Café
+    Tea.
+    @end
+    """
+  expected = """
+    2 passages, from 3 combinations of place and facts
+
+    Loose ends:
+      main.story:3: "turn to 40" is typed by hand, and could lead anywhere. Use -> instead
+
+    Unreachable writing: none
+
+    Words by  Written  In the booklet
+    Ann            10              10
+
+    """
+  with_story(source, () => {
+    expect run_command("main.story --check") == CommandResult { exit_code: 1, stdout: expected }
+  })
+}

@@ -1,4 +1,4 @@
-import ./samples { story_of }
+import ./samples { bound, story_of }
 
 // For each thread that rejoins, its last line and the line of the mark that picks it up.
 fn ties(source: Str) -> List<(Int, Int)> {
@@ -34,4 +34,13 @@ test "a story that can't be put together is refused" {
   expect complaint("* A\ntext\n@rejoin") == "main:3: {misplaced}"
   expect complaint("# Hall\n# HALL") == "main:2: there's a chapter of this name at main:1"
   expect complaint("@title Nothing") == "main:1: the story is empty"
+}
+
+test "every spelling of a chapter's name is that chapter, and no other" {
+  spellings: List<Text> = ["The Café", "THE  CAFÉ", "the\tcafe\u{301}", "The\u{a0}Ca\u{200b}fé"]
+  (heading, name) = (each(spellings), each(spellings))
+  chapters = "# The Cafe\nwrong\n# TheCafé\nwrong\n# {heading}\ntea\n@end"
+  expect bound("-> {name}\n{chapters}") == ["tea (the_end)"]
+  expect bound("* In -> {name}\n{chapters}") == ["In>2", "tea (the_end)"]
+  expect complaint("# {heading}\n# {name}") == "main:2: there's a chapter of this name at main:1"
 }
