@@ -296,3 +296,37 @@ test "a first choice's typed turn is reported, and its jump finds a chapter in c
     expect run_command("main.story --check") == CommandResult { exit_code: 1, stdout: expected }
   })
 }
+
+test "another writer's file can't print a hidden diary" with scenarios {
+  with_story("A door.\n\n@include bo/part.story\n@end\n", () => {
+    write_file("bo/part.story", "@include ../.private/diary.story\n")
+    write_file(".private/diary.story", "My secret.\n")
+    expect run_command("main.story") == refusal(
+      1,
+      "bo/part.story:1: can't include ../.private/diary.story: it's hidden, or in a hidden folder",
+    )
+  })
+}
+
+test "the story's own folder may be hidden, and other dots hide nothing" with scenarios {
+  with_story("", () => {
+    write_file(
+      ".drafts/main.story",
+      "@author Ann\nA door.\n@include ./bo/../bo/v1.2/song.txt\n@end\n",
+    )
+    write_file(".drafts/bo/v1.2/song.txt", "@author Bo\nLa la la.\n")
+    expected = """
+      1 passage, from 1 combination of place and facts
+
+      Loose ends: none
+
+      Unreachable writing: none
+
+      Words by  Written  In the booklet
+      Ann             2               2
+      Bo              3               3
+
+      """
+    expect run_command(".drafts/main.story --check") == CommandResult { stdout: expected }
+  })
+}
