@@ -1,6 +1,7 @@
 // Reads the main file and all that it includes.
 import file_details
 import io
+import system { components_of }
 import ./outline { Manuscript }
 import ./place { Place }
 
@@ -21,9 +22,17 @@ spec fn was_found_inside(folder: Path, path: Path) -> Bool {
   }
 }
 
+// Neither the file's name nor that of any folder below this one begins with a dot.
+spec fn is_in_plain_sight(folder: Path, path: Path) -> Bool {
+  every at, name in components_of(path.bytes) {
+    at < components_of(folder.bytes).size or not name.starts_with(".")
+  }
+}
+
 pub fn load(main: Path, folder: Path) -> Manuscript {
-  // Every file but the main one was first found to be inside the folder.
+  // Every file but the main one was first found to be inside the folder, and isn't hidden.
   claim before io.read_text(path, _) { path == main or was_found_inside(folder, path) }
+  claim before io.read_text(path, _) { path == main or is_in_plain_sight(folder, path) }
   claim never uses files except [io.stat, io.read_text, file_details.resolve_inside]
 
   var loader = Loader { folder }
@@ -35,6 +44,7 @@ pub fn load(main: Path, folder: Path) -> Manuscript {
 // this file's, and is empty or ends with a slash.
 fn Loader.load(edit self, path: Path, subfolder: Str) -> Size {
   claim before io.read_text(each, _) { each == path or was_found_inside(old @folder, each) }
+  claim before io.read_text(each, _) { each == path or is_in_plain_sight(old @folder, each) }
   claim @folder == old @folder
 
   position = @position_of(path)

@@ -130,3 +130,25 @@ test "files may be included again as often as the limit, but no more" {
   write([("book/main", "@include song\n".repeat(102))])
   expect complaint() == "book/main:102: files are included again more often than --limit 100 allows"
 }
+
+test "an include is refused just when the file that it leads to is hidden below the story" {
+  top: Path = each("book", ".book", ".home/book")
+  main = each("main", ".main")
+  folder = each("", "bo/", ".bo/", "bo./", "bo/.old/", ".bo/old/", "bo/v1.2/")
+  file = each("song", ".song", "..song", "song.", "a.song")
+  name = each("{folder}{file}", "./.attic/../{folder}{file}", "link", ".link", "door/{file}")
+  io.make_folders("{top}/.attic")
+  io.make_folders(system.any_path("{top.display()}/{folder}"))
+  write([
+    ("{top.display()}/{main}", "@include {name}\n@end"),
+    ("{top.display()}/{folder}{file}", "la"),
+  ])
+  for (link, target) in [("link", folder + file), (".link", "link"), ("door", "./{folder}")] {
+    file_details.make_symlink(system.any_path(target), "{top}/{link}")
+  }
+
+  outcome = load("{top}/{main}", top).pieces()[0].text catch Mistake(e) { e.message }
+  is_hidden = folder is ".bo/" | "bo/.old/" | ".bo/old/" or file is ".song" | "..song"
+  expect outcome
+    == if is_hidden { "can't include {name}: it's hidden, or in a hidden folder" } else { "la" }
+}
