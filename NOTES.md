@@ -10,7 +10,7 @@ None.
 4. My words are counted once, however many versions contain them.
 5. Writing is called unreachable exactly when no reader can get to it, and every loose end that a reader can meet is reported.
 6. A story with too many combinations is refused, and never bound in part, since some numbers would then lead nowhere. One that's within the limit isn't refused for its size.
-7. Another writer's file can't pull anything from outside the story's folder into the booklet.
+7. No include reads a hidden file, or one outside the story's folder.
 
 ## Other rules
 - Silent jumps count toward the limit. A run of them may be as long as `--limit` plus the story's steps, of which a line makes a few. So a story with few passages can still be refused, and a higher `--limit` binds it.
@@ -25,6 +25,7 @@ None.
 - The words of choices count. Titles, chapter names, conditions and comments don't.
 - An included file doesn't inherit an author. Writing with none is listed as "(unsigned)".
 - A file may be included many times, by any name, and its words and chapters count once. It can't include itself, even through others. Repeated includes may not outnumber `--limit`.
+- An include of a hidden name is refused as hidden, whether or not the file is there. A symbolic link is judged by where it leads, and a hard link by its own name.
 - A file that's hard-linked into two folders is refused if one of its includes names a different file in each.
 - Choices in an included file aren't offered together with those next to its `@include`. If they end its opening, the including file can `@rejoin` them.
 - If the main file has no chapters and nothing happens in it, the story begins at the first included chapter.

@@ -51,13 +51,15 @@ It exits with 1 for a mistake in the story, a story over the limit, or anything 
 | `@set fact`, `@unset fact` | A fact is one word, and starts out unset. |
 | `[if a and not b or c] …` | Goes before a paragraph, `->`, `@set`, `@unset`, `@include` or `@end`. It may be followed by `[else if …] …` and `[else] …`. `and` binds tighter than `or`. |
 | `* [if …] Words` | A choice that only some readers are offered. |
-| `@include bo/cellar.story` | Reads what comes before that file's first chapter here, and adds its chapters to the story. The name is relative to the including file, and can't leave the main file's folder. |
+| `@include bo/cellar.story` | Reads what comes before that file's first chapter here, and adds its chapters to the story. The name is relative to the including file, and can't leave the main file's folder or lead to a hidden file. |
 | `@author Name` | Credits what follows, until the next `@author` or the end of the choice or file that it's in. |
 | `@title Words` | The booklet's title, in the main file. |
 | `// …` | A comment. |
 | `\* * *` | A backslash prints a line that would otherwise be a mark. |
 
 The story begins at the top of the main file, or at the first chapter if nothing happens before that. Names of chapters, facts and authors ignore case.
+
+A file is **hidden** if, once links are followed, its name begins with a dot, or so does that of any folder that holds it below the story's folder. The main file and the story's own folder may be hidden.
 
 A **loose end** is a thread that stops with no `->`, `@end` or `@rejoin`, a jump to a chapter that isn't written, a place where no choice is open, a ring with no way out, a fact that's never set or never tested, or a "turn to 12" that a writer typed. **Unreachable writing** is any paragraph or choice that no reader can be shown.
 
@@ -75,7 +77,7 @@ Proved, for every run that finishes. That it finishes, and doesn't crash, is onl
 - **Words are counted once, for their own author.** A file is loaded once, whatever its names. Each of its lines of writing is collected once, under the `@author` that's in force there, and the spellings of a name share one total. Telling where a line ends and what it says, what a word is and which names are the same is only tested, and so is passing these results on to the report's table.
 - **Every unfinished passage gives a loose end.** Its line, its kind, its "after:" choices and printing it are only tested, as are rings with no way out, half-used facts and unreachable writing.
 - **The report isn't lost in silence.** A run that binds a booklet succeeds only if the whole report was written to standard error.
-- **An included file is read only after it's found to be inside the story's folder.** That is checked on every include, by the standard library. Working out that folder from the command line is only tested.
+- **An included file is read only after it's found to be inside the story's folder, and not hidden.** That is checked on every include, once the standard library has followed its links. It doesn't cover a link to a hidden file that someone makes between that check and the read. Working out the folder from the command line is only tested, and so is accepting every other file.
 
 The main test runs the command on 2,000 random stories, and plays every route through each printed booklet beside a separate reader with a score sheet. The stories have up to four files and three authors, long paragraphs, `and`, `or` and `[else if]`, choices that jump, text before the first chapter, and includes that are repeated, nested, conditional or inside a choice. The printed word counts, unreachable writing and loose ends have to match what that reader met, and each "after:" has to lead to its loose end.
 

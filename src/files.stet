@@ -17,8 +17,8 @@ type Loader {
   claim every at, position in @known.values() { position == at }
 
 spec fn was_found_inside(folder: Path, path: Path) -> Bool {
-  any file_details.resolve_inside(top, _, link) returned inside {
-    top == folder and link is :follow and inside == path
+  any file_details.resolve_inside_text(top, _, link) returned below {
+    top == folder and link is :follow and folder.inside(below) == path
   }
 }
 
@@ -33,7 +33,7 @@ pub fn load(main: Path, folder: Path) -> Manuscript {
   // Every file but the main one was first found to be inside the folder, and isn't hidden.
   claim before io.read_text(path, _) { path == main or was_found_inside(folder, path) }
   claim before io.read_text(path, _) { path == main or is_in_plain_sight(folder, path) }
-  claim never uses files except [io.stat, io.read_text, file_details.resolve_inside]
+  claim never uses files except [io.stat, io.read_text, file_details.resolve_inside_text]
 
   var loader = Loader { folder }
   _ = loader.load(main, "")
@@ -97,7 +97,8 @@ fn Loader.include(edit self, place: Place, subfolder: Str, name: Str) {
     place.mistake("can't include {name}: it's outside the story's folder, or access is denied")
   if name.starts_with("/") { fail outside }
 
-  path = file_details.resolve_inside(
+  // This leads from the story's folder to the file, with no links, ./ or ../ left in it.
+  below = file_details.resolve_inside_text(
     @folder,
     "{subfolder}{name}",
     :follow,
@@ -105,16 +106,18 @@ fn Loader.include(edit self, place: Place, subfolder: Str, name: Str) {
     fail outside
   }
 
-  position = @load(path, @subfolder_of(path))
+  if below.split('/').any(each => each.starts_with(".")) {
+    fail place.mistake("can't include {name}: it's hidden, or in a hidden folder")
+  }
+
+  path = @folder.inside(below) else fail io.error(@folder, :is_folder)
+  position = @load(path, subfolder_of(below))
   if @unfinished.has(position) { fail place.mistake("{name} would include itself") }
   if @manuscript.included.get_or_insert(place, position) != position {
     fail place.mistake("this file is in two folders, where {name} names different files")
   }
 }
 
-fn Loader.subfolder_of(self, path: Path) -> Text {
-  // A folder such as "book/." is displayed differently once a name follows it.
-  sample = @folder.inside("_") else panic("a file was found in this folder")
-  below = path.display().trim_prefix(sample.display().trim_suffix("_"))
+fn subfolder_of(below: Str) -> Str {
   if below.find_last('/') is some(slash) { below[..slash + 1] } else { "" }
 }

@@ -57,6 +57,8 @@ test "a file can't include itself, or what isn't there" {
   expect complaint() == "book/ann/one:2: ../main would include itself"
   write([("book/main", "@include lost")])
   expect complaint() == "book/main:1: can't include lost: no such file or folder"
+  write([("book/main", "@include ann/..")])
+  expect complaint() == "book/main:1: can't include ann/..: it's a folder"
   expect load("book/ann", "book") fails io.Error { reason: :is_folder, .. }
 }
 

@@ -53,6 +53,14 @@ expect_exit 1 "$PROGRAM" book/main.story
 expect_text err "outside the story's folder"
 [ ! -s out ]
 
+# Nor can it lead to a hidden file inside it.
+mkdir book/.private
+mv diary book/.private/diary
+ln -sf ../.private/diary book/ann/two.story
+expect_exit 1 "$PROGRAM" book/main.story
+expect_text err "can't include two.story: it's hidden, or in a hidden folder"
+[ ! -s out ]
+
 # A link can lead to a file whose name would clear the terminal.
 escape=$(printf '\033')
 echo 'Nobody reads this.' > "$escape[2J"
