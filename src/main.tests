@@ -330,3 +330,110 @@ test "the story's own folder may be hidden, and other dots hide nothing" with sc
     expect run_command(".drafts/main.story --check") == CommandResult { stdout: expected }
   })
 }
+
+test "a jump in the middle of a line fails the check" with scenarios {
+  source = """
+    @author Ann
+    A door.
+    * Run
+      You run. -> Cellar
+    * Walk -> Cellar
+    @rejoin
+    Home.
+    @end
+    # Cellar
+    Dark.
+    @end
+    """
+  expected = """
+    4 passages, from 4 combinations of place and facts
+
+    Loose ends:
+      main.story:4: "->" is printed as text. If that's meant, begin the words with \\
+
+    Unreachable writing: none
+
+    Words by  Written  In the booklet
+    Ann             9               9
+
+    """
+  with_story(source, () => {
+    expect run_command("main.story --check") == CommandResult { exit_code: 1, stdout: expected }
+  })
+}
+
+test "each shown line's leftmost misplaced mark is listed, after its other loose ends"
+    with scenarios {
+  source = """
+    @author Ann
+    A lamp.
+    *Kick it
+    * Take it
+      @set lamp
+    * Leave it
+    @rejoin
+    [if lamp] // ask Bo
+    The stairs
+    go down.@END -> Cellar
+
+    Be brave, or turn to 9. [Else] wait.
+    * Go [if lamp] -> Cellar
+    * Stay
+      @end
+    # Cellar
+    Dark.
+    @end
+    # Attic
+    Dust. @end
+    """
+  expected = """
+    5 passages, from 5 combinations of place and facts
+
+    Loose ends:
+      main.story:3: "*" is printed as text. If that's meant, begin the words with \\
+      main.story:8: "//" is printed as text. If that's meant, begin the words with \\
+      main.story:10: "@end" is printed as text. If that's meant, begin the words with \\
+      main.story:12: "turn to 9" is typed by hand, and could lead anywhere. Use -> instead
+      main.story:12: "[else" is printed as text. If that's meant, begin the words with \\
+      main.story:13: "[if" is printed as text. If that's meant, begin the words with \\
+
+    Unreachable writing:
+      main.story:20: 2 words by Ann
+
+    Words by  Written  In the booklet
+    Ann            30              28
+
+    """
+  with_story(source, () => {
+    expect run_command("main.story --check") == CommandResult { exit_code: 1, stdout: expected }
+  })
+}
+
+test "fair prose passes the check, with a backslash if it needs one" with scenarios {
+  source = """
+    @author Ann
+    @set lamp
+    *Never* trust an [iffy] note from ann@end, or an @ending and//or 2 * 3.
+    \\The sign says EXIT -> left.
+
+    [if lamp] \\It adds: [if lost] shout // twice.
+    * \\Write @end on the wall -> Out
+    # Out
+    \\* * *
+    @end
+    """
+  expected = """
+    2 passages, from 2 combinations of place and facts
+
+    Loose ends: none
+
+    Unreachable writing: none
+
+    Words by  Written  In the booklet
+    Ann            29              29
+
+    """
+  with_story(source, () => {
+    expect run_command("main.story --check") == CommandResult { stdout: expected }
+  })
+}
