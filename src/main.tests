@@ -1,9 +1,11 @@
 // These tests run the real main on a simulated machine.
+import random
 import server/scenarios { CommandResult, run_command, start_command, write_file }
 import ./drafts { Draft }
 import ./playthrough
 import ./printout { Pages }
 import ./random_stories { random_story }
+import ./stray_marks
 
 fn with_story(source: Str, scene: fn()) {
   scenarios.run(main, autostart: false, files: [("main.story", source)], scene)
@@ -435,5 +437,49 @@ test "fair prose passes the check, with a backslash if it needs one" with scenar
     """
   with_story(source, () => {
     expect run_command("main.story --check") == CommandResult { stdout: expected }
+  })
+}
+
+// Random words go in place of each ^, which a reader is shown, and each ~, which no reader is.
+const every_kind_of_line = """
+  ^
+  // You run. -> Cellar
+  ^
+  ^
+  @author Ann // or Bo
+  [if x] ^
+  ^
+  [else] ~
+  [if not x] ~
+  ~
+  [else if x] ^
+  * ^
+    ^
+    ^
+  * [if not x] ~
+    ~
+  * [if x] ^ -> Out* @end
+  * ^ -> Out* @end
+  @rejoin
+  # Out* @end
+  @end
+  ~
+  """
+
+test "a line is listed just when a reader is shown a misplaced mark on it" with scenarios {
+  var rng = random.new(each(0..500)), rows = List<Text>(), expected = List<Text>()
+  for at, row in every_kind_of_line.lines() {
+    words = stray_marks.random_words(row.replace("~", "^").cut('^').0, edit rng)
+    rows.push(row.replace("^", words).replace("~", words))
+    if row.has('^') and stray_marks.expected_mark(words) is some(mark) {
+      expected.push(
+        "part:{at + 1}: \"{mark}\" is printed as text. If that's meant, begin the words with \\"
+      )
+    }
+  }
+
+  with_story("@set x\n[if not x] @include part\n@include part\n@include part\n@end", () => {
+    write_file("part", rows.join("\n"))
+    expect printout.section(run_command("main.story").stderr, "Loose ends") == expected
   })
 }
