@@ -30,6 +30,8 @@ None.
 - Choices in an included file aren't offered together with those next to its `@include`. If they end its opening, the including file can `@rejoin` them.
 - If the main file has no chapters and nothing happens in it, the story begins at the first included chapter.
 - A loose end is listed once, though a ring may be listed at several of its lines. A loose thread comes with up to the last eight choices of one reader who meets it. A thread in unreachable writing isn't a loose end.
+- Loose ends are sorted by file and line. A misplaced mark comes after any others on its line.
+- Misplaced marks are judged a line at a time, so `*emphasis` that opens a line and closes on the next is listed.
 - `@unset` doesn't count as setting a fact.
 - Names ignore invisible characters and the kind of space. Invisible characters at the start of a line are dropped, unless a backslash comes first.
 - Story files are UTF-8, and their lines end with LF or CR LF. A line that isn't blank can't have another line separator, a direction override, or any control character but a tab.

@@ -61,9 +61,18 @@ The story begins at the top of the main file, or at the first chapter if nothing
 
 A file is **hidden** if, once links are followed, its name begins with a dot, or so does that of any folder that holds it below the story's folder. The main file and the story's own folder may be hidden.
 
-A **loose end** is a thread that stops with no `->`, `@end` or `@rejoin`, a jump to a chapter that isn't written, a place where no choice is open, a ring with no way out, a fact that's never set or never tested, or a "turn to 12" that a writer typed. **Unreachable writing** is any paragraph or choice that no reader can be shown.
+A **loose end** is a thread that stops with no `->`, `@end` or `@rejoin`, a jump to a chapter that isn't written, a place where no choice is open, a ring with no way out, a fact that's never set or never tested, a "turn to 12" that a writer typed, or a misplaced mark. **Unreachable writing** is any paragraph or choice that no reader can be shown.
 
 A **typed turn** is "turn to" and then a number in digits, in any case of letters, in a paragraph or choice that some reader is shown. The first in a paragraph is listed, at the paragraph's first line. "Turn to 90 degrees" is listed too. Writing the number in words clears it, and a backslash doesn't. Other wordings, such as "go to 99" or "turn to page 99", aren't noticed.
+
+A **misplaced mark** is one of these, in any case of letters, among the printed words of a line that some reader is shown:
+- `->`
+- `[if` or `[else`, where it would open a condition at the start of a line, so not `[iffy]`
+- `@end`, `@rejoin`, `@set`, `@unset`, `@include`, `@author` or `@title`, with no letter or digit touching either end
+- `//`, at the start of the words or after a space
+- `*`, at the start of words that have no other `*`, as in `*Go`
+
+A line is listed once, for its leftmost mark. If it's meant as text, begin that line's words with a backslash, after any `*` or condition. Others aren't noticed, such as a `#` or `*` in the middle of a line, `#Cellar`, or a misspelled `@ned` after some words.
 
 ## What's proved, and what's tested
 
@@ -75,10 +84,12 @@ Proved, for every run that finishes. That it finishes, and doesn't crash, is onl
 - **Versions are combined only when they agree** in their text, ending and choices, and those choices lead to the same passages. That all such versions are combined is only tested.
 - **The limit is exact.** No booklet or report is printed for a story with more combinations. Following a story refuses it only then, or when a reader takes a longer run of silent jumps than NOTES.md allows. A combination holds just the facts that some way onward tests before changing them. Where passages break, and the limit on repeated includes, are only tested.
 - **Words are counted once, for their own author.** A file is loaded once, whatever its names. Each of its lines of writing is collected once, under the `@author` that's in force there, and the spellings of a name share one total. Telling where a line ends and what it says, what a word is and which names are the same is only tested, and so is passing these results on to the report's table.
-- **Every unfinished passage gives a loose end.** Its line, its kind, its "after:" choices and printing it are only tested, as are rings with no way out, half-used facts and unreachable writing.
+- **Every unfinished passage gives a loose end.** Its line, its kind, its "after:" choices and printing it are only tested, as are rings with no way out, half-used facts, misplaced marks and unreachable writing.
 - **The report isn't lost in silence.** A run that binds a booklet succeeds only if the whole report was written to standard error.
 - **An included file is read only after it's found to be inside the story's folder, and not hidden.** That is checked on every include, once the standard library has followed its links. It doesn't cover a link to a hidden file that someone makes between that check and the read. Working out the folder from the command line is only tested, and so is accepting every other file.
 
 The main test runs the command on 2,000 random stories, and plays every route through each printed booklet beside a separate reader with a score sheet. The stories have up to four files and three authors, long paragraphs, `and`, `or` and `[else if]`, choices that jump, text before the first chapter, and includes that are repeated, nested, conditional or inside a choice. The printed word counts, unreachable writing and loose ends have to match what that reader met, and each "after:" has to lead to its loose end.
+
+Another 500 stories have random marks and near misses on every kind of line, and the report has to list just those that a separate model finds.
 
 Written cases test mistakes in the notation, Unicode's spaces, dashes and invisible characters, the layout, links on a real disk, and stories at the default limit.

@@ -47,8 +47,8 @@ pub spec fn runs_on(lines: [Line], at: Int) -> Bool {
 }
 
 pub spec fn words_on(line: Line) -> Text? {
-  if line.mark is :choice(_, label, _) { return label }
-  if action_on(line) is some(:say(text)) { text } else { none }
+  if line.mark is :choice(_, label, _) { return label.text }
+  if action_on(line) is some(:say(prose)) { prose.text } else { none }
 }
 
 pub spec fn action_on(line: Line) -> Action? {

@@ -1,7 +1,8 @@
-// Finds the threads that don't come to an ending, the facts that are only half used, and the
-// turn-to numbers that writers typed themselves.
+// Finds the threads that don't come to an ending, the facts that are only half used, the turn-to
+// numbers that writers typed themselves, and the marks that do nothing.
 import graph { Graph }
 import unicode
+import ./outline { Piece }
 import ./passage { Passage }
 import ./place { Place }
 import ./reading { Gap }
@@ -18,9 +19,10 @@ pub type Problem =
   | never_tested(fact: Text)
   | only_unset(fact: Text)
   | typed_turn(number: Text)
+  | stray_mark(Text)
 
 // Each is listed once, however many versions have it.
-pub fn find(story: Story, versions: Versions) -> List<LooseEnd> {
+pub fn find(story: Story, versions: Versions, pieces: [Piece]) -> List<LooseEnd> {
   // No thread that stops short is left out.
   claim every stop in versions.stops {
     if stop.gap is some(gap) {
@@ -48,7 +50,10 @@ pub fn find(story: Story, versions: Versions) -> List<LooseEnd> {
     LooseEnd { place, problem, route: route_to(version, arrivals) }
   })
 
-  ends = threads + half_used_facts(story) + typed_turns(story, versions.shown)
+  ends = threads
+    + half_used_facts(story)
+    + typed_turns(story, versions.shown)
+    + stray_marks(pieces, versions.shown)
   ends.sorted_by(end => (end.place.file, end.place.line))
 }
 
@@ -162,4 +167,17 @@ fn turn_number(text: Str) -> Text? {
   }
 
   none
+}
+
+fn stray_marks(pieces: [Piece], shown: Set<Place>) -> List<LooseEnd> {
+  var ends = List<LooseEnd>()
+  for piece in pieces {
+    for stray in piece.stray_marks {
+      if shown.has(piece.place) {
+        ends.push(LooseEnd { place: stray.place, problem: :stray_mark(stray.mark) })
+      }
+    }
+  }
+
+  ends
 }

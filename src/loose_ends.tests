@@ -1,8 +1,10 @@
 import unicode
 import ./printing
-import ./samples { story_of, versions_of }
+import ./samples { manuscript_of, story_of, versions_of }
 
-fn ends(source: Str) -> List<LooseEnd> { find(story_of(source), versions_of(source)) }
+fn ends(source: Str) -> List<LooseEnd> {
+  find(story_of(source), versions_of(source), manuscript_of(source).pieces())
+}
 
 fn problems(source: Str) -> List<(Int, Problem)> {
   ends(source).map(end => (end.place.line, end.problem))

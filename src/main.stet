@@ -54,11 +54,12 @@ fn run(options: Options) -> u8 {
   whole = story.assemble(manuscript, options.limit)
   found = versions.explore(whole, options.limit)
   bound = booklet.bind(found.passages)
+  pieces = manuscript.pieces()
   findings = Report {
     combinations: found.passages.size,
     passages: bound.passages.size,
-    loose_ends: loose_ends.find(whole, found),
-    credits: writing.credits(manuscript.pieces(), found.shown),
+    loose_ends: loose_ends.find(whole, found, pieces),
+    credits: writing.credits(pieces, found.shown),
   }
 
   if options.check {

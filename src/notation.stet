@@ -3,13 +3,19 @@ import unicode
 import ./facts { Condition, Term }
 import ./place { Place }
 
-pub type Action = say(Text) | set(Term) | include(file: Text) | jump(chapter: Text) | end
+// Words to print, with the first stray mark on each of their lines that has one.
+pub data Prose { text: Text, stray_marks: List<StrayMark> = [] }
+
+// A mark that's written where it does nothing, and so is printed.
+pub data StrayMark { place: Place, mark: Text }
+
+pub type Action = say(Prose) | set(Term) | include(file: Text) | jump(chapter: Text) | end
 
 pub type Mark =
   | action(Action)
   | conditional(Condition, Action)
   | otherwise(Condition, Action)
-  | choice(Condition, label: Text, chapter: Text?)
+  | choice(Condition, label: Prose, chapter: Text?)
   | rejoin
   | chapter(Text)
   | title(Text)
@@ -126,10 +132,13 @@ fn read_conditional(text: Str, place: Place) -> Mark {
 // [if ...], [else if ...] or [else], and the rest of its line.
 type Bracket { is_else: Bool, condition: Condition, rest: Str }
 
-fn has_bracket(text: Str) -> Bool {
-  inside = text.strip_prefix("[") else return false
+fn has_bracket(text: Str) -> Bool { bracket_mark(text) is not none }
+
+fn bracket_mark(text: Str) -> Text? {
+  inside = try text.strip_prefix("[")
   (word, _) = unicode.split_prefix_where(unicode.trim(inside), unicode.is_letter)
-  word.lower_ascii() is "if" | "else"
+  mark = "[{word.lower_ascii()}"
+  if mark is "[if" | "[else" { mark } else { none }
 }
 
 fn read_bracket(text: Str, place: Place) -> Bracket {
@@ -180,9 +189,9 @@ fn read_target(name: Str, place: Place) -> Text {
 }
 
 // Prose that looks like a mark is probably a slip, and mustn't be printed unnoticed.
-fn read_prose(text: Str, place: Place) -> Text {
+fn read_prose(text: Str, place: Place) -> Prose {
   if text.strip_prefix("\\") is some(escaped) {
-    return single_spaced(required(escaped, "text after \\", place))
+    return Prose { text: single_spaced(required(escaped, "text after \\", place)) }
   }
 
   (word, _) = first_word(text)
@@ -190,8 +199,44 @@ fn read_prose(text: Str, place: Place) -> Text {
     fail place.mistake("{word} means nothing here. To print it, write \\{word}")
   }
 
-  single_spaced(text)
+  var prose = Prose { text: single_spaced(text) }
+  if leftmost_mark(text) is some(mark) { prose.stray_marks.push(StrayMark { place, mark }) }
+  prose
 }
+
+fn leftmost_mark(words: Str) -> Text? {
+  if words.starts_with("*") and words.count("*") == 1 { return "*" }
+  for at, byte in words.bytes {
+    if byte is not '-' | '/' | '[' | '@' { continue }
+    if mark_between(words[..at], words[at..]) is some(mark) { return mark }
+  }
+
+  none
+}
+
+// The mark that `rest` begins with.
+fn mark_between(before: Str, rest: Str) -> Text? {
+  if rest.starts_with("->") { return "->" }
+  if rest.starts_with("//") and (before.is_empty() or ends_in(before, c => c.is_space())) {
+    return "//"
+  }
+
+  if rest.starts_with("@") and not ends_in(before, is_letter_or_digit) {
+    (word, _) = unicode.split_prefix_where(rest[1..], is_letter_or_digit)
+    mark = "@{word.lower_ascii()}"
+    if mark is "@end" | "@rejoin" | "@set" | "@unset" | "@include" | "@author" | "@title" {
+      return mark
+    }
+  }
+
+  bracket_mark(rest)
+}
+
+fn ends_in(text: Str, is_wanted: fn(Char) -> Bool) -> Bool {
+  not unicode.split_suffix_where(text, is_wanted).1.is_empty()
+}
+
+pub fn is_letter_or_digit(c: Char) -> Bool { unicode.is_letter(c) or unicode.is_digit(c) }
 
 fn required(text: Str, what: Str, place: Place) -> Text {
   trimmed = unicode.trim(text)

@@ -6,9 +6,10 @@ fn complaint(line: Str) -> Text {
 }
 
 test "each mark is read" {
-  expect mark("It  was\tdark. ") == :action(:say("It was dark."))
-  expect mark("* Go in") == :choice(Condition.always(), "Go in", none)
-  expect mark("* Go in -> The Hall") == :choice(Condition.always(), "Go in", "The Hall")
+  expect mark("It  was\tdark. ") == :action(:say(Prose { text: "It was dark." }))
+  expect mark("* Go in") == :choice(Condition.always(), Prose { text: "Go in" }, none)
+  expect mark("* Go in -> The Hall")
+    == :choice(Condition.always(), Prose { text: "Go in" }, "The Hall")
   expect mark("->The Hall") == :action(:jump("The Hall"))
   expect mark("# The Hall") == :chapter("The Hall")
   expect mark("@title Night") == :title("Night")
@@ -17,11 +18,11 @@ test "each mark is read" {
 }
 
 test "prose may look like a mark" {
-  expect mark("*Never* again.") == :action(:say("*Never* again."))
-  expect mark("#9 was empty.") == :action(:say("#9 was empty."))
-  expect mark("[iffy] at best") == :action(:say("[iffy] at best"))
-  expect mark(`\* * *`) == :action(:say("* * *"))
-  expect mark(`* \@home`) == :choice(Condition.always(), "@home", none)
+  expect mark("*Never* again.") == :action(:say(Prose { text: "*Never* again." }))
+  expect mark("#9 was empty.") == :action(:say(Prose { text: "#9 was empty." }))
+  expect mark("[iffy] at best") == :action(:say(Prose { text: "[iffy] at best" }))
+  expect mark(`\* * *`) == :action(:say(Prose { text: "* * *" }))
+  expect mark(`* \@home`) == :choice(Condition.always(), Prose { text: "@home" }, none)
 }
 
 test "a line that makes no sense is refused" {
@@ -108,4 +109,14 @@ test "an invisible character doesn't hide a mark, an indent or a blank line" {
       expect read_lines("a", pasted) == expected
     }
   }
+}
+
+test "a stray mark is named as the report spells it, and a near miss is none" {
+  expect leftmost_mark("Wait [ ELSE if a] -> b") == "[else"
+  expect leftmost_mark("*Go -> Cellar") == "*"
+  expect leftmost_mark("*Go* --> Cellar") == "->"
+  expect leftmost_mark("(@Unset_lamp)") == "@unset"
+  expect leftmost_mark("a\u{a0}//b") == "//"
+  expect leftmost_mark(each("[ifé]", "é@end", "@end2", "@endé", "http://a", "2 * 3", "a # b"))
+    is none
 }

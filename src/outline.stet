@@ -1,7 +1,7 @@
 // One story file as a tree, in which each choice holds the lines that are indented below it.
 import ./authorship { account_for, action_on, runs_on, signature, writing_in }
 import ./facts { Condition }
-import ./notation { Action, Line }
+import ./notation { Action, Line, Prose, StrayMark }
 import ./place { Place }
 
 // The main file comes first. `included` has the position of the file that each @include names.
@@ -17,7 +17,13 @@ pub data Outline {
 }
 
 // A paragraph, or the words of a choice.
-pub data Piece { place: Place, last_line: Int, author: Text?, text: Text }
+pub data Piece {
+  place: Place,
+  last_line: Int,
+  author: Text?,
+  text: Text,
+  stray_marks: List<StrayMark>,
+}
 
 pub fn Manuscript.pieces(self) -> List<Piece> {
   // How often a file is included makes no difference.
@@ -110,7 +116,7 @@ fn Parser.block(edit self, indent: Str) -> List<Item> {
       :choice(condition, label, chapter) => {
         @add_piece(place, label)
         body = @choice_body(line, chapter)
-        add_choice(edit items, Choice { place, condition, label, body })
+        add_choice(edit items, Choice { place, condition, label: label.text, body })
       }
       :rejoin => items.push(Item { place, kind: :rejoin })
       :chapter(_) => fail place.mistake("a chapter can't begin inside a choice")
@@ -133,7 +139,7 @@ fn Parser.completed(edit self, take action: Action, first: Line) -> Action {
   claim @is_up_to_date(first.indent.size) and @has_stayed_inside(old @next - 1, first.indent.size)
 
   if action is :include(file) { @outline.includes.push((first.place, file)) }
-  if edit action is :say(text) {
+  if edit action is :say(prose) {
     while @lines.get(@next) is some(line) and line.mark is :action(:say(more)) {
       invariant old @next <= @next <= @lines.size
         and @has_stayed_inside(old @next - 1, first.indent.size + 1)
@@ -141,23 +147,25 @@ fn Parser.completed(edit self, take action: Action, first: Line) -> Action {
         and @lines[@next - 1].indent == first.indent
       invariant writing_in(@lines, @next)
         == writing_in(@lines, old @next - 1)
-          + [authorship.Writing { place: first.place, author: @author, text: text.bytes }]
+          + [authorship.Writing { place: first.place, author: @author, text: prose.text.bytes }]
 
       if line.follows_blank or line.indent != first.indent { break }
-      text += " {more}"
+      prose.text += " {more.text}"
+      prose.stray_marks.extend(more.stray_marks)
       @next += 1
     }
 
-    @add_piece(first.place, text)
+    @add_piece(first.place, prose)
   }
 
   action
 }
 
 // The piece ends at the line that was read last.
-fn Parser.add_piece(edit self, place: Place, text: Str) {
+fn Parser.add_piece(edit self, place: Place, prose: Prose) {
+  Prose { text, stray_marks } = prose
   last_line = @lines[@next - 1].place.line
-  @outline.pieces.push(Piece { place, last_line, author: @author, text })
+  @outline.pieces.push(Piece { place, last_line, author: @author, text, stray_marks })
 }
 
 fn Parser.choice_body(edit self, choice: Line, chapter: Text?) -> List<Item> {

@@ -13,7 +13,7 @@ fn sketch(items: [Item]) -> Text {
 
 fn sketch_action(action: Action) -> Text {
   match action {
-    :say(text) => text
+    :say(prose) => prose.text
     :set(term) => "{term.fact}={term.is_set}"
     :include(file) => "include {file}"
     :jump(chapter) => "to {chapter}"

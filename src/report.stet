@@ -48,6 +48,7 @@ fn describe(problem: Problem) -> Text {
     :only_unset(fact) => "the fact \"{fact}\" is unset, but never set or tested"
     :typed_turn(number) =>
       "\"turn to {number}\" is typed by hand, and could lead anywhere. Use -> instead"
+    :stray_mark(mark) => "\"{mark}\" is printed as text. If that's meant, begin the words with \\"
   }
 }
 

@@ -206,7 +206,7 @@ fn Builder.add_items(edit self, items: [Item], edit waiting: List<Size>) -> igno
 
 fn Builder.add_action(edit self, place: Place, action: Action, edit waiting: List<Size>) {
   kind: Kind = match action {
-    :say(text) => :say(text)
+    :say(prose) => :say(prose.text)
     :set(term) => :set(term)
     :include(_) => return @add_included(place, edit waiting)
     :jump(chapter) => :jump(chapter)

@@ -1,7 +1,7 @@
 // Accounts for the writing as it stands in the files, where each paragraph and choice appears once,
 // however many versions contain it.
 import unicode
-import ./notation { name_key }
+import ./notation { is_letter_or_digit, name_key }
 import ./outline { Piece }
 import ./place { Place }
 
@@ -9,7 +9,7 @@ import ./place { Place }
 pub fn count_words(text: Str) -> Size {
   unicode
     .split_where(text.replace("--", " "), c => c.is_space() or is_dash(c))
-    .count(word => word.chars.any(c => unicode.is_letter(c) or unicode.is_digit(c)))
+    .count(word => word.chars.any(is_letter_or_digit))
 }
 
 fn is_dash(c: Char) -> Bool {
