@@ -483,3 +483,75 @@ test "a line is listed just when a reader is shown a misplaced mark on it" with 
     expect printout.section(run_command("main.story").stderr, "Loose ends") == expected
   })
 }
+
+test "a @set below a jump fails the check" with scenarios {
+  source = """
+    @author Ann
+    A lamp.
+    * Take it
+      -> Cellar
+      @set lamp
+    * Buy it
+      @set lamp
+      -> Cellar
+    # Cellar
+    [if lamp] Light.
+    [else] Dark.
+    @end
+    """
+  expected = """
+    3 passages, from 3 combinations of place and facts
+
+    Loose ends:
+      main.story:5: no reader carries out this @set
+
+    Unreachable writing: none
+
+    Words by  Written  In the booklet
+    Ann             8               8
+
+    """
+  with_story(source, () => {
+    expect run_command("main.story --check") == CommandResult { exit_code: 1, stdout: expected }
+  })
+}
+
+test "a @set or @unset is listed only if no copy of it is carried out" with scenarios {
+  source = """
+    @author Ann
+    A pool.
+    * Swim
+      @include soak.story
+    * Leave
+      @end
+      @include soak.story
+    @rejoin
+    [if wet] You drip.
+    [else] @unset wet
+    @set wet
+    @end
+    # Attic
+    Dust.
+    @set dusty
+    @end
+    """
+  expected = """
+    3 passages, from 3 combinations of place and facts
+
+    Loose ends:
+      main.story:10: no reader carries out this @unset
+      main.story:15: the fact "dusty" is set, but never tested
+      main.story:15: no reader carries out this @set
+
+    Unreachable writing:
+      main.story:14: 1 word by Ann
+
+    Words by  Written  In the booklet
+    Ann             7               6
+
+    """
+  with_story(source, () => {
+    write_file("soak.story", "@set wet\n")
+    expect run_command("main.story --check") == CommandResult { exit_code: 1, stdout: expected }
+  })
+}
