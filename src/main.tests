@@ -187,6 +187,8 @@ test "the random stories have every kind of loose end, and routes that are cut s
       "no way to an ending",
       "never set",
       "never tested",
+      "this @set",
+      "this @unset",
       "after: ...",
     ] {
       expect reports.contains(words)

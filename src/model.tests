@@ -50,7 +50,8 @@ fn Reader.passes(self, gate: Gate) -> Bool {
     or gate.alternatives.any(terms => terms.all(term => @sheet[term.fact] == term.is_set))
 }
 
-pub fn Reader.read_on(edit self, lines: [Line]) -> Event {
+// Adds each @set and @unset that's carried out on the way to `changes`.
+pub fn Reader.read_on(edit self, lines: [Line], edit changes: List<Size>) -> Event {
   var jumps = List<Reader>()
   loop {
     from = @last
@@ -74,7 +75,10 @@ pub fn Reader.read_on(edit self, lines: [Line]) -> Event {
 
     match lines[@last].kind {
       :say(_) => return :paragraph(@last)
-      :set(term) => @sheet[term.fact] = term.is_set
+      :set(term) => {
+        @sheet[term.fact] = term.is_set
+        changes.push(@last)
+      }
       :jump(number) => {
         if jumps.find(self) is some(first) { return :circle(jumps[first..].map(each => each.last)) }
         jumps.push(self)

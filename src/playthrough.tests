@@ -6,8 +6,14 @@ import ./model { Event, Reader, Term, author_of, fact_count, first_reader }
 import ./printout { Finding, Pages }
 
 // One thing that a reader meets, inside these includes. `onward` has the scenes that can come next,
-// each with the words of the choice that leads there, if it takes one.
-pub data Scene { event: Event, includes: List<Size>, onward: List<(Text?, Size)> }
+// each with the words of the choice that leads there, if it takes one. `changes` has the lines of
+// the @set and @unset marks that were carried out just before it.
+pub data Scene {
+  event: Event,
+  includes: List<Size>,
+  changes: List<Size>,
+  onward: List<(Text?, Size)>,
+}
 
 // Expects the booklet to say just what the story does. Returns every scene, the first one first.
 pub fn play_every_route(draft: Draft, pages: Pages) -> List<Scene> {
@@ -21,7 +27,8 @@ pub fn play_every_route(draft: Draft, pages: Pages) -> List<Scene> {
       row = next
     }
 
-    event = reader.read_on(lines)
+    var changes = List<Size>()
+    event = reader.read_on(lines, edit changes)
     var onward = List<(Text?, Size)>()
     match event {
       :paragraph(at) => {
@@ -40,7 +47,7 @@ pub fn play_every_route(draft: Draft, pages: Pages) -> List<Scene> {
       :loose_end(_, _) | :circle(_) => expect pages.rows[row] == "(This thread is unfinished.)"
     }
 
-    scenes.push(Scene { event, includes: reader.includes, onward })
+    scenes.push(Scene { event, includes: reader.includes, changes, onward })
   }
 
   scenes
@@ -95,9 +102,11 @@ const trap = "the reader goes round for ever, with no way to an ending"
 pub fn expect_loose_ends(draft: Draft, scenes: [Scene], findings: [Finding]) {
   expect Set.of(findings.map(finding => (finding.place, finding.message))).size == findings.size
   for fact in 0..fact_count { expect_fact(draft, fact, findings) }
+  expect findings.filter(is_about_a_change) == idle_changes(draft, scenes)
 
   // Each thread that's listed is met by a reader who makes the choices after it.
-  threads = findings.filter(finding => not is_about_a_fact(finding))
+  threads =
+    findings.filter(finding => not is_about_a_fact(finding) and not is_about_a_change(finding))
   for finding in threads {
     expect scenes_after(finding.after, scenes).any(at => meets(draft, scenes, at, finding))
   }
@@ -117,6 +126,22 @@ pub fn expect_loose_ends(draft: Draft, scenes: [Scene], findings: [Finding]) {
 }
 
 fn is_about_a_fact(finding: Finding) -> Bool { finding.message.starts_with("the fact") }
+
+fn is_about_a_change(finding: Finding) -> Bool { finding.message.starts_with("no reader carries") }
+
+// Each @set and @unset that no reader carried out, by file and line.
+fn idle_changes(draft: Draft, scenes: [Scene]) -> List<Finding> {
+  carried_out = Set.of(scenes.flat_map(scene => scene.changes))
+  var idle = List<Finding>()
+  for at, line in draft.lines {
+    if line.kind is :set(term) and not carried_out.has(at) {
+      message = "no reader carries out this {if term.is_set { "@set" } else { "@unset" }}"
+      idle.push(Finding { place: draft.place(at), message })
+    }
+  }
+
+  idle.sorted_by(finding => finding.place.cut(':').0)
+}
 
 fn meets(draft: Draft, scenes: [Scene], scene: Size, finding: Finding) -> Bool {
   match scenes[scene].event {
