@@ -11,6 +11,8 @@ None.
 5. Writing is called unreachable exactly when no reader can get to it, and every loose end that a reader can meet is reported.
 6. A story with too many combinations is refused, and never bound in part, since some numbers would then lead nowhere. One that's within the limit isn't refused for its size.
 7. No include reads a hidden file, or one outside the story's folder.
+8. A `@set` or `@unset` is listed as not carried out exactly when no reader carries it out.
+9. Reporting a loose end never changes the booklet, or holds it back.
 
 ## Other rules
 - Silent jumps count toward the limit. A run of them may be as long as `--limit` plus the story's steps, of which a line makes a few. So a story with few passages can still be refused, and a higher `--limit` binds it.
@@ -30,9 +32,10 @@ None.
 - Choices in an included file aren't offered together with those next to its `@include`. If they end its opening, the including file can `@rejoin` them.
 - If the main file has no chapters and nothing happens in it, the story begins at the first included chapter.
 - A loose end is listed once, though a ring may be listed at several of its lines. A loose thread comes with up to the last eight choices of one reader who meets it. A thread in unreachable writing isn't a loose end.
-- Loose ends are sorted by file and line. A misplaced mark comes after any others on its line.
+- Loose ends are sorted by file and line. A misplaced mark, or a `@set` or `@unset` that isn't carried out, comes after any others on its line.
 - Misplaced marks are judged a line at a time, so `*emphasis` that opens a line and closes on the next is listed.
 - `@unset` doesn't count as setting a fact.
+- A `@set` or `@unset` is carried out by any reader who gets to it, even if it changes nothing. Otherwise it's listed, even in an unreachable chapter. In a file that's included several times, it's listed only if no copy is carried out.
 - Names ignore invisible characters and the kind of space. Invisible characters at the start of a line are dropped, unless a backslash comes first.
 - Story files are UTF-8, and their lines end with LF or CR LF. A line that isn't blank can't have another line separator, a direction override, or any control character but a tab.
 - Lines of one choice have to be indented by the same spaces or tabs.

@@ -2,6 +2,7 @@
 // numbers that writers typed themselves, and the marks that do nothing.
 import graph { Graph }
 import unicode
+import ./facts { Term }
 import ./outline { Piece }
 import ./passage { Passage }
 import ./place { Place }
@@ -20,15 +21,39 @@ pub type Problem =
   | only_unset(fact: Text)
   | typed_turn(number: Text)
   | stray_mark(Text)
+  | not_carried_out(Term)
 
 // Each is listed once, however many versions have it.
 pub fn find(story: Story, versions: Versions, pieces: [Piece]) -> List<LooseEnd> {
-  // No thread that stops short is left out.
-  claim every stop in versions.stops {
+  claim lists_each_gap(result, versions.stops)
+
+  ends = loose_threads(versions)
+    + half_used_facts(story)
+    + typed_turns(story, versions.shown)
+    + stray_marks(pieces, versions.shown)
+    + idle_changes(story, versions.carried_out)
+  by_file_and_line(ends)
+}
+
+// No thread that stops short is left out.
+spec fn lists_each_gap(ends: [LooseEnd], stops: [Stop]) -> Bool {
+  every stop in stops {
     if stop.gap is some(gap) {
-      any end in result { end.place == stop.place and end.problem == :gap(gap) }
+      any end in ends { end.place == stop.place and end.problem == :gap(gap) }
     }
   }
+}
+
+// Those on one line keep their order.
+fn by_file_and_line(ends: [LooseEnd]) -> List<LooseEnd> {
+  claim every end in ends { result.has(end) }
+  claim every end in result { ends.has(end) }
+
+  ends.sorted_by(end => (end.place.file, end.place.line))
+}
+
+fn loose_threads(versions: Versions) -> List<LooseEnd> {
+  claim lists_each_gap(result, versions.stops)
 
   var first_versions = Map<(Place, Problem), Size>()
   for version, stop in versions.stops {
@@ -46,15 +71,9 @@ pub fn find(story: Story, versions: Versions, pieces: [Piece]) -> List<LooseEnd>
   }
 
   arrivals = first_arrivals(versions.passages)
-  threads = first_versions.map(((place, problem), version) => {
+  first_versions.map(((place, problem), version) => {
     LooseEnd { place, problem, route: route_to(version, arrivals) }
   })
-
-  ends = threads
-    + half_used_facts(story)
-    + typed_turns(story, versions.shown)
-    + stray_marks(pieces, versions.shown)
-  ends.sorted_by(end => (end.place.file, end.place.line))
 }
 
 spec fn has_each_gap(found: Map<(Place, Problem), Size>, stops: [Stop]) -> Bool {
@@ -180,4 +199,17 @@ fn stray_marks(pieces: [Piece], shown: Set<Place>) -> List<LooseEnd> {
   }
 
   ends
+}
+
+// A file that's included several times has a step for each copy of a line, and any one will do.
+fn idle_changes(story: Story, carried_out: Set<Size>) -> List<LooseEnd> {
+  var used = Set<Place>(), idle = Set<LooseEnd>()
+  for at in carried_out { used.add(story.steps[at].place) }
+  for step in story.steps {
+    if step.kind is :set(term) and not used.has(step.place) {
+      idle.add(LooseEnd { place: step.place, problem: :not_carried_out(term) })
+    }
+  }
+
+  idle.keys()
 }

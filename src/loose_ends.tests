@@ -71,3 +71,13 @@ test "each open choice's typed turn is reported at its own line" {
   if labels.all(label => label.starts_with("[if")) { expected.push((2, :gap(:no_open_choice))) }
   expect problems(source) == expected
 }
+
+test "a @set is carried out even if it changes nothing, or its reader never gets further" {
+  expect problems("@set x\n@set x\n[if x] a\n@unset x\n@unset x\n@end") == []
+  expect problems("# A\n[if x] @unset x\n[else] @set x\n-> a") == [(4, :gap(:circle))]
+}
+
+test "a @set in a choice that's never open isn't carried out" {
+  expect problems("* [if x] A\n  @set x\n* B\n@rejoin\n@end")
+    == [(2, :not_carried_out(Term { fact: "x", is_set: true }))]
+}

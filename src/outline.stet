@@ -177,7 +177,7 @@ fn Parser.choice_body(edit self, choice: Line, chapter: Text?) -> List<Item> {
   }
 
   if @lines.get(@next) is some(line) and is_deeper(line.indent, choice.indent) {
-    // The jump would pass over these lines, and nothing would report a @set that was lost that way.
+    // The jump would pass over these lines.
     if chapter is not none {
       fail choice.place.mistake("this choice has lines of its own, so put its -> after them")
     }

@@ -13,10 +13,12 @@ import ./story { Limit, Offer, Story }
 // All that decides what a reader sees from here on.
 pub data Start { step: Size = 0, facts: Facts = Facts() }
 
-// `shown` has the places of the paragraphs and choices.
+// `shown` has the places of the paragraphs and choices, and `carried_out` the steps that set or
+// unset a fact on the way.
 pub data Reading {
   paragraphs: List<Text>,
   shown: List<Place>,
+  carried_out: Set<Size>,
   close: Close,
   closes_at: Place,
   moves: ProofOnly<Moves>,
@@ -102,6 +104,7 @@ type Reader {
   facts: Facts,
   paragraphs: List<Text> = [],
   shown: List<Place> = [],
+  carried_out: Set<Size> = Set(),
   is_past_meeting: Bool = false,
   jumps: Set<Start> = Set(),  // Those taken since the last paragraph.
 }
@@ -161,6 +164,7 @@ pub fn read_passage(story: Story, relevance: Relevance, start: Start, limit: Lim
       return Reading {
         paragraphs: reader.paragraphs,
         shown: reader.shown,
+        carried_out: reader.carried_out,
         close,
         closes_at,
         moves: proof_only(Moves { count }),
@@ -229,7 +233,10 @@ fn Reader.advance(edit self, story: Story) -> Close? {
       @jumps.clear()
     }
     :meeting => @is_past_meeting = not @paragraphs.is_empty()
-    :set(term) => @facts.set(term.fact, term.is_set)
+    :set(term) => {
+      @facts.set(term.fact, term.is_set)
+      @carried_out.add(@step)
+    }
     :only_if(condition, otherwise) => if not condition.holds(@facts) { next = otherwise }
     :offer(offers) => {
       open = offers.filter(offer => offer.condition.holds(@facts))

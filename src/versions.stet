@@ -11,9 +11,10 @@ import ./story { Limit, Story }
 
 pub type Versions {
   pub readonly passages: List<Passage>,
-  pub readonly starts: List<Start>,  // Where each passage begins.
-  pub readonly stops: List<Stop>,    // And where it stops.
-  pub readonly shown: Set<Place>,    // The paragraphs and choices that some reader sees.
+  pub readonly starts: List<Start>,     // Where each passage begins.
+  pub readonly stops: List<Stop>,       // And where it stops.
+  pub readonly shown: Set<Place>,       // The paragraphs and choices that some reader sees.
+  pub readonly carried_out: Set<Size>,  // The steps at which some reader sets or unsets a fact.
 }
   claim @starts.size == @passages.size and @stops.size == @passages.size
   claim is_closed(@passages)
@@ -78,7 +79,7 @@ pub fn explore(story: Story, limit: Limit) -> Versions {
 
   // The starts that have no passage yet are the queue of a breadth-first search.
   var starts = Map<Start, ()>(), passages = List<Passage>()
-  var stops = List<Stop>(), shown = Set<Place>()
+  var stops = List<Stop>(), shown = Set<Place>(), carried_out = Set<Size>()
   spec var readings: List<Reading> = []
   spec var longest = Moves { count: 0 }
   starts[Start {}] = ()
@@ -111,6 +112,7 @@ pub fn explore(story: Story, limit: Limit) -> Versions {
     gap: Gap? = if reading.close is :gap(why) { why } else { none }
     stops.push(Stop { place: reading.closes_at, gap })
     shown.extend(reading.shown)
+    carried_out.add_all(reading.carried_out)
   }
 
   prove every combinations: List<Start> {
@@ -134,7 +136,7 @@ pub fn explore(story: Story, limit: Limit) -> Versions {
     )
   }
 
-  Versions { passages, starts: starts.keys(), stops, shown }
+  Versions { passages, starts: starts.keys(), stops, shown, carried_out }
 }
 
 // Turns each way onward into a position among the starts, adding those that are new.
