@@ -1,13 +1,14 @@
 // Follows the story from one starting point, as far as the end of a passage.
-part proofs/reading
+part proofs/carrying_out, proofs/reading
 
 import ./facts { Facts, same_facts_are_equal }
 import ./forgetting {
   Points, are_alike, are_different_jumps, is_a_circle, is_jump, is_silent_between, wanders,
 }
 import ./place { Place }
+import ./reach { gets_to, is_carried_out, is_change, is_possible }
 import ./relevance { Relevance }
-import ./score_sheet { Moves, Player, allows, is_silent }
+import ./score_sheet { Moves, Player, allows, is_silent, player_at }
 import ./story { Limit, Offer, Story }
 
 // All that decides what a reader sees from here on.
@@ -83,6 +84,46 @@ pub spec fn Close.matches(self, story: Story, relevance: Relevance, player: Play
   }
 }
 
+pub spec fn Start.is_reached(self, story: Story, relevance: Relevance) -> Bool {
+  any player: Player { @suits(relevance, player) and is_possible(story, player) }
+}
+
+pub spec fn Reading.has_changes_from(
+  self,
+  start: Start,
+  story: Story,
+  relevance: Relevance,
+) -> Bool {
+  every player: Player {
+    if start.suits(relevance, player) { @has_changes_of(player, story, relevance) }
+  }
+}
+
+// It has just the changes that the player passes, and goes all the way round any circle.
+pub spec fn Reading.has_changes_of(
+  self,
+  player: Player,
+  story: Story,
+  relevance: Relevance,
+) -> Bool {
+  passes(player, story, @moves.count, @carried_out)
+    and if @close == :gap(:circle) {
+      any earlier in 0..@moves.count {
+        are_alike(relevance, player.after(story, @moves.count), player.after(story, earlier))
+      }
+    }
+}
+
+// In this many moves, the player meets no choices, and carries out just these changes.
+pub spec fn passes(player: Player, story: Story, moves: Int, changes: Set<Size>) -> Bool {
+  (every count in 0..moves { player.after(story, count).open_choices(story).size == 0 })
+    and every step: Size {
+      changes.has(step)
+        == (is_change(story, step)
+          and any count in 0..moves { player.after(story, count).step == step })
+    }
+}
+
 // The place that had the most combinations, and the facts in which they differed.
 pub data OverLimit { place: Place, facts: List<Text> }
 
@@ -118,6 +159,8 @@ pub fn read_passage(story: Story, relevance: Relevance, start: Start, limit: Lim
     every way in ways { way.start.has_no_spare_fact(relevance) }
   }
 
+  claim if succeeds { result.has_changes_from(start, story, relevance) }
+
   // It gives up only on a run of silent jumps that's longer than the limit.
   claim every player: Player {
     if fails and start.suits(relevance, player) {
@@ -144,6 +187,10 @@ pub fn read_passage(story: Story, relevance: Relevance, start: Start, limit: Lim
       }
     }
 
+    invariant every player: Player {
+      if start.suits(relevance, player) { passes(player, story, count, reader.carried_out) }
+    }
+
     invariant every jump in reader.jumps.keys() {
       is_jump(story, jump.step) and jump.has_no_spare_fact(relevance)
     }
@@ -152,7 +199,9 @@ pub fn read_passage(story: Story, relevance: Relevance, start: Start, limit: Lim
     if reader.advance(story) is some(close) {
       prove every player: Player {
         if start.suits(relevance, player) and close == :gap(:circle) {
-          player.after(story, count).goes_round_for_ever(story)
+          player.after(story, count).goes_round_for_ever(story) and any earlier in 0..count {
+            are_alike(relevance, player.after(story, count), player.after(story, earlier))
+          }
         }
       } by {
         if before.jumps.keys().find(before.start_at(before.step)) is some(nth) {
@@ -210,6 +259,17 @@ fn Reader.advance(edit self, story: Story) -> Close? {
         and @shown == player.places + player.open_choices(story).map(offer => offer.place)
         and (close == :gap(:circle) or close.matches(story, @relevance, player))
     }
+  }
+
+  claim if result is none {
+    story.steps[old @step].kind is not :offer(_)
+  } else {
+    not is_change(story, old @step)
+  }
+
+  claim every step: Size {
+    @carried_out.has(step)
+      == ((old @carried_out).has(step) or (step == old @step and is_change(story, step)))
   }
 
   spec here = (old self).start_at(old @step)

@@ -4,7 +4,10 @@ part proofs/versions
 import ./fidelity { is_faithful, says_the_same, tells }
 import ./passage { Passage, Turn, is_closed, turns_stay_below }
 import ./place { Place }
-import ./reading { Gap, Reading, Start, Way, over_limit, read_passage }
+import ./reach { gets_to, is_carried_out, is_change }
+import ./reading {
+  Gap, Reading, Start, Way, carries_out_no_less, carries_out_no_more, over_limit, read_passage,
+}
 import ./relevance { Relevance }
 import ./score_sheet { Moves, Player, player_at }
 import ./story { Limit, Story }
@@ -58,6 +61,10 @@ pub spec fn are_enough(
 
 pub fn explore(story: Story, limit: Limit) -> Versions {
   claim if succeeds { is_faithful(result.passages, story) }
+  claim if succeeds {
+    every step: Size { result.carried_out.has(step) == is_carried_out(story, step) }
+  }
+
   claim if succeeds { 1 <= result.passages.size <= limit }
   claim if succeeds { result.starts[0] == Start {} }
   claim if succeeds {
@@ -83,6 +90,8 @@ pub fn explore(story: Story, limit: Limit) -> Versions {
   spec var readings: List<Reading> = []
   spec var longest = Moves { count: 0 }
   starts[Start {}] = ()
+  spec first = player_at(0, SpecSet())
+  prove Start {}.suits(relevance, first) and reach.is_possible(story, first)
   while passages.size < starts.size {
     invariant passages.size <= starts.size and passages.size <= limit
     invariant starts.size >= 1 and starts.keys()[0] == Start {}
@@ -96,6 +105,11 @@ pub fn explore(story: Story, limit: Limit) -> Versions {
     }
 
     invariant are_needed(starts.keys(), story, relevance, limit)
+    invariant every start in starts.keys() { start.is_reached(story, relevance) }
+    invariant has_their_changes(carried_out, readings, starts.keys(), story, relevance)
+    invariant every step: Size {
+      if carried_out.has(step) { is_carried_out(story, step) }
+    }
 
     prove every combinations: List<Start> {
       if are_enough(combinations, story, relevance, limit) { starts.size <= combinations.size }
@@ -106,6 +120,7 @@ pub fn explore(story: Story, limit: Limit) -> Versions {
     if starts.size > limit { fail over_limit(story, starts.keys()) }
 
     reading = read_passage(story, relevance, starts.key_at(passages.size), limit)
+    proof carries_out_no_more(reading, starts.keys()[passages.size], story, relevance)
     spec readings += [reading]
     spec longest = Moves { count: max(longest.count, reading.moves.count) }
     passages.push(linked(reading, edit starts))
@@ -121,7 +136,6 @@ pub fn explore(story: Story, limit: Limit) -> Versions {
     pigeonhole(starts.keys(), start => start, combinations)
   }
 
-  spec first = player_at(0, SpecSet())
   prove every turns: Moves { tells(passages, 0, story, first, turns.count, longest.count) } by {
     tell_the_story(
       passages,
@@ -133,6 +147,27 @@ pub fn explore(story: Story, limit: Limit) -> Versions {
       first,
       turns.count,
       longest.count,
+    )
+  }
+
+  prove every step: Size {
+    every moves: Moves {
+      if is_change(story, step) and gets_to(story, first, step, moves.count) {
+        carried_out.has(step)
+      }
+    }
+  } by {
+    miss_no_change(
+      carried_out,
+      passages,
+      readings,
+      starts.keys(),
+      story,
+      relevance,
+      0,
+      first,
+      step,
+      moves.count,
     )
   }
 

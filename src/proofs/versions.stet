@@ -67,3 +67,58 @@ spec fn are_needed(starts: [Start], story: Story, relevance: Relevance, limit: L
     }
   }
 }
+
+spec fn has_their_changes(
+  changes: Set<Size>,
+  readings: [Reading],
+  starts: [Start],
+  story: Story,
+  relevance: Relevance,
+) -> Bool {
+  readings.size <= starts.size and every at, reading in readings {
+    reading.has_changes_from(starts[at], story, relevance) and every step: Size {
+      if reading.carried_out.has(step) { changes.has(step) }
+    }
+  }
+}
+
+proof fn miss_no_change(
+  changes: Set<Size>,
+  passages: [Passage],
+  readings: [Reading],
+  starts: [Start],
+  story: Story,
+  relevance: Relevance,
+  at: Int,
+  player: Player,
+  step: Size,
+  moves: Int,
+) {
+  require are_right(passages, readings, starts, story, relevance), passages.size == starts.size
+  require has_their_changes(changes, readings, starts, story, relevance), relevance.covers(story)
+  require 0 <= at < starts.size, starts[at].suits(relevance, player)
+  require is_change(story, step), gets_to(story, player, step, moves)
+  claim changes.has(step)
+  decreases max(moves, 0)
+
+  carries_out_no_less(readings[at], story, relevance, player, 0, step, moves)
+  last = player.after(story, readings[at].moves.count)
+  prove every nth in 0..passages[at].turns.size {
+    every fewer in 0..moves {
+      if gets_to(story, last.turned(story, nth), step, fewer) { changes.has(step) }
+    }
+  } by {
+    miss_no_change(
+      changes,
+      passages,
+      readings,
+      starts,
+      story,
+      relevance,
+      passages[at].turns[nth].to,
+      last.turned(story, nth),
+      step,
+      fewer,
+    )
+  }
+}
