@@ -85,6 +85,7 @@ Proved, for every run that finishes. That it finishes, and doesn't crash, is onl
 - **The limit is exact.** No booklet or report is printed for a story with more combinations. Following a story refuses it only then, or when a reader takes a longer run of silent jumps than NOTES.md allows. A combination holds just the facts that some way onward tests before changing them. Where passages break, and the limit on repeated includes, are only tested.
 - **Words are counted once, for their own author.** A file is loaded once, whatever its names. Each of its lines of writing is collected once, under the `@author` that's in force there, and the spellings of a name share one total. Telling where a line ends and what it says, what a word is and which names are the same is only tested, and so is passing these results on to the report's table.
 - **Every unfinished passage gives a loose end.** Its line, its kind, its "after:" choices and printing it are only tested, as are rings with no way out, half-used facts, misplaced marks and unreachable writing.
+- **A `@set` or `@unset` is listed as not carried out exactly when no reader carries it out,** in any copy of its line, on any route that a reader with a full score sheet can take. Listing it just once, and printing it, are only tested.
 - **The report isn't lost in silence.** A run that binds a booklet succeeds only if the whole report was written to standard error.
 - **An included file is read only after it's found to be inside the story's folder, and not hidden.** That is checked on every include, once the standard library has followed its links. It doesn't cover a link to a hidden file that someone makes between that check and the read. Working out the folder from the command line is only tested, and so is accepting every other file.
 

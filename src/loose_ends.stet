@@ -6,8 +6,9 @@ import ./facts { Term }
 import ./outline { Piece }
 import ./passage { Passage }
 import ./place { Place }
+import ./reach { are_those_carried_out, is_carried_out }
 import ./reading { Gap }
-import ./story { Story }
+import ./story { Step, Story }
 import ./versions { Stop, Versions }
 
 // `route` has the choices of one reader who meets it.
@@ -26,13 +27,14 @@ pub type Problem =
 // Each is listed once, however many versions have it.
 pub fn find(story: Story, versions: Versions, pieces: [Piece]) -> List<LooseEnd> {
   claim lists_each_gap(result, versions.stops)
+  claim if are_those_carried_out(versions.carried_out, story) { lists_idle_changes(result, story) }
 
-  ends = loose_threads(versions)
+  others = loose_threads(versions)
     + half_used_facts(story)
     + typed_turns(story, versions.shown)
     + stray_marks(pieces, versions.shown)
-    + idle_changes(story, versions.carried_out)
-  by_file_and_line(ends)
+  prove every end in others { end.problem is not :not_carried_out(_) }
+  by_file_and_line(others + idle_changes(story, versions.carried_out))
 }
 
 // No thread that stops short is left out.
@@ -41,6 +43,32 @@ spec fn lists_each_gap(ends: [LooseEnd], stops: [Stop]) -> Bool {
     if stop.gap is some(gap) {
       any end in ends { end.place == stop.place and end.problem == :gap(gap) }
     }
+  }
+}
+
+// A @set or @unset is listed just when no reader carries out any copy of its line.
+pub spec fn lists_idle_changes(ends: [LooseEnd], story: Story) -> Bool {
+  lists_idle_among(ends, story, story.steps)
+}
+
+pub spec fn lists_idle_among(ends: [LooseEnd], story: Story, steps: [Step]) -> Bool {
+  (every step in steps {
+    if step.kind is :set(term) and is_idle(story, step.place) {
+      ends.has(LooseEnd { place: step.place, problem: :not_carried_out(term) })
+    }
+  })
+    and every end in ends {
+      if end.problem is :not_carried_out(term) {
+        is_idle(story, end.place)
+          and any step in story.steps { step.place == end.place and step.kind == :set(term) }
+      }
+    }
+}
+
+pub spec fn is_idle(story: Story, place: Place) -> Bool {
+  opaque
+  every at, step in story.steps {
+    if step.place == place { not is_carried_out(story, at) }
   }
 }
 
@@ -54,6 +82,7 @@ fn by_file_and_line(ends: [LooseEnd]) -> List<LooseEnd> {
 
 fn loose_threads(versions: Versions) -> List<LooseEnd> {
   claim lists_each_gap(result, versions.stops)
+  claim every end in result { end.problem is :gap(_) | :trap }
 
   var first_versions = Map<(Place, Problem), Size>()
   for version, stop in versions.stops {
@@ -133,6 +162,10 @@ fn route_to(version: Size, arrivals: Map<Size, Arrival>) -> List<Text> {
 
 // A misspelled fact shows up as one of these.
 fn half_used_facts(story: Story) -> List<LooseEnd> {
+  claim every end in result {
+    end.problem is :never_set(_) | :never_tested(_) | :only_unset(_)
+  }
+
   tests = story.tests_by_fact()
   var ends = List<LooseEnd>(), set_facts = Set<Text>()
   for step in story.steps {
@@ -163,6 +196,8 @@ fn half_used_facts(story: Story) -> List<LooseEnd> {
 
 // A reader would follow these like any other turn, but no writer can know a passage's number.
 fn typed_turns(story: Story, shown: Set<Place>) -> List<LooseEnd> {
+  claim every end in result { end.problem is :typed_turn(_) }
+
   var texts = Map<Place, Text>()
   for step in story.steps {
     if step.kind is :say(text) { texts[step.place] = text }
@@ -189,12 +224,13 @@ fn turn_number(text: Str) -> Text? {
 }
 
 fn stray_marks(pieces: [Piece], shown: Set<Place>) -> List<LooseEnd> {
+  claim every end in result { end.problem is :stray_mark(_) }
+
   var ends = List<LooseEnd>()
   for piece in pieces {
+    if not shown.has(piece.place) { continue }
     for stray in piece.stray_marks {
-      if shown.has(piece.place) {
-        ends.push(LooseEnd { place: stray.place, problem: :stray_mark(stray.mark) })
-      }
+      ends.push(LooseEnd { place: stray.place, problem: :stray_mark(stray.mark) })
     }
   }
 
@@ -203,9 +239,19 @@ fn stray_marks(pieces: [Piece], shown: Set<Place>) -> List<LooseEnd> {
 
 // A file that's included several times has a step for each copy of a line, and any one will do.
 fn idle_changes(story: Story, carried_out: Set<Size>) -> List<LooseEnd> {
-  var used = Set<Place>(), idle = Set<LooseEnd>()
-  for at in carried_out { used.add(story.steps[at].place) }
-  for step in story.steps {
+  claim if are_those_carried_out(carried_out, story) { lists_idle_changes(result, story) }
+
+  used = Set.of(carried_out.keys().map(at => story.steps[at].place))
+  prove if are_those_carried_out(carried_out, story) {
+    every step in story.steps { used.has(step.place) != is_idle(story, step.place) }
+  }
+
+  var idle = Set<LooseEnd>()
+  for at, step in story.steps {
+    invariant if are_those_carried_out(carried_out, story) {
+      lists_idle_among(idle.keys(), story, story.steps[..at])
+    }
+
     if step.kind is :set(term) and not used.has(step.place) {
       idle.add(LooseEnd { place: step.place, problem: :not_carried_out(term) })
     }

@@ -4,7 +4,7 @@ import io
 import ./booklet
 import ./fidelity { is_faithful }
 import ./files
-import ./loose_ends
+import ./loose_ends { lists_idle_changes }
 import ./passage { is_closed }
 import ./place { Mistake }
 import ./printing { prints_numbers }
@@ -38,6 +38,11 @@ fn run(options: Options) -> u8 {
     any Report.text(_) returned text {
       any Stderr.write(sent) returned answer { sent == text and answer is :done }
     }
+  }
+
+  // The report has just the @set and @unset marks that no reader carries out.
+  claim before Report.text(reported) {
+    any story.assemble(_, _) returned whole { lists_idle_changes(reported.loose_ends, whole) }
   }
 
   // Nothing is printed until the whole story has been followed, within the limit.

@@ -10,6 +10,10 @@ pub spec fn is_carried_out(story: Story, step: Int) -> Bool {
   is_change(story, step) and can_reach(story, player_at(0, SpecSet()), step)
 }
 
+pub spec fn are_those_carried_out(steps: Set<Size>, story: Story) -> Bool {
+  every step: Size { steps.has(step) == is_carried_out(story, step) }
+}
+
 pub spec fn is_change(story: Story, step: Int) -> Bool {
   story.steps.get(step) is some(here) and here.kind is :set(_)
 }

@@ -4,7 +4,7 @@ part proofs/versions
 import ./fidelity { is_faithful, says_the_same, tells }
 import ./passage { Passage, Turn, is_closed, turns_stay_below }
 import ./place { Place }
-import ./reach { gets_to, is_carried_out, is_change }
+import ./reach { are_those_carried_out, gets_to, is_carried_out, is_change }
 import ./reading {
   Gap, Reading, Start, Way, carries_out_no_less, carries_out_no_more, over_limit, read_passage,
 }
@@ -61,10 +61,7 @@ pub spec fn are_enough(
 
 pub fn explore(story: Story, limit: Limit) -> Versions {
   claim if succeeds { is_faithful(result.passages, story) }
-  claim if succeeds {
-    every step: Size { result.carried_out.has(step) == is_carried_out(story, step) }
-  }
-
+  claim if succeeds { are_those_carried_out(result.carried_out, story) }
   claim if succeeds { 1 <= result.passages.size <= limit }
   claim if succeeds { result.starts[0] == Start {} }
   claim if succeeds {
