@@ -22,7 +22,7 @@ pub proof fn stay_alike(story: Story, relevance: Relevance, a: Player, b: Player
   }
 }
 
-pub proof fn move_alike(story: Story, relevance: Relevance, a: Player, b: Player) {
+proof fn move_alike(story: Story, relevance: Relevance, a: Player, b: Player) {
   require relevance.covers(story), are_alike(relevance, a, b)
   claim are_alike(relevance, a.moved(story), b.moved(story))
 }

@@ -29,12 +29,12 @@ pub fn find(story: Story, versions: Versions, pieces: [Piece]) -> List<LooseEnd>
   claim lists_each_gap(result, versions.stops)
   claim if are_those_carried_out(versions.carried_out, story) { lists_idle_changes(result, story) }
 
-  others = loose_threads(versions)
+  ends = loose_threads(versions)
     + half_used_facts(story)
     + typed_turns(story, versions.shown)
     + stray_marks(pieces, versions.shown)
-  prove every end in others { end.problem is not :not_carried_out(_) }
-  by_file_and_line(others + idle_changes(story, versions.carried_out))
+    + idle_changes(story, versions.carried_out)
+  by_file_and_line(ends)
 }
 
 // No thread that stops short is left out.

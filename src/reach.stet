@@ -1,6 +1,6 @@
 // What it means that some reader carries out a @set or @unset. This is only for claims, which hold
 // the report to it.
-import ./forgetting { are_alike, move_alike }
+import ./forgetting { are_alike }
 import ./relevance { Relevance }
 import ./score_sheet { Moves, Player, allows, player_at }
 import ./story { Story }
@@ -55,7 +55,6 @@ pub proof fn get_there_alike(
   decreases max(moves, 0)
 
   if moves <= 0 { return }
-  move_alike(story, relevance, a, b)
   get_there_alike(story, relevance, a.moved(story), b.moved(story), step, moves - 1)
   choose_alike(story, relevance, a, b)
   prove every offer in a.open_choices(story) {
@@ -88,13 +87,7 @@ proof fn choose_alike(story: Story, relevance: Relevance, a: Player, b: Player) 
   if story.steps.get(a.step) is some(here) and here.kind is :offer(offers) {
     prove every offer in offers {
       allows(a.sheet, offer.condition) == allows(b.sheet, offer.condition)
-    } by {
-      prove every fact: Text {
-        if offer.condition.names(fact) { here.tests(fact) and relevance.remembers(fact, a.step) }
-      }
     }
-
-    prove every offer in offers { story.leads(a.step, offer.first_step) }
   }
 }
 

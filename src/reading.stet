@@ -8,7 +8,7 @@ import ./forgetting {
 import ./place { Place }
 import ./reach { gets_to, is_carried_out, is_change, is_possible }
 import ./relevance { Relevance }
-import ./score_sheet { Moves, Player, allows, is_silent, player_at }
+import ./score_sheet { Moves, Player, allows, is_silent }
 import ./story { Limit, Offer, Story }
 
 // All that decides what a reader sees from here on.

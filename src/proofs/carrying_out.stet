@@ -44,10 +44,8 @@ pub proof fn carries_out_no_more(
     }
   } by {
     last = player.after(story, reading.moves.count)
-    reach.reading_on_is_possible(story, player, reading.moves.count)
     prove every nth, way in ways { way.start.is_reached(story, relevance) } by {
       reach.turning_is_possible(story, relevance, last, nth)
-      prove way.start.suits(relevance, last.turned(story, nth))
     }
   }
 }
@@ -91,15 +89,9 @@ pub proof fn carries_out_no_less(
     }
   } else if story.steps[here.step].kind is :say(_) {
     reach.get_there_alike(story, relevance, here, here.turned(story, 0), step, moves)
-    prove count > 0 and gets_to(story, here.turned(story, 0), step, moves)
   } else if gets_to(story, here, step, moves - 1) {
     carries_out_no_less(reading, story, relevance, player, count, step, moves - 1)
   } else {
-    prove identical(here.moved(story), here)
-    prove every nth, offer in here.open_choices(story) {
-      identical(here.turned(story, nth), player_at(offer.first_step, here.sheet))
-    }
-
     prove any nth in 0..here.exits(story).size {
       gets_to(story, here.turned(story, nth), step, moves - 1)
     }
