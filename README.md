@@ -93,4 +93,4 @@ The main test runs the command on 2,000 random stories, and plays every route th
 
 Another 500 stories have random marks and near misses on every kind of line, and the report has to list just those that a separate model finds.
 
-Written cases test mistakes in the notation, Unicode's spaces, dashes and invisible characters, the layout, links on a real disk, and stories at the default limit.
+Written cases test mistakes in the notation, Unicode's spaces, dashes and invisible characters, the layout, links on a real disk, stories at the default limit, and one with 200,000 loose ends.

@@ -27,6 +27,18 @@ expect_summary late.story '9,999 passages, from 9,999 combinations'
 story 12 0 > wide.story
 expect_summary wide.story '8,191 passages, from 8,191 combinations'
 
+# One paragraph has a very long line of near misses, and then a misplaced mark on every line.
+awk 'BEGIN {
+  for (i = 0; i < 100000; i++) printf "a@end [iffy - and//or "
+  print ""
+  for (i = 0; i < 100000; i++) print "You run. -> Cellar"
+  print "@end"
+  for (i = 0; i < 100000; i++) print "@set lamp"
+}' > slips.story
+expect_summary slips.story '1 passage, from 1 combination'
+[ "$(grep -c '"->" is printed as text' report)" = 100000 ]
+[ "$(grep -c 'no reader carries out this @set' report)" = 100000 ]
+
 story 60 0 > huge.story
 code=0
 timeout 10 "$PROGRAM" huge.story > booklet 2> report || code=$?
