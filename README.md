@@ -72,11 +72,11 @@ A **misplaced mark** is one of these, in any case of letters, among the printed 
 - `//`, at the start of the words or after a space
 - `*`, at the start of words that have no other `*`, as in `*Go`
 
-A line is listed once, for its leftmost mark. If it's meant as text, begin that line's words with a backslash, after any `*` or condition. Others aren't noticed, such as a `#` or `*` in the middle of a line, `#Cellar`, or a misspelled `@ned` after some words.
+A line is listed once, for its leftmost mark. If it's meant as text, begin that line's words with a backslash, after any condition or a choice's own `*`. Others aren't noticed, such as a `#` or `*` in the middle of a line, `#Cellar`, or a misspelled `@ned` after some words.
 
 ## What's proved, and what's tested
 
-Binder first turns the files into one list of steps, with includes filled in and threads tied to their rejoin marks. That part is only tested, as is finding the chapter that a jump names, and the proofs about the booklet start from those steps. src/score_sheet.stet says what they mean to a reader who keeps a full score sheet.
+Binder first turns the files into one list of steps, with includes filled in and threads tied to their rejoin marks. That part is only tested, as is finding the chapter that a jump names, and the proofs about the booklet and its loose ends start from those steps. src/score_sheet.stet says what they mean to a reader who keeps a full score sheet.
 
 Proved, for every run that finishes. That it finishes, and doesn't crash, is only tested.
 - **The booklet needs no score sheet.** On every route from passage 1, each passage has the paragraphs, open choices and ending that such a reader comes to. Neither forgetting facts nor combining versions changes that, and a thread is marked unfinished only if that reader is left hanging.
