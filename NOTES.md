@@ -13,6 +13,8 @@ None.
 7. No include reads a hidden file, or one outside the story's folder.
 8. A `@set` or `@unset` is listed as not carried out exactly when no reader carries it out.
 9. Reporting a loose end never changes the booklet, or holds it back.
+10. Whatever I choose, following my own number, the compact booklet gives me just the paragraphs, choices and ending that the full one does.
+11. With `--compact`, no paragraph of a story's files is printed twice.
 
 ## Other rules
 - Silent jumps count toward the limit. A run of them may be as long as `--limit` plus the story's steps, of which a line makes a few. So a story with few passages can still be refused, and a higher `--limit` binds it.
@@ -22,6 +24,13 @@ None.
 - A writer's own "Turn to 99." is a loose end, but is still printed, since it may be innocent.
 - The text after a rejoin mark or a jump begins a new passage, so that shared text isn't printed again for each thread. Choices or an ending with no text before them stay in the passage that led there.
 - Passages are numbered by how few turns they are from the beginning. Lines are wrapped at spaces, to 72 columns.
+- `--compact` cuts the versions before any are combined. For cutting, a paragraph is one place in one file, however often it's included, and the same words written elsewhere are another paragraph.
+- Two paragraphs are cut apart unless, wherever either appears in any version, the other is next to it on the same side.
+- A paragraph is cut from the choices or ending after it, unless it's always followed by the same choices' words in the same order, or by the same ending. "(This thread is unfinished.)" is an ending of its own. What's cut off is a passage with no paragraphs.
+- At a cut, the earlier part ends with a plain turn to the later one. Parts that agree are then combined, and passages that differ only in their turn-to numbers share a heading.
+- In the compact booklet, the turns at cuts count toward a passage's distance from the beginning, and each passage then moves up to follow the earlier ones of its heading.
+- Under a shared heading, a turn has an arrow for each number, unless they all lead to one passage. Arrows are indented six spaces, three apart and as many as fit in 72 columns, with numbers as wide as the booklet's highest. If any heading is shared, two lines before the first heading explain this.
+- `--compact` adds a second line to the report, which counts every line of both booklets, blank or not. It changes neither the rest of the report nor the exit code, and cuts don't count toward `--limit`.
 - A choice gets a full stop before its "Turn to" unless it ends in punctuation or a symbol.
 - Words are divided by spaces and dashes, but not hyphens, and need a letter or a digit. A language that's written without spaces is undercounted, and isn't wrapped.
 - The words of choices count. Titles, chapter names, conditions and comments don't.
