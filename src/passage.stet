@@ -7,6 +7,11 @@ pub data Turn { label: Text?, to: Size }
 
 pub type Ending = the_end | unfinished
 
+// The same for all the passages that differ only in their turn-to numbers.
+pub fn Passage.wording(self) -> Passage {
+  Passage { ..self, turns: @turns.map(turn => Turn { ..turn, to: 0 }) }
+}
+
 pub spec fn turns_stay_below(passage: Passage, count: Int) -> Bool {
   every turn in passage.turns { turn.to < count }
 }

@@ -20,7 +20,7 @@ pub fn sketches(whole: Story) -> List<Text> {
 
 pub fn bound(source: Str) -> List<Text> { sketches(story_of(source)) }
 
-fn sketch(passage: Passage) -> Text {
+pub fn sketch(passage: Passage) -> Text {
   var parts = passage.paragraphs + passage.turns.map(turn => "{turn.label else ""}>{turn.to + 1}")
   if passage.ending is some(ending) { parts.push("({ending.name})") }
   parts.join(" ")

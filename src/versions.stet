@@ -14,10 +14,11 @@ import ./story { Limit, Story }
 
 pub type Versions {
   pub readonly passages: List<Passage>,
-  pub readonly starts: List<Start>,     // Where each passage begins.
-  pub readonly stops: List<Stop>,       // And where it stops.
-  pub readonly shown: Set<Place>,       // The paragraphs and choices that some reader sees.
+  pub readonly starts: List<Start>,  // Where each passage begins.
+  pub readonly stops: List<Stop>,  // And where it stops.
+  pub readonly shown: Set<Place>,  // The paragraphs and choices that some reader sees.
   pub readonly carried_out: Set<Size>,  // The steps at which some reader sets or unsets a fact.
+  pub readonly sources: List<List<Source>>,  // For each passage, those of its paragraphs.
 }
   claim @starts.size == @passages.size and @stops.size == @passages.size
   claim is_closed(@passages)
@@ -25,6 +26,10 @@ pub type Versions {
   claim every at, passage in @passages {
     (passage.ending == :unfinished) == (@stops[at].gap is not none)
   }
+
+// Where a paragraph is written, as the position of its place in `shown`. All the copies of an
+// included paragraph have one source, and the same words written elsewhere have another.
+pub type Source = Size
 
 pub data Stop { place: Place, gap: Gap? }
 
@@ -84,6 +89,7 @@ pub fn explore(story: Story, limit: Limit) -> Versions {
   // The starts that have no passage yet are the queue of a breadth-first search.
   var starts = Map<Start, ()>(), passages = List<Passage>()
   var stops = List<Stop>(), shown = Set<Place>(), carried_out = Set<Size>()
+  var sources = List<List<Source>>()
   spec var readings: List<Reading> = []
   spec var longest = Moves { count: 0 }
   starts[Start {}] = ()
@@ -124,6 +130,7 @@ pub fn explore(story: Story, limit: Limit) -> Versions {
     gap: Gap? = if reading.close is :gap(why) { why } else { none }
     stops.push(Stop { place: reading.closes_at, gap })
     shown.extend(reading.shown)
+    sources.push(sources_of(reading, shown))
     carried_out.add_all(reading.carried_out)
   }
 
@@ -168,7 +175,12 @@ pub fn explore(story: Story, limit: Limit) -> Versions {
     )
   }
 
-  Versions { passages, starts: starts.keys(), stops, shown, carried_out }
+  Versions { passages, starts: starts.keys(), stops, shown, carried_out, sources }
+}
+
+fn sources_of(reading: Reading, shown: Set<Place>) -> List<Source> {
+  places = reading.shown[..reading.paragraphs.size]
+  places.map(place => shown.position(place) else panic("a paragraph wasn't noted as shown"))
 }
 
 // Turns each way onward into a position among the starts, adding those that are new.
