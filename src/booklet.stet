@@ -76,7 +76,7 @@ fn distinct_passages(versions: [Passage], positions: [Size]) -> (List<Passage>, 
   (distinct.keys(), found)
 }
 
-fn renumbered(version: Passage, positions: [Size]) -> Passage {
+pub fn renumbered(version: Passage, positions: [Size]) -> Passage {
   proved require turns_stay_below(version, positions.size)
   claim stands_for(result, version, positions)
   claim every turn in result.turns { positions.has(turn.to) }

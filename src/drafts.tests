@@ -19,6 +19,16 @@ pub fn write(lines: [Line], edit rng: Rng) -> Draft {
   draft
 }
 
+// The same story, with a tag such as "#12" that makes each paragraph's words its own.
+pub fn Draft.tagged(self) -> Draft {
+  var lines = @lines, rng = random.new(0)
+  for at, edit line in lines {
+    if edit line.kind is :say(text) { text += "#{at}" }
+  }
+
+  write(lines, edit rng)
+}
+
 // Stops at the top of the next file.
 fn Draft.add_file(edit self, file: Str, lines: [Line], edit rng: Rng) {
   var rows = List<Text>()

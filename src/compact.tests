@@ -1,0 +1,81 @@
+import io
+import system { FakeDisk }
+import ./compact_model
+import ./drafts { Draft }
+import ./files
+import ./random_stories { random_story }
+import ./samples { sketch, versions_of }
+import ./story
+
+with Fs, Disk, FileInfo, FileControl = FakeDisk.new()
+
+fn by_heading(bound: Compact) -> List<List<Passage>> {
+  bound.headings.map(heading => copy bound.passages[heading.first..heading.last + 1])
+}
+
+fn sketches(source: Str) -> List<Text> {
+  by_heading(bind(versions_of(source))).map(alike => alike.map(sketch).join(", "))
+}
+
+const fork = "* Take\n  @set x\n* Leave\n@rejoin\n"
+
+test "parts that agree are combined, and those with the same words share a heading" {
+  expect sketches(fork + "a\n[if x] b\n\nc\n@end")
+    == ["Take>2 Leave>3", "a >4, a >5", "b >5", "c (the_end)"]
+}
+
+test "the turns at cuts count toward the order" {
+  expect sketches(
+    "* P\n  @set x\n* Q\n* R\n  r\n  * S\n    s\n    @end\n@rejoin\na\n[if x] b\n@end"
+  )
+    == [
+      "P>2 Q>3 R>4",
+      "a >5, a >6",
+      "r S>7",
+      "b (the_end)",
+      "(the_end)",
+      "s (the_end)",
+    ]
+}
+
+test "a passage moves up to follow the earlier ones of its heading" {
+  expect sketches("# Top\na\n* [if not x] P\n  @set x\n  -> top\n* Q\n  @end")
+    == ["a >3, a >5", "P>2 Q>4", "(the_end)", "Q>4"]
+}
+
+test "the same words written in two places share a heading" {
+  expect sketches("* P\n  a\n  * On\n    b\n* Q\n  a\n  * On\n    c")
+    == ["P>2 Q>3", "a On>4, a On>5", "b (unfinished)", "c (unfinished)"]
+}
+
+fn explored(draft: Draft) -> Versions {
+  for folder in ["ann", "bo"] { io.make_folders("./{folder}") }
+  for name, source in draft.sources { Fs.files[name] = copy source.bytes }
+  versions.explore(story.assemble(files.load("main.story", "."), 10_000), 10_000)
+}
+
+test "the passages, their order and their headings are the model's" {
+  draft = random_story(each(0..2000))
+  expect by_heading(bind(explored(draft)))
+    == compact_model.compact_booklet(explored(draft.tagged()).passages)
+}
+
+test "many of the random stories have each kind of cut, and shared headings" {
+  var between = 0, before_choices = 0, before_ending = 0, shared = 0
+  for seed in 0..2000 {
+    found = explored(random_story(seed))
+    cut_off = copy cuts.parts(found)[found.passages.size..]
+    if cut_off.any(part => not part.paragraphs.is_empty()) { between += 1 }
+    if cut_off.any(part => part.paragraphs.is_empty() and part.ending is none) {
+      before_choices += 1
+    }
+
+    if cut_off.any(part => part.paragraphs.is_empty() and part.turns.is_empty()) {
+      before_ending += 1
+    }
+
+    if bind(found).headings.any(heading => heading.first < heading.last) { shared += 1 }
+  }
+
+  expect between >= 50 and before_choices >= 50 and before_ending >= 50 and shared >= 50
+}
