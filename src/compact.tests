@@ -74,7 +74,7 @@ test "many of the random stories have each kind of cut, and shared headings" {
       before_ending += 1
     }
 
-    if bind(found).headings.any(heading => heading.first < heading.last) { shared += 1 }
+    if bind(found).headings.any(heading => heading.is_shared()) { shared += 1 }
   }
 
   expect between >= 50 and before_choices >= 50 and before_ending >= 50 and shared >= 50

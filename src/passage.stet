@@ -10,6 +10,8 @@ pub type Ending = the_end | unfinished
 // The positions of passages that are printed as one.
 pub data Heading { first: Size, last: Size }
 
+pub fn Heading.is_shared(self) -> Bool { @first < @last }
+
 // The same for all the passages that differ only in their turn-to numbers.
 pub fn Passage.wording(self) -> Passage {
   Passage { ..self, turns: @turns.map(turn => Turn { ..turn, to: 0 }) }

@@ -1,11 +1,17 @@
 // Lays a booklet out as plain text.
 import unicode
 import unicode/wrapping
-import ./passage { Ending, Passage, Turn, is_closed }
+import ./passage { Ending, Heading, Passage, Turn, is_closed }
 
 const columns = 72
 const turn_indent = "    "
 const hanging_indent = "      "
+const arrow_gap = "   "
+
+const how_to_follow_arrows = """
+  Begin at 1. Where a heading has several numbers, keep in mind the one
+  that you turned to, and follow the arrow from it.
+  """
 
 table ending_text(ending: Ending) -> Str {
   :the_end    => "THE END"
@@ -46,22 +52,75 @@ pub fn booklet_text(title: Str?, passages: [Passage]) -> Text {
   var sections = List<Text>()
   for position, passage in passages { sections.push(passage_text(position, passage)) }
 
-  front = if title is some(words) { rows(wrapped(words, columns).map(centered)) + "\n" } else { "" }
-  front + sections.join("\n")
+  title_text(title) + sections.join("\n")
 }
 
-// A passage has an ending or turns, and never both.
+pub fn compact_text(title: Str?, passages: [Passage], headings: [Heading]) -> Text {
+  sections = headings.map(heading => {
+    if heading.is_shared() {
+      shared_text(heading, passages)
+    } else {
+      passage_text(heading.first, passages[heading.first])
+    }
+  })
+
+  help = if headings.any(heading => heading.is_shared()) {
+    "{how_to_follow_arrows}\n\n"
+  } else {
+    ""
+  }
+
+  title_text(title) + help + sections.join("\n")
+}
+
+fn title_text(title: Str?) -> Text {
+  if title is some(words) { rows(wrapped(words, columns).map(centered)) + "\n" } else { "" }
+}
+
 fn passage_text(position: Size, passage: Passage) -> Text {
   claim is_headed(result, position + 1) and ends_in_turns(result, passage.turns)
 
+  heading = centered("- {number(position)} -")
+  entries = passage.turns.map(turn => rows(turn_lines(turn)))
+  "{heading}\n{body_text(passage)}{entries.join("")}"
+}
+
+fn shared_text(heading: Heading, passages: [Passage]) -> Text {
+  passage = passages[heading.first]
+  numbers = centered("- {number(heading.first)} to {number(heading.last)} -")
+  entries = List.filled_by(passage.turns.size, nth => shared_turn_text(heading, nth, passages))
+  "{numbers}\n{body_text(passage)}{entries.join("")}"
+}
+
+// All that comes between the heading and the turns. A passage has an ending or turns, never both.
+fn body_text(passage: Passage) -> Text {
   var body = ""
   for paragraph in passage.paragraphs { body += "\n" + rows(wrapped(paragraph, columns)) }
   if passage.ending is some(ending) { body += "\n{centered(ending_text(ending))}\n" }
   if not passage.turns.is_empty() { body += "\n" }
+  body
+}
 
-  heading = centered("- {number(position)} -")
-  entries = passage.turns.map(turn => rows(turn_lines(turn)))
-  "{heading}\n{body}{entries.join("")}"
+fn shared_turn_text(heading: Heading, nth: Size, passages: [Passage]) -> Text {
+  turn = passages[heading.first].turns[nth]
+  targets = passages[heading.first..heading.last + 1].map(passage => passage.turns[nth].to)
+  if targets.all(to => to == turn.to) { return rows(turn_lines(turn)) }
+
+  digits = "{passages.size}".size
+  arrows = List.filled_by(targets.size, at => arrow(heading.first + at, targets[at], digits))
+  rows(labeled(turn.label, "Turn from your number:")) + arrow_rows(arrows)
+}
+
+fn arrow(from: Size, to: Size, digits: Size) -> Text {
+  "{number(from)}".pad_start(digits) + " -> " + "{number(to)}".pad_start(digits)
+}
+
+// The arrows are all of one width.
+fn arrow_rows(arrows: [Text]) -> Text {
+  per_row = (columns - hanging_indent.size + arrow_gap.size) / (arrows[0].size + arrow_gap.size)
+  var text = ""
+  for row in arrows.chunks(per_row) { text += "{hanging_indent}{row.join(arrow_gap)}\n" }
+  text
 }
 
 fn number(position: Size) -> Int { position + 1 }
@@ -84,15 +143,18 @@ fn centered(line: Str) -> Text {
   " ".repeat(margin) + line
 }
 
-// "Turn to" always shares a line with its number.
 fn turn_lines(turn: Turn) -> List<Text> {
   claim result.last() is some(line)
     and line.ends_with("Turn to " + signed_decimal(turn.to + 1) + ".")
 
-  direction = "Turn to {number(turn.to)}."
-  label = turn.label else return ["{turn_indent}{direction}"]
+  labeled(turn.label, "Turn to {number(turn.to)}.")
+}
+
+// The direction is never split, so "Turn to" always shares a line with its number.
+fn labeled(label: Str?, direction: Str) -> List<Text> {
+  words = label else return ["{turn_indent}{direction}"]
   var lines = List<Text>()
-  for at, row in wrapped(as_sentence(label), columns - hanging_indent.size) {
+  for at, row in wrapped(as_sentence(words), columns - hanging_indent.size) {
     lines.push(if at == 0 { turn_indent + row } else { hanging_indent + row })
   }
 
