@@ -1,7 +1,8 @@
-// binder STORY [--check] [--limit N]
+// binder STORY [--check] [--compact] [--limit N]
 import cli
 import io
 import ./booklet
+import ./compact
 import ./fidelity { is_faithful }
 import ./files
 import ./loose_ends { lists_idle_changes }
@@ -9,7 +10,7 @@ import ./passage { is_closed }
 import ./place { Mistake }
 import ./printing { prints_numbers }
 import ./reading { OverLimit }
-import ./report { Report }
+import ./report { CompactSize, Report }
 import ./story { Limit }
 import ./versions
 import ./writing
@@ -18,6 +19,7 @@ import ./writing
 data Options {
   story: cli.File,        // the story's main file
   check: Bool,            // print just the report, and exit with 1 if it finds anything
+  compact: Bool,          // print each paragraph once, at the cost of more turns
   limit: Limit = 10_000,  // how many combinations of place and facts to follow
 }
 
@@ -25,7 +27,7 @@ Options is cli.Cli { story as "STORY" }
 
 fn run(options: Options) -> u8 {
   // What's printed has the numbers of passages that tell the story, and each turn leads to one.
-  claim if succeeds and not options.check {
+  claim if succeeds and not options.check and not options.compact {
     io.printed() is some(text) and any booklet.bind(_) returned bound {
       prints_numbers(text, bound.passages)
         and is_closed(bound.passages)
@@ -60,11 +62,26 @@ fn run(options: Options) -> u8 {
   found = versions.explore(whole, options.limit)
   bound = booklet.bind(found.passages)
   pieces = manuscript.pieces()
-  findings = Report {
+  var findings = Report {
     combinations: found.passages.size,
     passages: bound.passages.size,
     loose_ends: loose_ends.find(whole, found, pieces),
     credits: writing.credits(pieces, found.shown),
+  }
+
+  title = manuscript.files[0].title
+  var compact_text: Text? = none
+  if options.compact {
+    compacted = compact.bind(found)
+    text = printing.compact_text(title, compacted.passages, compacted.headings)
+    findings.compact = CompactSize {
+      passages: compacted.passages.size,
+      headings: compacted.headings.size,
+      lines: text.count("\n"),
+      full_lines: printing.booklet_text(title, bound.passages).count("\n"),
+    }
+
+    compact_text = text
   }
 
   if options.check {
@@ -72,7 +89,7 @@ fn run(options: Options) -> u8 {
     return if findings.is_clean() { 0 } else { 1 }
   }
 
-  print(printing.booklet_text(manuscript.files[0].title, bound.passages))
+  print(compact_text else printing.booklet_text(title, bound.passages))
   print_aside(findings.text())
   0
 }

@@ -8,7 +8,11 @@ pub data Report {
   passages: Size,
   loose_ends: List<LooseEnd>,
   credits: List<Credit>,
+  compact: CompactSize? = none,
 }
+
+// `full_lines` is the length of the booklet that's printed without --compact.
+pub data CompactSize { passages: Size, headings: Size, lines: Int, full_lines: Int }
 
 pub fn Report.is_clean(self) -> Bool {
   @loose_ends.is_empty() and @credits.all(credit => credit.is_reachable)
@@ -17,12 +21,18 @@ pub fn Report.is_clean(self) -> Bool {
 pub fn Report.text(self) -> Text {
   passages = @passages.with_noun("passage", "passages")
   combinations = @combinations.with_noun("combination", "combinations")
+  comparison = @compact.map(compact_line) else ""
   [
-    "{passages}, from {combinations} of place and facts\n",
+    "{passages}, from {combinations} of place and facts\n{comparison}",
     section("Loose ends", @loose_ends.flat_map(loose_end_lines)),
     section("Unreachable writing", writing.unreachable(@credits).map(unreachable_line)),
     word_table(@credits),
   ].join("\n")
+}
+
+fn compact_line(size: CompactSize) -> Text {
+  "Compact: {size.passages.with_noun("passage")} under {size.headings.with_noun("heading")}, "
+    + "in {size.lines.with_commas()} lines instead of {size.full_lines.with_commas()}\n"
 }
 
 fn section(heading: Str, lines: [Text]) -> Text {
