@@ -1005,3 +1005,43 @@ test "--compact leaves the findings and the exit code as they are" with scenario
       == CommandResult { exit_code: 1, stdout: expected }
   })
 }
+
+test "the compact booklet agrees with that reader too, and its report only gains a line"
+    with scenarios {
+  seed = each(0..2000)
+  with_story("", () => {
+    invented = write_random_story(seed)
+    full = run_command("main.story")
+    result = run_command("main.story --compact")
+    expect result.exit_code == 0
+    pages = Pages(result.stdout)
+    _ = playthrough.play_every_route(invented, pages.unfolded())
+
+    headings = pages.rows.map(printout.numbers_in).filter(numbers => not numbers.is_empty())
+    numbers = headings.flat_map(each => each)
+    expect numbers == List.filled_by(numbers.size, at => at + 1)
+    expect result.stdout.starts_with("Begin at 1.") == (headings.size < numbers.size)
+
+    var report = full.stderr.lines().map(line => "{line}\n")
+    report.insert(
+      1,
+      "Compact: {numbers.size.with_noun("passage")} under {headings.size.with_noun("heading")}, "
+        + "in {result.stdout.lines().size.with_commas()} lines "
+        + "instead of {full.stdout.lines().size.with_commas()}\n",
+    )
+    expect result.stderr == report.join("")
+  })
+}
+
+test "the compact booklet prints no paragraph twice" with scenarios {
+  seed = each(0..2000)
+  with_story("", () => {
+    for name, source in random_story(seed).tagged().sources { write_file(name, source) }
+    expect tags_in(run_command("main.story --compact").stdout).sorted()
+      == Set.of(tags_in(run_command("main.story").stdout)).keys().sorted()
+  })
+}
+
+fn tags_in(booklet: Str) -> List<Text> {
+  booklet.words().filter(word => word.has('#')).map(word => "{word}")
+}

@@ -23,7 +23,8 @@ pub fn play_every_route(draft: Draft, pages: Pages) -> List<Scene> {
   while scenes.size < met.size {
     var reader = met.key_at(scenes.size).0, row = met.key_at(scenes.size).1
     if pages.turn(row) is some(("", next)) {
-      expect pages.turn(next) is none  // A plain turn leads to text, so the reader gets on.
+      // A plain turn leads to text, or after a cut to choices, so the reader gets on.
+      if pages.turn(next) is some((label, _)) { expect pages.is_compact and label != "" }
       row = next
     }
 

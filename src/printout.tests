@@ -1,7 +1,7 @@
 // Reads back what the command prints, as a person would.
 
 // The booklet, with a row for each heading, paragraph, turn and ending.
-pub type Pages { pub readonly rows: List<Text> }
+pub type Pages { pub readonly rows: List<Text>, pub readonly is_compact: Bool = false }
 
 pub fn Pages.new(booklet: Str) -> Pages {
   var rows = List<Text>()
@@ -17,6 +17,43 @@ pub fn Pages.new(booklet: Str) -> Pages {
   }
 
   Pages { rows }
+}
+
+// A compact booklet, with each heading's rows as the reader who holds each of its numbers sees
+// them.
+pub fn Pages.unfolded(self) -> Pages {
+  var rows = List<Text>(), top = 0
+  for end in 1..=@rows.size {
+    if end < @rows.size and numbers_in(@rows[end]).is_empty() { continue }
+    for number in numbers_in(@rows[top]) {
+      rows.push("- {number} -")
+      rows.extend(@rows[top + 1..end].map(row => following_arrow(row, number)))
+    }
+
+    top = end
+  }
+
+  Pages { rows, is_compact: true }
+}
+
+// Returns no numbers for a row that isn't a heading.
+pub fn numbers_in(row: Str) -> List<Int> {
+  (first, last) = match row.words().list() {
+    ["-", only, "-"] => (only, only)
+    ["-", low, "to", high, "-"] => (low, high)
+    else => return []
+  }
+
+  (some(from), some(to)) = (first.to_int(), last.to_int()) else panic("a heading has no number")
+  List.filled_by(to - from + 1, at => from + at)
+}
+
+fn following_arrow(row: Str, number: Int) -> Text {
+  (label, some(arrows)) = row.cut_text("Turn from your number:") else return row
+  words = arrows.words().list()
+  [[_, "->", to]] = words.chunks(3).filter(arrow => arrow[0] == "{number}")
+    else panic("{number} doesn't have just one arrow")
+  "{label}Turn to {to}."
 }
 
 pub fn Pages.top_of(self, number: Str) -> Size {
