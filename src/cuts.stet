@@ -1,6 +1,9 @@
 // Cuts versions into parts, so that a paragraph has the same words around it in every part that
 // it's in.
-import ./passage { Passage, Turn }
+part proofs/cuts
+
+import ./passage { Passage, Turn, is_closed }
+import ./retelling { closes_like, retell_all, retells }
 import ./versions { Source, Versions }
 
 // What's next to a paragraph in a version. `edge` is the top of the version, or a plain turn.
@@ -12,15 +15,32 @@ type Neighbors {
   after: Map<Source, Set<Neighbor>> = Map(),
 }
 
-// Each version's first part takes its position, so turns needn't change. The other parts follow.
+// Each version's first part keeps its position, so turns needn't change. The other parts follow.
 pub fn parts(found: Versions) -> List<Passage> {
+  claim is_closed(result) and result.size >= found.passages.size
+  claim retell_all(result, found.passages, range_list(0, found.passages.size))
+
   var neighbors = Neighbors {}
   for at, version in found.passages { neighbors.note(version, found.sources[at]) }
 
-  var all = List.filled(found.passages.size, Passage {})
+  var all = copy found.passages
+  spec positions = range_list(0, found.passages.size)
   for at, version in found.passages {
-    first = cut(version, neighbors.cuts(version, found.sources[at]), edit all)
-    all[at] = first
+    invariant is_closed(all) and all.size >= found.passages.size
+    invariant retell_all(all, found.passages, positions)
+
+    for kept in reverse neighbors.cuts(version, found.sources[at]) {
+      invariant is_closed(all) and all.size >= found.passages.size
+      invariant retell_all(all, found.passages, positions)
+
+      spec before = all
+      cut(edit all, at, kept)
+      prove every nth, each in found.passages {
+        retells(all, positions[nth], each.paragraphs, each, positions)
+      } by {
+        survives_cut(all, before, at, kept, positions[nth], each.paragraphs, each, positions)
+      }
+    }
   }
 
   all
@@ -36,11 +56,11 @@ fn Neighbors.note(edit self, version: Passage, sources: [Source]) {
 
 fn next_after(at: Size, version: Passage, sources: [Source]) -> Neighbor {
   if sources.get(at + 1) is some(next) { return :paragraph(next) }
-  if version.turns is [Turn { label: none, .. }] { return :edge }
+  if version.has_plain_turn() { return :edge }
   :close(Passage { turns: version.turns, ending: version.ending }.wording())
 }
 
-// The positions of the paragraphs that have a cut after them.
+// For each cut, how many of the version's paragraphs come before it.
 fn Neighbors.cuts(self, version: Passage, sources: [Source]) -> List<Size> {
   var cuts = List<Size>()
   for at, source in sources {
@@ -50,21 +70,26 @@ fn Neighbors.cuts(self, version: Passage, sources: [Source]) -> List<Size> {
       :edge => false
     }
 
-    if is_cut { cuts.push(at) }
+    if is_cut { cuts.push(at + 1) }
   }
 
   cuts
 }
 
-// Returns the first part, and adds the others to `all`.
-fn cut(take version: Passage, cuts: [Size], edit all: List<Passage>) -> Passage {
-  for at in reverse cuts {
-    paragraphs = version.paragraphs.split_off(at + 1)
-    onward = Turn { label: none, to: all.size }
-    all.push(Passage { paragraphs, turns: version.turns, ending: version.ending })
-    version.turns = [onward]
-    version.ending = none
+// Moves all that follows the paragraphs that are kept into a new part.
+fn cut(edit all: List<Passage>, at: Size, kept: Size) {
+  require at < all.size, 0 < kept <= all[at].paragraphs.size
+  require kept < all[at].paragraphs.size or not all[at].has_plain_turn()
+  claim is_cut_from(all, old all, at, kept)
+  claim if is_closed(old all) { is_closed(all) }
+
+  onward = Turn { label: none, to: all.size }
+  edit part = all[at]
+  later = Passage {
+    paragraphs: part.paragraphs.split_off(kept),
+    turns: replace(edit part.turns, [onward]),
+    ending: part.ending.take(),
   }
 
-  version
+  all.push(later)
 }
