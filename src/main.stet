@@ -1,16 +1,17 @@
 // binder STORY [--check] [--compact] [--limit N]
 import cli
 import io
-import ./booklet
+import ./booklet { stand_for_all }
 import ./compact
 import ./fidelity { is_faithful }
 import ./files
 import ./loose_ends { lists_idle_changes }
-import ./passage { is_closed }
+import ./passage { are_under, is_closed }
 import ./place { Mistake }
-import ./printing { prints_numbers }
+import ./printing { prints_arrows, prints_numbers }
 import ./reading { OverLimit }
 import ./report { CompactSize, Report }
+import ./retelling { retell_all }
 import ./story { Limit }
 import ./versions
 import ./writing
@@ -32,6 +33,22 @@ fn run(options: Options) -> u8 {
       prints_numbers(text, bound.passages)
         and is_closed(bound.passages)
         and any story.assemble(_, _) returned whole { is_faithful(bound.passages, whole) }
+    }
+  }
+
+  // The compact booklet and the full one are made from the same versions, and read as those do.
+  claim if succeeds and not options.check and options.compact {
+    io.printed() is some(text) and any compact.bind(_) returned compacted {
+      prints_arrows(text, compacted.passages, compacted.headings)
+        and is_closed(compacted.passages)
+        and are_under(compacted.passages, compacted.headings)
+        and any versions.explore(whole, _) returned found {
+          retell_all(compacted.passages, found.passages, compacted.positions)
+            and is_faithful(found.passages, whole)
+            and any booklet.bind(_) returned full {
+              stand_for_all(full.passages, found.passages, full.positions)
+            }
+        }
     }
   }
 

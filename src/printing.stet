@@ -1,7 +1,7 @@
 // Lays a booklet out as plain text.
 import unicode
 import unicode/wrapping
-import ./passage { Ending, Heading, Passage, Turn, is_closed }
+import ./passage { Ending, Heading, Passage, Turn, are_under, is_closed }
 
 const columns = 72
 const turn_indent = "    "
@@ -45,6 +45,64 @@ pub spec fn ends_in_turns(section: [u8], turns: [Turn]) -> Bool {
   }
 }
 
+// The text ends with a section for each heading, in order, which has its passages' numbers.
+pub spec fn prints_arrows(text: [u8], passages: [Passage], headings: [Heading]) -> Bool {
+  any sections: List<Text> {
+    text.ends_with(sections.join("\n"))
+      and sections.size == headings.size
+      and every at, heading in headings { is_section_for(sections[at], heading, passages) }
+  }
+}
+
+pub spec fn is_section_for(section: [u8], heading: Heading, passages: [Passage]) -> Bool {
+  passage = passages.get(heading.first) else return false
+  if heading.first == heading.last {
+    return is_headed(section, heading.first + 1) and ends_in_turns(section, passage.turns)
+  }
+
+  numbers = signed_decimal(heading.first + 1) + " to " + signed_decimal(heading.last + 1)
+  (any margin in 0..=columns {
+    (repeated_byte(' ', margin) + "- " + numbers + " -\n").is_prefix_of(section)
+  })
+    and any entries: List<Text> {
+      section.ends_with(entries.join(""))
+        and entries.size == passage.turns.size
+        and every nth, entry in entries { directs(entry, heading, nth, passages) }
+    }
+}
+
+// The entry gives each of the heading's numbers the one that its own turn leads to.
+pub spec fn directs(entry: [u8], heading: Heading, nth: Int, passages: [Passage]) -> Bool {
+  (every at in heading.first..=heading.last {
+    entry.ends_with("Turn to " + signed_decimal(target(passages, at, nth)) + ".\n")
+  })
+    or any arrows: List<Text> {
+      entry.ends_with("Turn from your number:" + arrows.join("") + "\n")
+        and arrows.size == heading.last - heading.first + 1
+        and every at, arrow in arrows {
+          is_arrow(arrow, heading.first + at + 1, target(passages, heading.first + at, nth))
+        }
+    }
+}
+
+// The number that a passage's turn leads to, or 0 if there's no such turn.
+pub spec fn target(passages: [Passage], at: Int, nth: Int) -> Int {
+  if passages.get(at) is some(passage) and passage.turns.get(nth) is some(turn) {
+    turn.to + 1
+  } else {
+    0
+  }
+}
+
+pub spec fn is_arrow(text: [u8], from: Int, to: Int) -> Bool {
+  any digits: Size {
+    arrow = signed_decimal(from).pad_start(digits, ' ')
+      + " -> "
+      + signed_decimal(to).pad_start(digits, ' ')
+    text == "   " + arrow or text == "\n      " + arrow
+  }
+}
+
 pub fn booklet_text(title: Str?, passages: [Passage]) -> Text {
   proved require is_closed(passages)
   claim prints_numbers(result, passages)
@@ -56,14 +114,10 @@ pub fn booklet_text(title: Str?, passages: [Passage]) -> Text {
 }
 
 pub fn compact_text(title: Str?, passages: [Passage], headings: [Heading]) -> Text {
-  sections = headings.map(heading => {
-    if heading.is_shared() {
-      shared_text(heading, passages)
-    } else {
-      passage_text(heading.first, passages[heading.first])
-    }
-  })
+  proved require is_closed(passages), are_under(passages, headings)
+  claim prints_arrows(result, passages, headings)
 
+  sections = headings.map(heading => section_text(heading, passages))
   help = if headings.any(heading => heading.is_shared()) {
     "{how_to_follow_arrows}\n\n"
   } else {
@@ -85,8 +139,13 @@ fn passage_text(position: Size, passage: Passage) -> Text {
   "{heading}\n{body_text(passage)}{entries.join("")}"
 }
 
-fn shared_text(heading: Heading, passages: [Passage]) -> Text {
+fn section_text(heading: Heading, passages: [Passage]) -> Text {
+  require heading.first <= heading.last
+  claim is_section_for(result, heading, passages)
+
   passage = passages[heading.first]
+  if not heading.is_shared() { return passage_text(heading.first, passage) }
+
   numbers = centered("- {number(heading.first)} to {number(heading.last)} -")
   entries = List.filled_by(passage.turns.size, nth => shared_turn_text(heading, nth, passages))
   "{numbers}\n{body_text(passage)}{entries.join("")}"
@@ -102,25 +161,25 @@ fn body_text(passage: Passage) -> Text {
 }
 
 fn shared_turn_text(heading: Heading, nth: Size, passages: [Passage]) -> Text {
+  claim directs(result, heading, nth, passages)
+
   turn = passages[heading.first].turns[nth]
   targets = passages[heading.first..heading.last + 1].map(passage => passage.turns[nth].to)
   if targets.all(to => to == turn.to) { return rows(turn_lines(turn)) }
 
   digits = "{passages.size}".size
-  arrows = List.filled_by(targets.size, at => arrow(heading.first + at, targets[at], digits))
-  rows(labeled(turn.label, "Turn from your number:")) + arrow_rows(arrows)
+  arrows =
+    List.filled_by(targets.size, at => arrow_text(at, heading.first + at, targets[at], digits))
+  labeled(turn.label, "Turn from your number:").join("\n") + arrows.join("") + "\n"
 }
 
-fn arrow(from: Size, to: Size, digits: Size) -> Text {
-  "{number(from)}".pad_start(digits) + " -> " + "{number(to)}".pad_start(digits)
-}
+// One of a turn's arrows, after a gap or else at the start of a new row.
+fn arrow_text(nth: Size, from: Size, to: Size, digits: Size) -> Text {
+  claim is_arrow(result, from + 1, to + 1)
 
-// The arrows are all of one width.
-fn arrow_rows(arrows: [Text]) -> Text {
-  per_row = (columns - hanging_indent.size + arrow_gap.size) / (arrows[0].size + arrow_gap.size)
-  var text = ""
-  for row in arrows.chunks(per_row) { text += "{hanging_indent}{row.join(arrow_gap)}\n" }
-  text
+  arrow = "{number(from)}".pad_start(digits) + " -> " + "{number(to)}".pad_start(digits)
+  per_row = (columns - hanging_indent.size + arrow_gap.size) / (arrow.size + arrow_gap.size)
+  if nth % per_row == 0 { "\n{hanging_indent}{arrow}" } else { "{arrow_gap}{arrow}" }
 }
 
 fn number(position: Size) -> Int { position + 1 }
@@ -152,6 +211,8 @@ fn turn_lines(turn: Turn) -> List<Text> {
 
 // The direction is never split, so "Turn to" always shares a line with its number.
 fn labeled(label: Str?, direction: Str) -> List<Text> {
+  claim result.last() is some(line) and line.ends_with(direction)
+
   words = label else return ["{turn_indent}{direction}"]
   var lines = List<Text>()
   for at, row in wrapped(as_sentence(words), columns - hanging_indent.size) {

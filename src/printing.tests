@@ -110,7 +110,8 @@ test "arrows are as wide as the booklet's highest number, and fill their rows" {
 }
 
 test "a row of arrows may end in column 72, but no later" {
-  expect arrow_rows(List.filled(4, arrow(0, 0, 8))).lines().map(line => line.size) == [72, 26]
+  arrows = List.filled_by(4, nth => arrow_text(nth, 0, 0, 8))
+  expect arrows.join("").lines()[1..].map(line => line.size) == [72, 26]
 }
 
 test "Turn from your number stays on its choice's line just when it fits" {
