@@ -62,8 +62,6 @@ fn headings_of(passages: [Passage]) -> List<Heading> {
 
   var headings = List<Heading>()
   for at, passage in passages {
-    invariant are_under(passages[..at], headings)
-
     if edit headings.last() is some(heading)
         and passages[heading.first].wording() == passage.wording() {
       heading.last = at

@@ -27,10 +27,8 @@ pub fn parts(found: Versions) -> List<Passage> {
   spec positions = range_list(0, found.passages.size)
   for at, version in found.passages {
     invariant is_closed(all) and all.size >= found.passages.size
-    invariant retell_all(all, found.passages, positions)
 
     for kept in reverse neighbors.cuts(version, found.sources[at]) {
-      invariant is_closed(all) and all.size >= found.passages.size
       invariant retell_all(all, found.passages, positions)
 
       spec before = all

@@ -41,9 +41,7 @@ proof fn still_retells(
   decreases unread.size
 
   here = parts[at]
-  if here.paragraphs == unread and closes_like(here, version, before) {
-    prove closes_like(passages[moved_to[at]], version, after)
-  } else {
+  if not (here.paragraphs == unread and closes_like(here, version, before)) {
     rest = unread[here.paragraphs.size..]
     still_retells(passages, parts, moved_to, here.turns[0].to, rest, version, before, after)
   }

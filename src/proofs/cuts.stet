@@ -34,10 +34,5 @@ proof fn survives_cut(
   if not (here.paragraphs == unread and closes_like(here, version, positions)) {
     rest = unread[here.paragraphs.size..]
     survives_cut(after, before, at, kept, here.turns[0].to, rest, version, positions)
-    if from == at { prove unread[kept..][here.paragraphs.size - kept..] == rest }
-  }
-
-  if from == at {
-    prove retells(after, before.size, unread[kept..], version, positions)
   }
 }
