@@ -5,6 +5,7 @@ Binder turns a branching story, written as nested choices and rejoining threads,
     stet build -o tmp/binder
     tmp/binder example/lighthouse.story > tmp/booklet.txt
     tmp/binder example/lighthouse.story --check
+    tmp/binder example/lighthouse.story --compact > tmp/compact.txt
 
 The booklet goes to standard output, and the report to standard error. `--check` prints just the report.
 
@@ -13,6 +14,25 @@ Binder follows up to 10,000 combinations, or the number after `--limit`. A combi
 `--limit` doesn't bound time or memory. Within the default limit, a contrived story of 1 KB takes a minute or more, and one of 150 KB takes 5 GB.
 
 It exits with 1 for a mistake in the story, a story over the limit, or anything that `--check` finds, and with 2 for a wrong command line, a main file that can't be read, or a booklet or report that can't be written. If a pipe on standard output is closed early, it exits with 141.
+
+## A compact booklet
+
+A chapter that recalls many facts has many versions, and the full booklet prints its text again for each. `--compact` prints each paragraph once. It cuts passages where their versions differ, and those with the same words share a heading:
+
+                                   - 4 to 5 -
+
+    Inside, supper is laid for one. Stairs wind up to the lamp and down to
+    the cellar.
+
+        Go down. Turn from your number:
+           4 ->  6    5 ->  7
+        Go up. Turn to 8.
+
+The reader still needs no score sheet, only the number just turned to. But it costs the reader more turns, and it can lengthen a short story, as it does the example. So with `--compact`, with or without `--check`, the report's second line compares the two booklets:
+
+    Compact: 15 passages under 12 headings, in 86 lines instead of 85
+
+Cuts don't count toward `--limit`, though they take time. A chapter of 2,000 words with 4,096 versions takes under 2 seconds. One that's cut into 3 million passages takes half a minute and 2 GB.
 
 ## Writing a story
 
@@ -79,8 +99,9 @@ A line is listed once, for its leftmost mark. If it's meant as text, begin that 
 Binder first turns the files into one list of steps, with includes filled in and threads tied to their rejoin marks. That part is only tested, as is finding the chapter that a jump names, and the proofs about the booklet and its loose ends start from those steps. src/score_sheet.stet says what they mean to a reader who keeps a full score sheet.
 
 Proved, for every run that finishes. That it finishes, and doesn't crash, is only tested.
-- **The booklet needs no score sheet.** On every route from passage 1, each passage has the paragraphs, open choices and ending that such a reader comes to. Neither forgetting facts nor combining versions changes that, and a thread is marked unfinished only if that reader is left hanging.
-- **Every turn-to number that Binder adds leads to its passage.** The text on standard output has each passage under its number, and each of its turns ends with the number of the passage that it leads to, which exists. Printing the words around those numbers is only tested, and so is noticing a number that a writer typed.
+- **The booklet needs no score sheet.** On every route from passage 1 of the full booklet, each passage has the paragraphs, open choices and ending that such a reader comes to. Neither forgetting facts nor combining versions changes that, and a thread is marked unfinished only if that reader is left hanging.
+- **The compact booklet reads as the full one does.** From passage 1, following your own number and the plain turns at cuts, you get just the same paragraphs, choices and ending, whatever you choose. The passages under a heading all have the same words. Where the cuts fall, the order of the passages, the report's figures, and that no paragraph is printed twice, are only tested.
+- **Every turn-to number that Binder adds leads to its passage.** The text on standard output has each passage under its number, and each of its turns ends with the number of the passage that it leads to, which exists. Under a shared heading, a turn ends with the one number that they all lead to, or else with the right arrow for each, in order. Printing the words around those numbers is only tested, and so is noticing a number that a writer typed.
 - **Versions are combined only when they agree** in their text, ending and choices, and those choices lead to the same passages. That all such versions are combined is only tested.
 - **The limit is exact.** No booklet or report is printed for a story with more combinations. Following a story refuses it only then, or when a reader takes a longer run of silent jumps than NOTES.md allows. A combination holds just the facts that some way onward tests before changing them. Where passages break, and the limit on repeated includes, are only tested.
 - **Words are counted once, for their own author.** A file is loaded once, whatever its names. Each of its lines of writing is collected once, under the `@author` that's in force there, and the spellings of a name share one total. Telling where a line ends and what it says, what a word is and which names are the same is only tested, and so is passing these results on to the report's table.
@@ -90,6 +111,8 @@ Proved, for every run that finishes. That it finishes, and doesn't crash, is onl
 - **An included file is read only after it's found to be inside the story's folder, and not hidden.** That is checked on every include, once the standard library has followed its links. It doesn't cover a link to a hidden file that someone makes between that check and the read. Working out the folder from the command line is only tested, and so is accepting every other file.
 
 The main test runs the command on 2,000 random stories, and plays every route through each printed booklet beside a separate reader with a score sheet. The stories have up to four files and three authors, long paragraphs, `and`, `or` and `[else if]`, choices that jump, text before the first chapter, and includes that are repeated, nested, conditional or inside a choice. The printed word counts, unreachable writing and loose ends have to match what that reader met, and each "after:" has to lead to its loose end.
+
+The same stories are printed with `--compact`, and played in the same way by following the arrows. Their passages, order and headings have to match a slow model's, and each paragraph that a reader is shown has to be printed just once.
 
 Another 500 stories have random marks and near misses on every kind of line, and the report has to list just those that a separate model finds.
 
