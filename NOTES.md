@@ -1,7 +1,7 @@
 # Notes
 
 ## Open questions
-None.
+- Should a folder's include pass over a hidden `.story` file, such as `.draft.story` or the `._01.story` that a Mac can leave? The ticket says "every file", and rule 7 forbids reading it. For now it's refused by name, as it would be if listed, so that no chapter is dropped in silence.
 
 ## Rules that must always hold
 1. Every turn-to number that Binder adds leads to a passage that exists, and one that a writer typed is reported.
@@ -15,6 +15,8 @@ None.
 9. Reporting a loose end never changes the booklet, or holds it back.
 10. Whatever I choose, following my own number, the compact booklet gives me just the paragraphs, choices and ending that the full one does.
 11. With `--compact`, no paragraph of a story's files is printed twice.
+12. A folder's files give just the booklet and word counts that they would if I had listed them, in order of their names, in a file and included that.
+13. The booklet doesn't depend on the order in which files were put into a folder.
 
 ## Other rules
 - Silent jumps count toward the limit. A run of them may be as long as `--limit` plus the story's steps, of which a line makes a few. So a story with few passages can still be refused, and a higher `--limit` binds it.
@@ -38,6 +40,9 @@ None.
 - A file may be included many times, by any name, and its words and chapters count once. It can't include itself, even through others. Repeated includes may not outnumber `--limit`.
 - An include of a hidden name is refused as hidden, whether or not the file is there. A symbolic link is judged by where it leads, and a hard link by its own name.
 - A file that's hard-linked into two folders is refused if one of its includes names a different file in each.
+- A folder's include is refused if the folder, or one of its `.story` files, is hidden, is outside the story's folder or can't be read. So is one with a `.story` link that leads nowhere. The message has the `@include`'s line, and names the file.
+- A folder's include passes over a link to a subfolder, and the including file under any of its names, even if they're hidden. If that leaves nothing, the folder "has no .story files".
+- Each of a folder's files counts as one include toward `--limit`, and the folder itself as none.
 - Choices in an included file aren't offered together with those next to its `@include`. If they end its opening, the including file can `@rejoin` them.
 - If the main file has no chapters and nothing happens in it, the story begins at the first included chapter.
 - A loose end is listed once, though a ring may be listed at several of its lines. A loose thread comes with up to the last eight choices of one reader who meets it. A thread in unreachable writing isn't a loose end.
