@@ -6,7 +6,7 @@ import ./story
 fn cut_up(source: Str, song: Str = "") -> List<Text> {
   var manuscript = manuscript_of(source)
   manuscript.files.push(outline.parse("song", song))
-  for (place, _) in copy manuscript.files[0].includes { manuscript.included[place] = 1 }
+  for (place, _) in copy manuscript.files[0].includes { manuscript.included[place] = [1] }
 
   found = versions.explore(story.assemble(manuscript, 1000), 1000)
   all = parts(found)

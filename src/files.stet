@@ -3,7 +3,7 @@ import file_details
 import io
 import system { components_of }
 import ./outline { Manuscript }
-import ./place { Place }
+import ./place { Mistake, Place }
 
 type Loader {
   folder: Path,  // The main file's folder, which an include can't leave.
@@ -15,6 +15,13 @@ type Loader {
   // The manuscript has one outline for each file on the disk, however many names lead to it.
   claim @known.size == @manuscript.files.size
   claim every at, position in @known.values() { position == at }
+
+// An @include in the file at position `includer`. Its `name` is relative to `subfolder`.
+type Include { includer: Size, place: Place, subfolder: Text, name: Text }
+
+fn Include.refusal(self, reason: Str) -> Mistake {
+  @place.mistake("can't include {@name}: {reason}")
+}
 
 spec fn was_found_inside(folder: Path, path: Path) -> Bool {
   any file_details.resolve_inside_text(top, _, link) returned below {
@@ -33,7 +40,12 @@ pub fn load(main: Path, folder: Path) -> Manuscript {
   // Every file but the main one was first found to be inside the folder, and isn't hidden.
   claim before io.read_text(path, _) { path == main or was_found_inside(folder, path) }
   claim before io.read_text(path, _) { path == main or is_in_plain_sight(folder, path) }
-  claim never uses files except [io.stat, io.read_text, file_details.resolve_inside_text]
+  claim never uses files except [
+    io.stat,
+    io.read_text,
+    io.list_names,
+    file_details.resolve_inside_text,
+  ]
 
   var loader = Loader { folder }
   _ = loader.load(main, "")
@@ -54,8 +66,15 @@ fn Loader.load(edit self, path: Path, subfolder: Str) -> Size {
 
   @unfinished.add(position)
   for (place, name) in copy @manuscript.files[position].includes {
-    @include(place, subfolder, name) catch io.Error(cause) {
-      fail place.mistake("can't include {name}: {cause.reason}")
+    line = Include { includer: position, place, subfolder, name }
+    singles = @file_by_file(line) catch io.Error(cause) { fail line.refusal("{cause.reason}") }
+    var files = List<Size>()
+    for each in singles {
+      files.push(@include(each) catch io.Error(cause) { fail each.refusal("{cause.reason}") })
+    }
+
+    if @manuscript.included.get_or_insert(place, files) != files {
+      fail place.mistake("this file is in two folders, where {name} names different files")
     }
   }
 
@@ -92,29 +111,58 @@ fn short_name(path: Path) -> Text {
   rest.trim_chars("/")
 }
 
-fn Loader.include(edit self, place: Place, subfolder: Str, name: Str) {
-  outside =
-    place.mistake("can't include {name}: it's outside the story's folder, or access is denied")
-  if name.starts_with("/") { fail outside }
+// A folder's include stands for one of each story file in it. Any other stands for itself.
+fn Loader.file_by_file(self, line: Include) -> List<Include> {
+  if not line.name.ends_with("/") { return [line] }
 
-  // This leads from the story's folder to the file, with no links, ./ or ../ left in it.
-  below = file_details.resolve_inside_text(
+  below = @resolve(line)
+  line.refuse_if_hidden(below)
+  singles = io.list_names(@folder.inside(below) else @folder)
+    .filter(name => name.ends_with(".story"))
+    .map(name => Include { ..line, name: line.name + name })
+    .filter(each => not @is_passed_over(each))
+  if singles.is_empty() { fail line.refusal("it has no .story files") }
+  singles
+}
+
+// Whether this leads to a folder, or to the including file. A name that can't be followed isn't
+// passed over, so that including it says what's wrong.
+fn Loader.is_passed_over(self, single: Include) -> Bool {
+  found = io.stat(@folder.inside(@resolve(single)) else @folder) catch _ { none }
+  stat = found else return false
+  stat.kind is :folder or @known.get((stat.device, stat.inode)) == single.includer
+}
+
+// Returns the position of the file that it names.
+fn Loader.include(edit self, single: Include) -> Size {
+  below = @resolve(single)
+  single.refuse_if_hidden(below)
+  path = @folder.inside(below) else fail io.error(@folder, :is_folder)
+  position = @load(path, subfolder_of(below))
+  if @unfinished.has(position) {
+    fail single.place.mistake("{single.name} would include itself")
+  }
+
+  position
+}
+
+// The way from the story's folder to what's included, with no links, ./ or ../ left in it.
+fn Loader.resolve(self, line: Include) -> Text {
+  outside = line.refusal("it's outside the story's folder, or access is denied")
+  if line.name.starts_with("/") { fail outside }
+
+  file_details.resolve_inside_text(
     @folder,
-    "{subfolder}{name}",
+    line.subfolder + line.name.trim_chars("/"),
     :follow,
   ) catch io.Error { reason: :denied, .. } {
     fail outside
   }
+}
 
+fn Include.refuse_if_hidden(self, below: Str) {
   if below.split('/').any(each => each.starts_with(".")) {
-    fail place.mistake("can't include {name}: it's hidden, or in a hidden folder")
-  }
-
-  path = @folder.inside(below) else fail io.error(@folder, :is_folder)
-  position = @load(path, subfolder_of(below))
-  if @unfinished.has(position) { fail place.mistake("{name} would include itself") }
-  if @manuscript.included.get_or_insert(place, position) != position {
-    fail place.mistake("this file is in two folders, where {name} names different files")
+    fail @refusal("it's hidden, or in a hidden folder")
   }
 }
 

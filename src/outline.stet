@@ -4,8 +4,8 @@ import ./facts { Condition }
 import ./notation { Action, Line, Prose, StrayMark }
 import ./place { Place }
 
-// The main file comes first. `included` has the position of the file that each @include names.
-pub data Manuscript { files: List<Outline> = [], included: Map<Place, Size> = Map() }
+// The main file comes first. `included` has the positions of the files that each @include names.
+pub data Manuscript { files: List<Outline> = [], included: Map<Place, List<Size>> = Map() }
 
 pub data Outline {
   file: Text,

@@ -218,14 +218,15 @@ fn Builder.add_action(edit self, place: Place, action: Action, edit waiting: Lis
 }
 
 fn Builder.add_included(edit self, place: Place, edit waiting: List<Size>) {
-  // Files that each include the next one twice would double the story at every level.
-  file = @manuscript.included[place]
-  if not @included.add(file) { @repeated_includes += 1 }
-  if @repeated_includes > @limit {
-    fail place.mistake("files are included again more often than --limit {@limit} allows")
-  }
+  for file in @manuscript.included[place] {
+    // Files that each include the next one twice would double the story at every level.
+    if not @included.add(file) { @repeated_includes += 1 }
+    if @repeated_includes > @limit {
+      fail place.mistake("files are included again more often than --limit {@limit} allows")
+    }
 
-  @add_items(@manuscript.files[file].opening, edit waiting)
+    @add_items(@manuscript.files[file].opening, edit waiting)
+  }
 }
 
 fn Builder.add_branches(edit self, branches: [Branch]) -> List<Size> {
