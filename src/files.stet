@@ -1,6 +1,7 @@
 // Reads the main file and all that it includes.
 import file_details
 import io
+import printf
 import system { components_of }
 import ./outline { Manuscript }
 import ./place { Mistake, Place }
@@ -16,11 +17,21 @@ type Loader {
   claim @known.size == @manuscript.files.size
   claim every at, position in @known.values() { position == at }
 
-// An @include in the file at position `includer`. Its `name` is relative to `subfolder`.
-type Include { includer: Size, place: Place, subfolder: Text, name: Text }
+type Include {
+  includer: Size,  // The position of the file that has the line.
+  place: Place,
+  subfolder: Text,
+  name: Text,   // This is relative to the subfolder.
+  shown: Text,  // The name as messages give it.
+}
 
 fn Include.refusal(self, reason: Str) -> Mistake {
-  @place.mistake("can't include {@name}: {reason}")
+  @place.mistake("can't include {@shown}: {reason}")
+}
+
+// Unlike a line of the story, a name in a folder may have control characters.
+fn Include.of_entry(self, entry: Str) -> Include {
+  Include { ..self, name: @name + entry, shown: @shown + printf.replace_control_chars(entry) }
 }
 
 spec fn was_found_inside(folder: Path, path: Path) -> Bool {
@@ -66,7 +77,7 @@ fn Loader.load(edit self, path: Path, subfolder: Str) -> Size {
 
   @unfinished.add(position)
   for (place, name) in copy @manuscript.files[position].includes {
-    line = Include { includer: position, place, subfolder, name }
+    line = Include { includer: position, place, subfolder, name, shown: name }
     singles = @file_by_file(line) catch io.Error(cause) { fail line.refusal("{cause.reason}") }
     var files = List<Size>()
     for each in singles {
@@ -119,7 +130,7 @@ fn Loader.file_by_file(self, line: Include) -> List<Include> {
   line.refuse_if_hidden(below)
   singles = io.list_names(@folder.inside(below) else @folder)
     .filter(name => name.ends_with(".story"))
-    .map(name => Include { ..line, name: line.name + name })
+    .map(name => line.of_entry(name))
     .filter(each => not @is_passed_over(each))
   if singles.is_empty() { fail line.refusal("it has no .story files") }
   singles
@@ -140,7 +151,7 @@ fn Loader.include(edit self, single: Include) -> Size {
   path = @folder.inside(below) else fail io.error(@folder, :is_folder)
   position = @load(path, subfolder_of(below))
   if @unfinished.has(position) {
-    fail single.place.mistake("{single.name} would include itself")
+    fail single.place.mistake("{single.shown} would include itself")
   }
 
   position

@@ -1320,3 +1320,20 @@ test "a folder that isn't there is refused as a missing file is" with scenarios 
       == refusal(1, "main.story:2: can't include chapter/: no such file or folder")
   })
 }
+
+test "a name in an included folder can't act on a screen" with scenarios {
+  code = each("\u{1b}[31m", "\n!", "\u{202e}")
+  (name, source) = each(
+    (".a^", "hidden"),
+    ("a^", "@include ../main.story"),
+    ("a^", "@b"),
+    ("a^", "@end\nunreachable"),
+    ("a^", "@include ./"),
+  )
+  with_story("@include bo/", () => {
+    write_file("bo/{name.replace("^", code)}.story", source)
+    if source == "@include ./" { write_file("bo/b.story", source) }
+    result = run_command("main.story")
+    expect result.stderr.contains("a\u{fffd}") and not result.stderr.contains(code)
+  })
+}
