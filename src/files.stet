@@ -131,14 +131,21 @@ fn Loader.file_by_file(self, line: Include) -> List<Include> {
   singles = io.list_names(@folder.inside(below) else @folder)
     .filter(name => name.ends_with(".story"))
     .map(name => line.of_entry(name))
-    .filter(each => not @is_passed_over(each))
+    .filter(each => not @is_passed_over(each, below))
   if singles.is_empty() { fail line.refusal("it has no .story files") }
   singles
 }
 
-// Whether this leads to a folder, or to the including file. A name that can't be followed isn't
-// passed over, so that including it says what's wrong.
-fn Loader.is_passed_over(self, single: Include) -> Bool {
+// Whether this entry of the folder `below` leads to a folder, or to the including file. One that
+// can't be followed isn't passed over, so that including it says what's wrong.
+fn Loader.is_passed_over(self, single: Include, below: Str) -> Bool {
+  // The main file may be a link out of the story's folder, so it's known by its name too.
+  if single.includer == 0
+      and below.is_empty()
+      and file_name(single.name) == file_name(single.place.file) {
+    return true
+  }
+
   found = io.stat(@folder.inside(@resolve(single)) else @folder) catch _ { none }
   stat = found else return false
   stat.kind is :folder or @known.get((stat.device, stat.inode)) == single.includer
@@ -180,3 +187,5 @@ fn Include.refuse_if_hidden(self, below: Str) {
 fn subfolder_of(below: Str) -> Str {
   if below.find_last('/') is some(slash) { below[..slash + 1] } else { "" }
 }
+
+fn file_name(path: Str) -> Str { path.trim_prefix(subfolder_of(path)) }

@@ -154,3 +154,49 @@ test "an include is refused just when the file that it leads to is hidden below 
   expect outcome
     == if is_hidden { "can't include {name}: it's hidden, or in a hidden folder" } else { "la" }
 }
+
+test "a folder's include passes over the including file, under any of its names" {
+  write([
+    ("book/main", "@include ann/list.story\n@end"),
+    ("book/ann/list.story", "@include {each("./", "../ann/", ".//")}"),
+    ("book/ann/song.story", "la"),
+  ])
+  file_details.make_symlink("list.story", "book/ann/soft.story")
+  file_details.make_hard_link("book/ann/list.story", "book/ann/.hard.story")
+  expect bound() == ["la (the_end)"]
+}
+
+test "the main file is passed over even if it's hidden, or a link out of the story's folder" {
+  main = each("main.story", ".main.story")
+  io.make_folders("drafts")
+  write([
+    ("drafts/top", "@include ./\n@include ann/\n@end"),
+    ("book/song.story", "la"),
+    ("book/ann/main.story", "Ann's"),
+  ])
+  if each(true, false) {
+    file_details.make_symlink("../drafts/top", "book/{main}")
+  } else {
+    io.rename("drafts/top", "book/{main}")
+  }
+
+  expect sketches(story.assemble(load(system.any_path("book/{main}"), "book"), 100))
+    == ["la Ann's (the_end)"]
+}
+
+test "no other file that's being included is passed over" {
+  write([
+    ("book/main", "@include ann/"),
+    ("book/ann/1.story", "@include 2.story"),
+    ("book/ann/2.story", "@include ./"),
+  ])
+  expect complaint() == "book/ann/2.story:1: ./1.story would include itself"
+}
+
+test "a folder with only the including file and subfolders has nothing to include" {
+  io.make_folders("book/ann/old.story")
+  io.make_folders("book/ann/.older.story")
+  write([("book/main", "@include ann/"), ("book/ann/1.story", "@include ./")])
+  file_details.make_symlink("..", "book/ann/top.story")
+  expect complaint() == "book/ann/1.story:1: can't include ./: it has no .story files"
+}
