@@ -200,3 +200,81 @@ test "a folder with only the including file and subfolders has nothing to includ
   file_details.make_symlink("..", "book/ann/top.story")
   expect complaint() == "book/ann/1.story:1: can't include ./: it has no .story files"
 }
+
+const as_hidden = "it's hidden, or in a hidden folder"
+const as_outside = "it's outside the story's folder, or access is denied"
+
+test "an included folder has to be a folder inside the story's, and not hidden" {
+  (name, reason) = each(
+    (".attic/", as_hidden),
+    (".lost/", as_hidden),
+    ("hatch/", as_hidden),
+    ("../", as_outside),
+    ("/", as_outside),
+    ("gate/", as_outside),
+    ("ann/1.story/", "it isn't a folder"),
+    ("ann", "it's a folder"),
+  )
+  io.make_folders("book/.attic")
+  write([("diary.story", "secret"), ("book/main", "@include {name}"), ("book/ann/1.story", "la")])
+  file_details.make_symlink(".attic", "book/hatch")
+  file_details.make_symlink("..", "book/gate")
+  expect complaint() == "book/main:1: can't include {name}: {reason}"
+}
+
+test "a folder's file is refused just as it is by name" {
+  (name, target, reason) = each(
+    (".2.story", "", as_hidden),
+    (".story", "", as_hidden),
+    ("2.story", "../.diary", as_hidden),
+    ("2.story", "../../diary", as_outside),
+    ("2.story", "lost", "no such file or folder"),
+  )
+  write([
+    ("diary", "secret"),
+    ("book/.diary", "secret"),
+    ("book/main", "@include ann/{each("", name)}"),
+    ("book/ann/1.story", "la"),
+  ])
+  if target.is_empty() {
+    write([("book/ann/{name}", "secret")])
+  } else {
+    file_details.make_symlink(system.any_path(target), "book/ann/{name}")
+  }
+
+  expect complaint() == "book/main:1: can't include ann/{name}: {reason}"
+}
+
+test "a link in a folder goes by its own name, and other names aren't followed" {
+  write([
+    ("book/main", "@include ann/\n@end"),
+    ("book/ann/.notes", "secret"),
+    ("book/ann/2.story", "two"),
+    ("book/zoe", "@include verse"),
+    ("book/verse", "one"),
+  ])
+  file_details.make_symlink("../zoe", "book/ann/1.story")
+  file_details.make_symlink("../../diary", "book/ann/diary")
+  expect bound() == ["one two (the_end)"]
+}
+
+test "each of a folder's files counts as one include" {
+  write([("book/ann/1.story", "la"), ("book/ann/2.story", "di")])
+  write([("book/main", "@include ann/\n".repeat(51))])
+  expect complaint() == "accepted"
+  write([("book/main", "@include ann/2.story\n" + "@include ann/\n".repeat(51))])
+  expect complaint() == "book/main:52: files are included again more often than --limit 100 allows"
+}
+
+test "a file that's linked into two folders can't include different folders from each" {
+  write([
+    ("book/main", "@include ann/both\n@include both\n@end"),
+    ("book/ann/both", "@include ./"),
+    ("book/ann/1.story", "Ann's"),
+    ("book/2.story", "everyone's"),
+  ])
+  file_details.make_hard_link("book/ann/both", "book/both")
+  file_details.make_hard_link("book/ann/1.story", "book/1.story")
+  expect complaint()
+    == "book/ann/both:1: this file is in two folders, where ./ names different files"
+}
