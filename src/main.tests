@@ -1337,3 +1337,58 @@ test "a name in an included folder can't act on a screen" with scenarios {
     expect result.stderr.contains("a\u{fffd}") and not result.stderr.contains(code)
   })
 }
+
+// These are in order of Unicode number, and two of them are the random stories' own.
+const names_in_order: List<Text> = [
+  "01.story",
+  "10.story",
+  "2.story",
+  "Zoe.story",
+  "a b.story",
+  "a-b.story",
+  "a.story",
+  "a.story.story",
+  "e\u{301}.story",
+  "one.story",
+  "two.story",
+  "é.story",
+  "ａ.story",
+  "𝐚.story",
+]
+
+test "a folder gives just what a list of its files does, in whatever order they came"
+    with scenarios {
+  batch = each(0..20)
+  with_story("", () => {
+    var bound = 0
+    for seed in batch * 50..(batch + 1) * 50 {
+      var sources = random_story(seed).sources, rng = random.new(seed)
+      top = copy sources["main.story"]
+      if not top.contains("ann/one.story") { continue }
+
+      var listing = ""
+      for at, name in names_in_order {
+        if not sources.has("ann/{name}") and rng.chance(0.2) {
+          sources["ann/{name}"] = "[if not f0] verse {at}\n@set f{at % 3}\n# Extra {at}\nMore."
+        }
+
+        if sources.has("ann/{name}") { listing.add("@include {name}\n") }
+      }
+
+      sources["ann/list"] = listing
+      var arrivals = sources.keys()
+      rng.shuffle(edit arrivals)
+      for name in arrivals { write_file("{seed}/{name}", sources[name]) }
+      results = ["ann/", "ann/list"].map(name => {
+        write_file("{seed}/main.story", top.replace("ann/one.story", name))
+        run_command("{seed}/main.story")
+      })
+
+      expect results[0] == results[1]
+      if results[0].exit_code == 0 { bound += 1 }
+    }
+
+    // A file that comes between choices and their @rejoin has some of them refused both ways.
+    expect bound >= 5
+  })
+}

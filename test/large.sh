@@ -61,6 +61,18 @@ expect_summary slips.story '1 passage, from 1 combination'
 [ "$(grep -c '"->" is printed as text' report)" = 100000 ]
 [ "$(grep -c 'no reader carries out this @set' report)" = 100000 ]
 
+# Each of 10,000 chapters has its own file in one folder.
+mkdir chapters
+awk 'BEGIN {
+  for (i = 0; i < 10000; i++) {
+    file = "chapters/" i ".story"
+    print "# Part " i "\nScene " i ".\n" (i < 9999 ? "-> Part " (i + 1) : "@end") > file
+    close(file)
+  }
+}'
+echo '@include chapters/' > folder.story
+expect_summary folder.story '10,000 passages, from 10,000 combinations'
+
 story 60 0 > huge.story
 code=0
 timeout 10 "$PROGRAM" huge.story > booklet 2> report || code=$?

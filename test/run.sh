@@ -69,6 +69,23 @@ printf '@end\n@include verse\n' > sly.story
 expect_exit 1 "$PROGRAM" sly.story --check
 expect_text out '�[2J:1: 3 words'
 
+# A folder's files go by Unicode number, whichever came first.
+for arrivals in "10 2 Zoe ann émile ａ 𝐚" "𝐚 ａ émile ann Zoe 2 10" "ann 𝐚 2 émile 10 ａ Zoe"; do
+  rm -rf verses
+  mkdir verses
+  printf '@include ./\n@end\n' > verses/main.story
+  for name in $arrivals; do echo "=$name" > "verses/$name.story"; done
+  expect_exit 0 "$PROGRAM" verses/main.story
+  order=$(grep '^=' out | tr -d '\n')
+  [ "$order" = "=10=2=Zoe=ann=émile=ａ=𝐚" ] || { echo "$arrivals gave $order"; exit 1; }
+done
+
+# One of them can't lead out of the story's folder either.
+ln -s ../door.story verses/3.story
+expect_exit 1 "$PROGRAM" verses/main.story
+expect_text err "can't include ./3.story: it's outside the story's folder"
+[ ! -s out ]
+
 # A report that can't be saved isn't lost in silence.
 code=0
 "$PROGRAM" door.story > out 2> /dev/full || code=$?
