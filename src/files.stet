@@ -51,6 +51,12 @@ pub fn load(main: Path, folder: Path) -> Manuscript {
   // Every file but the main one was first found to be inside the folder, and isn't hidden.
   claim before io.read_text(path, _) { path == main or was_found_inside(folder, path) }
   claim before io.read_text(path, _) { path == main or is_in_plain_sight(folder, path) }
+
+  // The same goes for each folder that's listed.
+  claim before io.list_names(path) {
+    path == folder or (was_found_inside(folder, path) and is_in_plain_sight(folder, path))
+  }
+
   claim never uses files except [
     io.stat,
     io.read_text,
@@ -68,6 +74,11 @@ pub fn load(main: Path, folder: Path) -> Manuscript {
 fn Loader.load(edit self, path: Path, subfolder: Str) -> Size {
   claim before io.read_text(each, _) { each == path or was_found_inside(old @folder, each) }
   claim before io.read_text(each, _) { each == path or is_in_plain_sight(old @folder, each) }
+  claim before io.list_names(each) {
+    each == old @folder
+      or (was_found_inside(old @folder, each) and is_in_plain_sight(old @folder, each))
+  }
+
   claim @folder == old @folder
 
   position = @position_of(path)
