@@ -72,6 +72,7 @@ Cuts don't count toward `--limit`, though they take time. A chapter of 2,000 wor
 | `[if a and not b or c] …` | Goes before a paragraph, `->`, `@set`, `@unset`, `@include` or `@end`. It may be followed by `[else if …] …` and `[else] …`. `and` binds tighter than `or`. |
 | `* [if …] Words` | A choice that only some readers are offered. |
 | `@include bo/cellar.story` | Reads what comes before that file's first chapter here, and adds its chapters to the story. The name is relative to the including file, and can't leave the main file's folder or lead to a hidden file. |
+| `@include chapters/` | Includes every `.story` file in that folder, in order of their names. See [A folder of chapters](#a-folder-of-chapters). |
 | `@author Name` | Credits what follows, until the next `@author` or the end of the choice or file that it's in. |
 | `@title Words` | The booklet's title, in the main file. |
 | `// …` | A comment. |
@@ -94,9 +95,22 @@ A **misplaced mark** is one of these, in any case of letters, among the printed 
 
 A line is listed once, for its leftmost mark. If it's meant as text, begin that line's words with a backslash, after any condition or a choice's own `*`. Others aren't noticed, such as a `#` or `*` in the middle of a line, `#Cellar`, or a misspelled `@ned` after some words.
 
+## A folder of chapters
+
+End an include's name with `/`, and a writer can hand in a chapter by dropping it into that folder:
+
+    @title The Rock
+    @include chapters/
+
+That includes every file directly in the folder whose name ends in `.story`, in lower case. Other files and subfolders are passed over. So is the file that has the line, so `@include ./` works. The files' openings are read at that line, one after another, and their chapters are added to the story. A condition before the `@include` is tested once for them all.
+
+The files go in order of their names, compared character by character by Unicode number. So `10.story` comes before `2.story`, and `Zoe.story` before `ann.story`. **Where their order matters, number them `01`, `02` and so on.** It does above, where the story begins in the first file.
+
+A folder with no `.story` files is a mistake. So is one with a `.story` file that couldn't be included by name, such as a hidden `.draft.story`. To leave a file out, move it to a subfolder or change its ending.
+
 ## What's proved, and what's tested
 
-Binder first turns the files into one list of steps, with includes filled in and threads tied to their rejoin marks. That part is only tested, as is finding the chapter that a jump names, and the proofs about the booklet and its loose ends start from those steps. src/score_sheet.stet says what they mean to a reader who keeps a full score sheet.
+Binder first turns the files into one list of steps, with includes filled in and threads tied to their rejoin marks. That part is only tested, as are choosing and ordering a folder's files and finding the chapter that a jump names, and the proofs about the booklet and its loose ends start from those steps. src/score_sheet.stet says what they mean to a reader who keeps a full score sheet.
 
 Proved, for every run that finishes. That it finishes, and doesn't crash, is only tested.
 - **The booklet needs no score sheet.** On every route from passage 1 of the full booklet, each passage has the paragraphs, open choices and ending that such a reader comes to. Neither forgetting facts nor combining versions changes that, and a thread is marked unfinished only if that reader is left hanging.
@@ -108,12 +122,14 @@ Proved, for every run that finishes. That it finishes, and doesn't crash, is onl
 - **Every unfinished passage gives a loose end.** Its line, its kind, its "after:" choices and printing it are only tested, as are rings with no way out, half-used facts, misplaced marks and unreachable writing.
 - **A `@set` or `@unset` is listed as not carried out exactly when no reader carries it out,** in any copy of its line, on any route that a reader with a full score sheet can take. Listing it just once, and printing it, are only tested.
 - **The report isn't lost in silence.** A run that binds a booklet succeeds only if the whole report was written to standard error.
-- **An included file is read only after it's found to be inside the story's folder, and not hidden.** That is checked on every include, once the standard library has followed its links. It doesn't cover a link to a hidden file that someone makes between that check and the read. Working out the folder from the command line is only tested, and so is accepting every other file.
+- **An included file is read only after it's found to be inside the story's folder, and not hidden.** That is checked on every include, and on an included folder and each of its files, once the standard library has followed its links. It doesn't cover a link to a hidden file that someone makes between that check and the read. Working out the folder from the command line is only tested, and so is accepting every other file.
 
 The main test runs the command on 2,000 random stories, and plays every route through each printed booklet beside a separate reader with a score sheet. The stories have up to four files and three authors, long paragraphs, `and`, `or` and `[else if]`, choices that jump, text before the first chapter, and includes that are repeated, nested, conditional or inside a choice. The printed word counts, unreachable writing and loose ends have to match what that reader met, and each "after:" has to lead to its loose end.
 
 The same stories are printed with `--compact`, and played in the same way by following the arrows. Their passages, order and headings have to match a slow model's, and each paragraph that a reader is shown has to be printed just once.
 
+Random stories are also given a folder to include, which is filled in a random order. The booklet and the report have to match those from a file that lists the folder's files.
+
 Another 500 stories have random marks and near misses on every kind of line, and the report has to list just those that a separate model finds.
 
-Written cases test mistakes in the notation, Unicode's spaces, dashes and invisible characters, the layout, links on a real disk, stories at the default limit, and one with 200,000 loose ends.
+Written cases test mistakes in the notation, Unicode's spaces, dashes and invisible characters, the layout, links on a real disk, stories at the default limit, a folder of 10,000 chapters, and a story with 200,000 loose ends.
