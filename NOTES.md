@@ -20,7 +20,7 @@
 
 ## Other rules
 - Silent jumps count toward the limit. A run of them may be as long as `--limit` plus the story's steps, of which a line makes a few. So a story with few passages can still be refused, and a higher `--limit` binds it.
-- Time and memory have no limit. Each combination has its own copy of its passage and its own run of silent jumps, and each include its own copy of the file's opening.
+- Time and memory have no limit. Each combination has its own copy of its passage and its own run of silent jumps, and each include its own copy of the file's opening. A folder is gone through again for each line that includes it, before repeats are counted.
 - A draft with loose ends is bound, so that the circle can read it. Each unfinished thread says so in the booklet.
 - The report gives two figures for each author: the words written, reachable or not, and those that are in the booklet.
 - A writer's own "Turn to 99." is a loose end, but is still printed, since it may be innocent.
