@@ -110,19 +110,23 @@ A folder with no `.story` files is a mistake. So is one with a `.story` file tha
 
 ## What's proved, and what's tested
 
-Binder first turns the files into one list of steps, with includes filled in and threads tied to their rejoin marks. That part is only tested, as are choosing and ordering a folder's files and finding the chapter that a jump names, and the proofs about the booklet and its loose ends start from those steps. src/score_sheet.stet says what they mean to a reader who keeps a full score sheet.
+The proofs compare Binder's work with what happens to a reader who keeps a full score sheet, as src/score_sheet.stet describes. These parts are only tested, and the rules below depend on them:
+- Understanding the files: what each line says, which files an include brings in and in what order, and where a jump or a `@rejoin` leads.
+- Printing the booklet's words. Printing its numbers is proved.
+- The report's text, and the exit code, including that of `--check`.
+- That a run finishes, and doesn't crash.
 
-Proved, for every run that finishes. That it finishes, and doesn't crash, is only tested.
-- **The booklet needs no score sheet.** On every route from passage 1 of the full booklet, each passage has the paragraphs, open choices and ending that such a reader comes to. Neither forgetting facts nor combining versions changes that, and a thread is marked unfinished only if that reader is left hanging.
-- **The compact booklet reads as the full one does.** From passage 1, following your own number and the plain turns at cuts, you get just the same paragraphs, choices and ending, whatever you choose. The passages under a heading all have the same words. Where the cuts fall, the order of the passages, the report's figures, and that no paragraph is printed twice, are only tested.
-- **Every turn-to number that Binder adds leads to its passage.** The text on standard output has each passage under its number, and each of its turns ends with the number of the passage that it leads to, which exists. Under a shared heading, a turn ends with the one number that they all lead to, or else with the right arrow for each, in order. Printing the words around those numbers is only tested, and so is noticing a number that a writer typed.
+Proved:
+- **The booklet needs no score sheet.** On every route from passage 1 of the full booklet, each passage has the paragraphs, open choices and ending that a reader with a score sheet comes to. A thread is marked unfinished only if that reader is left hanging.
+- **The compact booklet reads as the full one does.** From passage 1, following your own number and the plain turns at cuts, you get just the same paragraphs, choices and ending, whatever you choose. The passages under a heading all have the same words. Where the cuts fall, the order of the passages, and that no paragraph is printed twice, are only tested.
+- **Every turn-to number that Binder adds leads to its passage.** Each passage is printed under its number, and each turn ends with the number of the passage that it leads to, which exists. Under a shared heading, a turn ends with the one number that they all lead to, or else with the right arrow for each.
 - **Versions are combined only when they agree** in their text, ending and choices, and those choices lead to the same passages. That all such versions are combined is only tested.
-- **The limit is exact.** No booklet or report is printed for a story with more combinations. Following a story refuses it only then, or when a reader takes a longer run of silent jumps than NOTES.md allows. A combination holds just the facts that some way onward tests before changing them. Where passages break, and the limit on repeated includes, are only tested.
-- **Words are counted once, for their own author.** A file is loaded once, whatever its names. Each of its lines of writing is collected once, under the `@author` that's in force there, and the spellings of a name share one total. Telling where a line ends and what it says, what a word is and which names are the same is only tested, and so is passing these results on to the report's table.
-- **Every unfinished passage gives a loose end.** Its line, its kind, its "after:" choices and printing it are only tested, as are rings with no way out, half-used facts, misplaced marks and unreachable writing.
-- **A `@set` or `@unset` is listed as not carried out exactly when no reader carries it out,** in any copy of its line, on any route that a reader with a full score sheet can take. Listing it just once, and printing it, are only tested.
-- **The report isn't lost in silence.** A run that binds a booklet succeeds only if the whole report was written to standard error.
-- **An included file is read only after it's found to be inside the story's folder, and not hidden.** That is checked on every include, and on an included folder and each of its files, once the standard library has followed its links. It doesn't cover a link to a hidden file that someone makes between that check and the read. Working out the folder from the command line is only tested, and so is accepting every other file.
+- **The limit is exact.** A story with more combinations gets no booklet or report, and one within the limit isn't refused for its combinations. A fact counts only while some way onward tests it before changing it, even a way that conditions close to every reader. A story can still be refused for a longer run of silent jumps than NOTES.md allows, or for repeated includes. Counting those includes, and where passages break, are only tested.
+- **Words are counted once, for their own author.** A file is loaded once, whatever its names. Each of its lines of writing is collected once, under the `@author` that's in force there, and the spellings of a name share one total. Those three are proved separately. Joining them up into the report's table is only tested, and so is telling what a word is and which names are the same.
+- **A loose end is found for every unfinished passage.** Its line, its kind, its "after:" choices and passing it on to the report are only tested. So is finding rings with no way out, facts that are never set or never tested, typed turns, misplaced marks and unreachable writing.
+- **A `@set` or `@unset` is listed as not carried out exactly when no reader carries it out,** in any copy of its line, on any route. Listing it just once is only tested.
+- **The report isn't lost in silence.** A run that prints a booklet fails unless the report's text was all written to standard error.
+- **An included file is read only after it's found to be inside the story's folder, and not hidden.** That is checked on every include, and on an included folder and each of its files, after following symbolic links. Someone who can write in the folder can still get round it, with a hard link to a hidden or outside file, or by making a link to a hidden file between the check and the read. Working out the folder from the command line is only tested, and so is accepting every other file.
 
 The main test runs the command on 2,000 random stories, and plays every route through each printed booklet beside a separate reader with a score sheet. The stories have up to four files and three authors, long paragraphs, `and`, `or` and `[else if]`, choices that jump, text before the first chapter, and includes that are repeated, nested, conditional or inside a choice. The printed word counts, unreachable writing and loose ends have to match what that reader met, and each "after:" has to lead to its loose end.
 
