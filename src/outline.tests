@@ -72,3 +72,41 @@ test "an else belongs to the if above it" {
     expect complaint(source).starts_with("a:3: [else] has to come")
   }
 }
+
+fn words_under_conditions(items: [Item]) -> List<Text> {
+  var words = List<Text>()
+  for item in items {
+    if item.kind is :choices(choices) {
+      for choice in choices { words.append(words_under_conditions(choice.body)) }
+    }
+
+    :first_of(branches) = item.kind else continue
+    for branch in branches {
+      for word in sketch_action(branch.action).words() { words.push(word) }
+    }
+  }
+
+  words
+}
+
+test "a comment is a mistake just when ending the paragraph there would change who reads a line" {
+  // A line's own number goes in place of each ^.
+  indent = each("", "  ")
+  kinds: List<Str> = ["^", "// note", "", "[if a] ^", "[else if b] ^", "[else] ^", "[if a] @end"]
+  rows = List.filled_by(4, at => indent + each(kinds).replace("^", "{at + 2}"))
+  source = "* [if a] Go\n{rows.join("\n")}\n{indent}6"
+  joined = source.replace("{indent}// note\n", "")
+  if complaint(joined) != "accepted" {
+    expect complaint(source) != "accepted"
+    return
+  }
+
+  if_parted = words_under_conditions(parse("a", source.replace("// note", "")).opening)
+  if_joined = words_under_conditions(parse("a", joined).opening)
+  if if_joined.first_where(word => not if_parted.has(word)) is some(line) {
+    expect complaint(source)
+      == "a:{line}: a condition runs on past a comment. Add a blank line, or move the comment"
+  } else {
+    expect opening(source) == opening(joined)
+  }
+}
