@@ -62,7 +62,7 @@ Cuts don't count toward `--limit`, though they take time. A chapter of 2,000 wor
 
 | Line | Meaning |
 |-|-|
-| Any text | A paragraph. It runs on until a blank line or a mark. |
+| Any text | A paragraph. It runs on until a blank line, or a mark other than a comment. |
 | `* Words` | A choice. What follows from it is indented below, and may have choices of its own. |
 | `@rejoin` | The choices just above, and any nested in them, come together here. Line it up with their `*`. |
 | `# Name` | A chapter. Its name isn't printed, and the text above never runs on into it. |
@@ -75,7 +75,7 @@ Cuts don't count toward `--limit`, though they take time. A chapter of 2,000 wor
 | `@include chapters/` | Includes every `.story` file in that folder, in order of their names. See [A folder of chapters](#a-folder-of-chapters). |
 | `@author Name` | Credits what follows, until the next `@author` or the end of the choice or file that it's in. |
 | `@title Words` | The booklet's title, in the main file. |
-| `// …` | A comment. |
+| `// …` | A comment. A paragraph runs on past it. But if that paragraph has `[if]`, `[else if]` or `[else]`, running on is a mistake, so add a blank line or move the comment. |
 | `\* * *` | A backslash prints a line that would otherwise be a mark. |
 
 The story begins at the top of the main file, or at the first chapter if nothing happens before that. Names of chapters, facts and authors ignore case.

@@ -21,7 +21,7 @@ pub type Mark =
   | title(Text)
   | author(Text)
 
-pub data Line { place: Place, indent: Text, follows_blank: Bool, mark: Mark }
+pub data Line { place: Place, indent: Text, follows_blank: Bool, follows_comment: Bool, mark: Mark }
 
 // Two names are the same if they differ only in case, spacing, invisible characters or how an
 // accent was typed.
@@ -38,7 +38,7 @@ fn single_spaced(text: Str) -> Text { text.words().list().join(" ") }
 
 // Leaves out blank lines and comments.
 pub fn read_lines(file: Str, source: Str) -> List<Line> {
-  var lines = List<Line>(), follows_blank = false
+  var lines = List<Line>(), follows_blank = false, follows_comment = false
   for index, line in source.lines() {
     place = Place { file, line: index + 1 }
     (indent, rest) = split_indent(line)
@@ -51,9 +51,15 @@ pub fn read_lines(file: Str, source: Str) -> List<Line> {
       fail place.mistake("this line has a control character, U+{Int(c).hex(4).upper_ascii()}")
     }
 
-    if rest.starts_with("//") { continue }
-    lines.push(Line { place, indent, follows_blank, mark: read_mark(unicode.trim(rest), place) })
+    if rest.starts_with("//") {
+      follows_comment = true
+      continue
+    }
+
+    mark = read_mark(unicode.trim(rest), place)
+    lines.push(Line { place, indent, follows_blank, follows_comment, mark })
     follows_blank = false
+    follows_comment = false
   }
 
   lines

@@ -136,7 +136,9 @@ fn Parser.completed(edit self, take action: Action, first: Line) -> Action {
     and action_on(first) == action
   proved require Parser { ..self, next: @next - 1 }.is_up_to_date(first.indent.size)
   claim identical(@lines, old @lines)
-  claim @is_up_to_date(first.indent.size) and @has_stayed_inside(old @next - 1, first.indent.size)
+  claim if succeeds {
+    @is_up_to_date(first.indent.size) and @has_stayed_inside(old @next - 1, first.indent.size)
+  }
 
   if action is :include(file) { @outline.includes.push((first.place, file)) }
   if edit action is :say(prose) {
@@ -150,6 +152,14 @@ fn Parser.completed(edit self, take action: Action, first: Line) -> Action {
           + [authorship.Writing { place: first.place, author: @author, text: prose.text.bytes }]
 
       if line.follows_blank or line.indent != first.indent { break }
+
+      // The writer may or may not have meant the condition to cover this line.
+      if line.follows_comment and first.mark is :conditional(_, _) | :otherwise(_, _) {
+        fail line.place.mistake(
+          "a condition runs on past a comment. Add a blank line, or move the comment"
+        )
+      }
+
       prose.text += " {more.text}"
       prose.stray_marks.extend(more.stray_marks)
       @next += 1

@@ -101,7 +101,9 @@ test "a comment is a mistake just when ending the paragraph there would change w
     return
   }
 
-  if_parted = words_under_conditions(parse("a", source.replace("// note", "")).opening)
+  // A new paragraph could part an [else] from its [if], so each gets a condition of its own.
+  parted = source.replace("// note", "").replace("[else if", "[if").replace("[else]", "[if c]")
+  if_parted = words_under_conditions(parse("a", parted).opening)
   if_joined = words_under_conditions(parse("a", joined).opening)
   if if_joined.first_where(word => not if_parted.has(word)) is some(line) {
     expect complaint(source)
