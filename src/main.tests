@@ -1471,3 +1471,28 @@ test "other comments may come in and around paragraphs" with scenarios {
     expect result.stderr.contains("Loose ends: none")
   })
 }
+
+test "a typed turn with invisible characters fails the check, and is printed with them"
+    with scenarios {
+  source = "@author Ann\nTurn to \u{200b}99.\n\nOr tu\u{ad}rn to\u{2060} 1\u{200e}2.\n* Turn \u{200b} to 7\n    @end\n"
+  expected = """
+    2 passages, from 2 combinations of place and facts
+
+    Loose ends:
+      main.story:2: "turn to 99" is typed by hand, and could lead anywhere. Use -> instead
+      main.story:4: "turn to 12" is typed by hand, and could lead anywhere. Use -> instead
+      main.story:5: "turn to 7" is typed by hand, and could lead anywhere. Use -> instead
+
+    Unreachable writing: none
+
+    Words by  Written  In the booklet
+    Ann            10              10
+
+    """
+  with_story(source, () => {
+    expect run_command("main.story --check") == CommandResult { exit_code: 1, stdout: expected }
+    expect run_command("main.story").stdout.contains(
+      "Turn to \u{200b}99.\n\nOr tu\u{ad}rn to\u{2060} 1\u{200e}2.\n\n    Turn \u{200b} to 7."
+    )
+  })
+}
