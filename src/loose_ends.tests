@@ -81,3 +81,21 @@ test "a @set in a choice that's never open isn't carried out" {
   expect problems("* [if x] A\n  @set x\n* B\n@rejoin\n@end")
     == [(2, :not_carried_out(Term { fact: "x", is_set: true }))]
 }
+
+test "no invisible character, anywhere in a line, changes whether it has a typed turn" {
+  (words, number) = each(("a Turn to 12", "12"), ("Return to 12", ""))
+  for code in 0..=0x10ffff {
+    unseen = Char.of(u32(code)) else continue
+
+    // A line with a direction override is refused.
+    if not unicode.is_default_ignorable(unseen) or unseen is '\u{202d}' | '\u{202e}' { continue }
+    var lines = List.filled_by(words.size + 1, at => "{words[..at]}{unseen}{words[at..]}")
+    lines.push(words.replace(" ", " {unseen}{unseen} "))
+    var expected = List<(Int, Problem)>()
+    if not number.is_empty() {
+      for at in 0..lines.size { expected.push((2 * at + 1, :typed_turn(number))) }
+    }
+
+    expect (Int(unseen), problems(lines.join("\n\n") + "\n@end")) == (code, expected)
+  }
+}
