@@ -84,7 +84,7 @@ A file is **hidden** if, once links are followed, its name begins with a dot, or
 
 A **loose end** is a thread that stops with no `->`, `@end` or `@rejoin`, a jump to a chapter that isn't written, a place where no choice is open, a ring with no way out, a fact that's never set or never tested, a `@set` or `@unset` that no reader carries out, a "turn to 12" that a writer typed, or a misplaced mark. **Unreachable writing** is any paragraph or choice that no reader can be shown.
 
-A **typed turn** is "turn to" and then a number in digits, in any case of letters, in a paragraph or choice that some reader is shown. The first in a paragraph is listed, at the paragraph's first line. "Turn to 90 degrees" is listed too. Writing the number in words clears it, and a backslash doesn't. Other wordings, such as "go to 99" or "turn to page 99", aren't noticed.
+A **typed turn** is "turn to" and then a number in digits, in any case of letters, in a paragraph or choice that some reader is shown. The first in a paragraph is listed, at the paragraph's first line. "Turn to 90 degrees" is listed too. Writing the number in words clears it, and a backslash doesn't. Invisible characters are ignored, as they are in names: the loose end leaves them out, and the booklet keeps them. Other wordings, such as "go to 99" or "turn to page 99", aren't noticed.
 
 A **misplaced mark** is one of these, in any case of letters, among the printed words of a line that some reader is shown:
 - `->`

@@ -3,6 +3,7 @@
 import graph { Graph }
 import unicode
 import ./facts { Term }
+import ./notation { without_invisibles }
 import ./outline { Piece }
 import ./passage { Passage }
 import ./place { Place }
@@ -212,7 +213,8 @@ fn typed_turns(story: Story, shown: Set<Place>) -> List<LooseEnd> {
 
 // The first number that follows the words "turn to".
 fn turn_number(text: Str) -> Text? {
-  words = unicode.words(text)
+  seen = without_invisibles(text)
+  words = unicode.words(seen)
   for at in 2..words.size {
     if not words[at - 1].equals_no_case_ascii("to") { continue }
     (_, verb) = unicode.split_suffix_where(words[at - 2], unicode.is_letter)

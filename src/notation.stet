@@ -30,7 +30,7 @@ pub fn name_key(name: Str) -> Text {
 }
 
 // Pasted text brings such things as byte-order marks and zero-width spaces with it.
-fn without_invisibles(text: Str) -> Text {
+pub fn without_invisibles(text: Str) -> Text {
   unicode.split_where(text, unicode.is_default_ignorable).join("")
 }
 
