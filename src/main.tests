@@ -1496,3 +1496,64 @@ test "a typed turn with invisible characters fails the check, and is printed wit
     )
   })
 }
+
+test "a note in the title or an author's name fails the check" with scenarios {
+  sources: List<(Str, Str)> = [
+    (
+      "main.story",
+      "@title The Rock // working title\n@author Ann\nYou row out.\n@author Ann // second draft\nYou land.\n@include part.story\n@end\n",
+    ),
+    (
+      "part.story",
+      "@title My part // not printed\n@author Bo\nGulls cry.\n# Attic\n@author Cy @END // ask\nDust.\n@end\n",
+    ),
+  ]
+  expected = """
+    1 passage, from 1 combination of place and facts
+
+    Loose ends:
+      main.story:1: "//" is printed as text. If that's meant, begin the words with \\
+      main.story:4: "//" is printed as text. If that's meant, begin the words with \\
+      part.story:5: "@end" is printed as text. If that's meant, begin the words with \\
+
+    Unreachable writing:
+      part.story:6: 1 word by Cy @END // ask
+
+    Words by             Written  In the booklet
+    Ann                        3               3
+    Ann // second draft        2               2
+    Bo                         2               2
+    Cy @END // ask             1               0
+
+    """
+  with_files(sources, () => {
+    expect run_command("main.story --check") == CommandResult { exit_code: 1, stdout: expected }
+    expect run_command("main.story").stdout.trim().starts_with("The Rock // working title\n")
+  })
+}
+
+test "a backslash before a title or a name clears its marks, and is dropped" with scenarios {
+  expected = """
+                                  Sink // Swim
+
+                                     - 1 -
+
+    You row out.
+
+    You land.
+
+                                    THE END
+
+    """
+  with_story(
+    "@title \\Sink // Swim\n@author Ann\nYou row out.\n@author \\Ann\nYou land.\n@end\n",
+    () => {
+      result = run_command("main.story")
+      expect result.exit_code == 0 and result.stdout == expected
+      expect result.stderr.ends_with(
+        "Loose ends: none\n\nUnreachable writing: none\n\n"
+          + "Words by  Written  In the booklet\nAnn             5               5\n"
+      )
+    },
+  )
+}
