@@ -1,5 +1,6 @@
 // These tests run the real main on a simulated machine.
 import random
+import unicode
 import server/scenarios { CommandResult, run_command, start_command, write_file }
 import ./drafts { Draft }
 import ./playthrough
@@ -444,13 +445,15 @@ test "fair prose passes the check, with a backslash if it needs one" with scenar
   })
 }
 
-// Random words go in place of each ^, which a reader is shown, and each ~, which no reader is.
+// An included file. Random words go in place of each ^, which is a name or is shown to a reader,
+// and each ~, which is neither.
 const every_kind_of_line = """
   ^
   // You run. -> Cellar
   ^
   ^
-  @author Ann // or Bo
+  @author ^
+  @title ~
   [if x] ^
   ^
   [else] ~
@@ -461,6 +464,7 @@ const every_kind_of_line = """
     ^
     ^
   * [if not x] ~
+    @author ^
     ~
   * [if x] ^ -> Out* @end
   * ^ -> Out* @end
@@ -468,9 +472,10 @@ const every_kind_of_line = """
   # Out* @end
   @end
   ~
+  @author ^
   """
 
-test "a line is listed just when a reader is shown a misplaced mark on it" with scenarios {
+test "a line is listed just when a misplaced mark on it is shown, or is in a name" with scenarios {
   var rng = random.new(each(0..500)), rows = List<Text>(), expected = List<Text>()
   for at, row in every_kind_of_line.lines() {
     words = stray_marks.random_words(row.replace("~", "^").cut('^').0, edit rng)
@@ -1556,4 +1561,26 @@ test "a backslash before a title or a name clears its marks, and is dropped" wit
       )
     },
   )
+}
+
+test "any title or name is printed as written, and listed just if it has a misplaced mark"
+    with scenarios {
+  // Unlike a paragraph, these may begin with what would be a real mark.
+  var rng = random.new(each(0..50))
+  words = each("", "\\", "* ", "# ", "@ann ", "@end ", "-> ", "[if a] ")
+    + stray_marks.random_words("@title ", edit rng)
+  printed = unicode.trim(words.trim_prefix("\\")).words().list().join(" ")
+  var expected = List<Text>()
+  if stray_marks.expected_mark(words) is some(mark) {
+    expected = [1, 2].map(line => {
+      "main.story:{line}: \"{mark}\" is printed as text. If that's meant, begin the words with \\"
+    })
+  }
+
+  with_story("@title {words}\n@author {words}\nHi.\n@end", () => {
+    result = run_command("main.story")
+    expect result.exit_code == 0 and result.stdout.lines()[0].trim() == printed
+    expect result.stderr.contains("In the booklet\n{printed}  ")
+    expect printout.section(result.stderr, "Loose ends") == expected
+  })
 }
