@@ -48,6 +48,7 @@
 - A loose end is listed once, though a ring may be listed at several of its lines. A loose thread comes with up to the last eight choices of one reader who meets it. A thread in unreachable writing isn't a loose end.
 - Loose ends are sorted by file and line. A misplaced mark, or a `@set` or `@unset` that isn't carried out, comes after any others on its line.
 - Misplaced marks are judged a line at a time, so `*emphasis` that opens a line and closes on the next is listed.
+- A title or an author's name may begin with a mark, which is a loose end and not a mistake. One that's only a backslash is a mistake, as such a paragraph is.
 - `@unset` doesn't count as setting a fact.
 - A `@set` or `@unset` is carried out by any reader who gets to it, even if it changes nothing. Otherwise it's listed, even in an unreachable chapter. In a file that's included several times, it's listed only if no copy is carried out.
 - Names ignore invisible characters and the kind of space. Invisible characters at the start of a line are dropped, unless a backslash comes first.

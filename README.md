@@ -86,14 +86,14 @@ A **loose end** is a thread that stops with no `->`, `@end` or `@rejoin`, a jump
 
 A **typed turn** is "turn to" and then a number in digits, in any case of letters, in a paragraph or choice that some reader is shown. The first in a paragraph is listed, at the paragraph's first line. "Turn to 90 degrees" is listed too. Writing the number in words clears it, and a backslash doesn't. Invisible characters are ignored, as they are in names: the loose end leaves them out, and the booklet keeps them. Other wordings, such as "go to 99" or "turn to page 99", aren't noticed.
 
-A **misplaced mark** is one of these, in any case of letters, among the printed words of a line that some reader is shown:
+A **misplaced mark** is one of these, in any case of letters, among the printed words of a line that some reader is shown, in the booklet's title, or in the name of any `@author`, reachable or not:
 - `->`
 - `[if` or `[else`, where it would open a condition at the start of a line, so not `[iffy]`
 - `@end`, `@rejoin`, `@set`, `@unset`, `@include`, `@author` or `@title`, with no letter or digit touching either end
 - `//`, at the start of the words or after a space
 - `*`, at the start of words that have no other `*`, as in `*Go`
 
-A line is listed once, for its leftmost mark. If it's meant as text, begin that line's words with a backslash, after any condition or a choice's own `*`. Others aren't noticed, such as a `#` or `*` in the middle of a line, `#Cellar`, or a misspelled `@ned` after some words.
+A line is listed once, for its leftmost mark. If it's meant as text, begin that line's words with a backslash, after any condition, a choice's own `*`, `@title` or `@author`. The backslash is dropped, so `@author \Ann` is Ann. Other marks aren't noticed, such as a `#` or `*` in the middle of a line, `#Cellar`, or a misspelled `@ned` after some words.
 
 ## A folder of chapters
 

@@ -34,7 +34,7 @@ pub spec fn writing_in(lines: [Line], count: Int) -> [Writing] {
 pub spec fn signature(lines: [Line], count: Int, indent: Int) -> Text? {
   if count <= 0 or count > lines.size { return none }
   line = lines[count - 1]
-  if line.indent.size <= indent and line.mark is :author(name) { return name }
+  if line.indent.size <= indent and line.mark is :author(name) { return name.text }
   signature(lines, count - 1, min(indent, line.indent.size))
 }
 

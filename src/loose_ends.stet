@@ -3,8 +3,8 @@
 import graph { Graph }
 import unicode
 import ./facts { Term }
-import ./notation { without_invisibles }
-import ./outline { Piece }
+import ./notation { StrayMark, without_invisibles }
+import ./outline { Manuscript }
 import ./passage { Passage }
 import ./place { Place }
 import ./reach { are_those_carried_out, is_carried_out }
@@ -26,14 +26,14 @@ pub type Problem =
   | not_carried_out(Term)
 
 // Each is listed once, however many versions have it.
-pub fn find(story: Story, versions: Versions, pieces: [Piece]) -> List<LooseEnd> {
+pub fn find(story: Story, versions: Versions, manuscript: Manuscript) -> List<LooseEnd> {
   claim lists_each_gap(result, versions.stops)
   claim if are_those_carried_out(versions.carried_out, story) { lists_idle_changes(result, story) }
 
   ends = loose_threads(versions)
     + half_used_facts(story)
     + typed_turns(story, versions.shown)
-    + stray_marks(pieces, versions.shown)
+    + stray_marks(manuscript, versions.shown)
     + idle_changes(story, versions.carried_out)
   by_file_and_line(ends)
 }
@@ -225,18 +225,19 @@ fn turn_number(text: Str) -> Text? {
   none
 }
 
-fn stray_marks(pieces: [Piece], shown: Set<Place>) -> List<LooseEnd> {
+fn stray_marks(manuscript: Manuscript, shown: Set<Place>) -> List<LooseEnd> {
   claim every end in result { end.problem is :stray_mark(_) }
 
-  var ends = List<LooseEnd>()
-  for piece in pieces {
-    if not shown.has(piece.place) { continue }
-    for stray in piece.stray_marks {
-      ends.push(LooseEnd { place: stray.place, problem: :stray_mark(stray.mark) })
+  var strays = List<StrayMark>()
+  if manuscript.title() is some(title) { strays.extend(title.stray_marks) }
+  for file in manuscript.files {
+    strays.extend(file.marks_in_names)
+    for piece in file.pieces {
+      if shown.has(piece.place) { strays.extend(piece.stray_marks) }
     }
   }
 
-  ends
+  strays.map(stray => LooseEnd { place: stray.place, problem: :stray_mark(stray.mark) })
 }
 
 // A file that's included several times has a step for each copy of a line, and any one will do.

@@ -3,7 +3,7 @@ import ./printing
 import ./samples { manuscript_of, story_of, versions_of }
 
 fn ends(source: Str) -> List<LooseEnd> {
-  find(story_of(source), versions_of(source), manuscript_of(source).pieces())
+  find(story_of(source), versions_of(source), manuscript_of(source))
 }
 
 fn problems(source: Str) -> List<(Int, Problem)> {

@@ -78,15 +78,14 @@ fn run(options: Options) -> u8 {
   whole = story.assemble(manuscript, options.limit)
   found = versions.explore(whole, options.limit)
   bound = booklet.bind(found.passages)
-  pieces = manuscript.pieces()
   var findings = Report {
     combinations: found.passages.size,
     passages: bound.passages.size,
-    loose_ends: loose_ends.find(whole, found, pieces),
-    credits: writing.credits(pieces, found.shown),
+    loose_ends: loose_ends.find(whole, found, manuscript),
+    credits: writing.credits(manuscript.pieces(), found.shown),
   }
 
-  title = manuscript.files[0].title
+  title = manuscript.title()?.text
   var compact_text: Text? = none
   if options.compact {
     compacted = compact.bind(found)

@@ -18,8 +18,8 @@ pub type Mark =
   | choice(Condition, label: Prose, chapter: Text?)
   | rejoin
   | chapter(Text)
-  | title(Text)
-  | author(Text)
+  | title(Prose)
+  | author(Prose)
 
 pub data Line { place: Place, indent: Text, follows_blank: Bool, follows_comment: Bool, mark: Mark }
 
@@ -97,8 +97,8 @@ fn read_plain_mark(text: Str, place: Place) -> Mark {
   match word.lower_ascii() {
     "*" => read_choice(rest, place)
     "#" => :chapter(required(rest, "a chapter's name after #", place))
-    "@title" => :title(single_spaced(required(rest, "a title after @title", place)))
-    "@author" => :author(single_spaced(required(rest, "a name after @author", place)))
+    "@title" => :title(read_words(required(rest, "a title after @title", place), place))
+    "@author" => :author(read_words(required(rest, "a name after @author", place), place))
     "@include" => :action(:include(required(rest, "a file's name after @include", place)))
     "@set" => :action(:set(Term { fact: read_fact(rest, place), is_set: true }))
     "@unset" => :action(:set(Term { fact: read_fact(rest, place), is_set: false }))
@@ -196,13 +196,17 @@ fn read_target(name: Str, place: Place) -> Text {
 
 // Prose that looks like a mark is probably a slip, and mustn't be printed unnoticed.
 fn read_prose(text: Str, place: Place) -> Prose {
-  if text.strip_prefix("\\") is some(escaped) {
-    return Prose { text: single_spaced(required(escaped, "text after \\", place)) }
-  }
-
   (word, _) = first_word(text)
   if word is "*" | "#" or word.starts_with("@") or has_bracket(text) {
     fail place.mistake("{word} means nothing here. To print it, write \\{word}")
+  }
+
+  read_words(text, place)
+}
+
+fn read_words(text: Str, place: Place) -> Prose {
+  if text.strip_prefix("\\") is some(escaped) {
+    return Prose { text: single_spaced(required(escaped, "text after \\", place)) }
   }
 
   var prose = Prose { text: single_spaced(text) }

@@ -12,7 +12,7 @@ test "each mark is read" {
     == :choice(Condition.always(), Prose { text: "Go in" }, "The Hall")
   expect mark("->The Hall") == :action(:jump("The Hall"))
   expect mark("# The Hall") == :chapter("The Hall")
-  expect mark("@title Night") == :title("Night")
+  expect mark("@title Night") == :title(Prose { text: "Night" })
   expect mark("@rejoin") == :rejoin
   expect mark("@End") == :action(:end)
 }

@@ -9,11 +9,12 @@ pub data Manuscript { files: List<Outline> = [], included: Map<Place, List<Size>
 
 pub data Outline {
   file: Text,
-  title: Text? = none,
+  title: Prose? = none,
   opening: List<Item> = [],  // This is all that comes before the first chapter.
   chapters: List<Chapter> = [],
   includes: List<(Place, Text)> = [],
   pieces: List<Piece> = [],
+  marks_in_names: List<StrayMark> = [],  // These are on its @author lines.
 }
 
 // A paragraph, or the words of a choice.
@@ -24,6 +25,9 @@ pub data Piece {
   text: Text,
   stray_marks: List<StrayMark>,
 }
+
+// An included file's title isn't printed.
+pub fn Manuscript.title(self) -> Prose? { @files[0].title }
 
 pub fn Manuscript.pieces(self) -> List<Piece> {
   // How often a file is included makes no difference.
@@ -122,7 +126,10 @@ fn Parser.block(edit self, indent: Str) -> List<Item> {
       :chapter(_) => fail place.mistake("a chapter can't begin inside a choice")
       :title(_) if @outline.title is not none => fail place.mistake("this is a second title")
       :title(title) => @outline.title = title
-      :author(name) => @author = name
+      :author(name) => {
+        @author = name.text
+        @outline.marks_in_names.extend(name.stray_marks)
+      }
     }
   }
 

@@ -50,7 +50,7 @@ test "choices nest by their indents" {
 
 test "headings divide a file into chapters" {
   outline = parse("a", "@title Night\nhello\n# One\n* A\n  a\n# Two\n# Three\n@end")
-  expect outline.title == "Night" and sketch(outline.opening) == "hello"
+  expect outline.title?.text == "Night" and sketch(outline.opening) == "hello"
   expect outline.chapters.map(chapter => "{chapter.name}: {sketch(chapter.body)}")
     == ["One: A(a)", "Two: ", "Three: end"]
 }
