@@ -1,7 +1,9 @@
 // These tests run the real main on a simulated machine.
+import file_details
 import random
+import system { any_path }
 import unicode
-import server/scenarios { CommandResult, run_command, start_command, write_file }
+import server/scenarios { CommandResult, main_host, run_command, start_command, write_file }
 import ./drafts { Draft }
 import ./playthrough
 import ./printout { Pages }
@@ -1582,5 +1584,21 @@ test "any title or name is printed as written, and listed just if it has a mispl
     expect result.exit_code == 0 and result.stdout.lines()[0].trim() == printed
     expect result.stderr.contains("In the booklet\n{printed}  ")
     expect printout.section(result.stderr, "Loose ends") == expected
+  })
+}
+
+fn make_link(name: Str, target: Str) {
+  main_host().run_function(() => file_details.make_symlink(any_path(target), any_path(name)))
+}
+
+test "a linked main file binds the draft that it leads to" with scenarios {
+  sources: List<(Str, Str)> = [
+    ("v2/book.story", "@include part.story\n@end\n"),
+    ("v2/part.story", "New.\n"),
+    ("part.story", "Old.\n"),
+  ]
+  with_files(sources, () => {
+    make_link("main.story", "v2/book.story")
+    expect run_command("main.story").stdout.words().list().join(" ") == "- 1 - New. THE END"
   })
 }
