@@ -39,6 +39,7 @@
 - An included file doesn't inherit an author. Writing with none is listed as "(unsigned)".
 - A file may be included many times, by any name, and its words and chapters count once. It can't include itself, even through others. Repeated includes may not outnumber `--limit`.
 - An include of a hidden name is refused as hidden, whether or not the file is there. A symbolic link is judged by where it leads, and a hard link by its own name.
+- Messages and the report name a linked main file by where the link leads, unless it leads to no file.
 - A file that's hard-linked into two folders is refused if one of its includes names a different file in each.
 - A folder's include is refused if the folder, or one of its `.story` files, is hidden, is outside the story's folder or can't be read. So is one with a `.story` link that leads nowhere. The message has the `@include`'s line, and names the file.
 - A folder's include passes over a link to a subfolder, and the including file under any of its names, even if they're hidden. If that leaves nothing, the folder "has no .story files".

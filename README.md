@@ -80,6 +80,8 @@ Cuts don't count toward `--limit`, though they take time. A chapter of 2,000 wor
 
 The story begins at the top of the main file, or at the first chapter if nothing happens before that. Names of chapters, facts and authors ignore case.
 
+The **story's folder** is the main file's. If you name a symbolic link, the main file is the one that it finally leads to.
+
 A file is **hidden** if, once links are followed, its name begins with a dot, or so does that of any folder that holds it below the story's folder. The main file and the story's own folder may be hidden.
 
 A **loose end** is a thread that stops with no `->`, `@end` or `@rejoin`, a jump to a chapter that isn't written, a place where no choice is open, a ring with no way out, a fact that's never set or never tested, a `@set` or `@unset` that no reader carries out, a "turn to 12" that a writer typed, or a misplaced mark. **Unreachable writing** is any paragraph or choice that no reader can be shown.

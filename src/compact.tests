@@ -51,7 +51,7 @@ test "the same words written in two places share a heading" {
 fn explored(draft: Draft) -> Versions {
   for folder in ["ann", "bo"] { io.make_folders("./{folder}") }
   for name, source in draft.sources { Fs.files[name] = copy source.bytes }
-  versions.explore(story.assemble(files.load("main.story", "."), 10_000), 10_000)
+  versions.explore(story.assemble(files.load("main.story"), 10_000), 10_000)
 }
 
 test "the passages, their order and their headings are the model's" {

@@ -47,7 +47,17 @@ spec fn is_in_plain_sight(folder: Path, path: Path) -> Bool {
   }
 }
 
-pub fn load(main: Path, folder: Path) -> Manuscript {
+// The main file is the one that `given` finally leads to, and the story's folder is that file's.
+pub fn load(given: Path) -> Manuscript {
+  claim never uses files except [load_within, io.stat, file_details.resolve_link]
+
+  // Anything but a file is refused by the name that was given.
+  _ = stat_of_file(given)
+  main = file_details.resolve_link(given)
+  load_within(main, main.parent() else ".")
+}
+
+fn load_within(main: Path, folder: Path) -> Manuscript {
   // Every file but the main one was first found to be inside the folder, and isn't hidden.
   claim before io.read_text(path, _) { path == main or was_found_inside(folder, path) }
   claim before io.read_text(path, _) { path == main or is_in_plain_sight(folder, path) }
@@ -115,9 +125,7 @@ fn Loader.position_of(edit self, path: Path) -> Size {
   claim (old @known).keys().is_prefix_of(@known.keys())
   claim @known.size == if succeeds { max(old @known.size, result + 1) } else { old @known.size }
 
-  stat = io.stat(path) else fail io.error(path, :missing)
-  if stat.kind is :folder { fail io.error(path, :is_folder) }
-  if stat.kind is not :file { fail io.error(path, :not_file) }
+  stat = stat_of_file(path)
   if @known.get((stat.device, stat.inode)) is some(earlier) { return earlier }
 
   file = outline.parse(short_name(path), io.read_text(path))
@@ -125,6 +133,13 @@ fn Loader.position_of(edit self, path: Path) -> Size {
   @known[(stat.device, stat.inode)] = position
   @manuscript.files.push(file)
   position
+}
+
+fn stat_of_file(path: Path) -> io.Stat {
+  stat = io.stat(path) else fail io.error(path, :missing)
+  if stat.kind is :folder { fail io.error(path, :is_folder) }
+  if stat.kind is not :file { fail io.error(path, :not_file) }
+  stat
 }
 
 fn short_name(path: Path) -> Text {
@@ -142,21 +157,14 @@ fn Loader.file_by_file(self, line: Include) -> List<Include> {
   singles = io.list_names(@folder.inside(below) else @folder)
     .filter(name => name.ends_with(".story"))
     .map(name => line.of_entry(name))
-    .filter(each => not @is_passed_over(each, below))
+    .filter(each => not @is_passed_over(each))
   if singles.is_empty() { fail line.refusal("it has no .story files") }
   singles
 }
 
-// Whether this entry of the folder `below` leads to a folder, or to the including file. One that
+// Whether this entry of a folder leads to a folder, or to the including file. One that
 // can't be followed isn't passed over, so that including it says what's wrong.
-fn Loader.is_passed_over(self, single: Include, below: Str) -> Bool {
-  // The main file may be a link out of the story's folder, so it's known by its name too.
-  if single.includer == 0
-      and below.is_empty()
-      and file_name(single.name) == file_name(single.place.file) {
-    return true
-  }
-
+fn Loader.is_passed_over(self, single: Include) -> Bool {
   found = io.stat(@folder.inside(@resolve(single)) else @folder) catch _ { none }
   stat = found else return false
   stat.kind is :folder or @known.get((stat.device, stat.inode)) == single.includer
@@ -198,5 +206,3 @@ fn Include.refuse_if_hidden(self, below: Str) {
 fn subfolder_of(below: Str) -> Str {
   if below.find_last('/') is some(slash) { below[..slash + 1] } else { "" }
 }
-
-fn file_name(path: Str) -> Str { path.trim_prefix(subfolder_of(path)) }

@@ -14,7 +14,7 @@ fn write(contents: [(Str, Str)]) {
   for (name, text) in contents { Fs.files[name] = copy text.bytes }
 }
 
-fn bound() -> List<Text> { sketches(story.assemble(load("book/main", "book"), 100)) }
+fn bound() -> List<Text> { sketches(story.assemble(load("book/main"), 100)) }
 
 fn complaint() -> Text {
   _ = bound() catch Mistake(e) { return "{e.place}: {e.message}" }
@@ -39,7 +39,7 @@ test "a file can be included twice, by any name, and each time goes on from ther
     ("book/ann/song", "la\n# Far\n@end"),
   ])
   expect bound() == ["A>2 B>3", "la a (the_end)", "la (the_end)"]
-  expect load("book/main", "book").files.size == 2
+  expect load("book/main").files.size == 2
 }
 
 test "included choices can be rejoined by the file that includes them" {
@@ -59,7 +59,7 @@ test "a file can't include itself, or what isn't there" {
   expect complaint() == "book/main:1: can't include lost: no such file or folder"
   write([("book/main", "@include ann/..")])
   expect complaint() == "book/main:1: can't include ann/..: it's a folder"
-  expect load("book/ann", "book") fails io.Error { reason: :is_folder, .. }
+  expect load("book/ann") fails io.Error { reason: :is_folder, .. }
 }
 
 test "an include can't leave the story's folder" {
@@ -86,7 +86,7 @@ test "includes that double at each level stop at the limit" {
 fn load_random_story(seed: Int) -> Story {
   io.make_folders("book/bo")
   for name, source in random_story(seed).sources { write([("book/{name}", source)]) }
-  story.assemble(load("book/main.story", "book"), 10_000)
+  story.assemble(load("book/main.story"), 10_000)
 }
 
 test "many of the random stories have versions to keep apart, and versions to combine" {
@@ -114,7 +114,7 @@ test "a file that's linked into two folders can't include a different file from 
   io.remove("book/verse")
   file_details.make_hard_link("book/ann/verse", "book/verse")
   expect bound() == ["Ann's Ann's (the_end)"]
-  expect load("book/main", "book").pieces().size == 1
+  expect load("book/main").pieces().size == 1
 }
 
 test "a random story is bound at just its number of combinations, and refused below that" {
@@ -149,7 +149,10 @@ test "an include is refused just when the file that it leads to is hidden below 
     file_details.make_symlink(system.any_path(target), "{top}/{link}")
   }
 
-  outcome = load("{top}/{main}", top).pieces()[0].text catch Mistake(e) { e.message }
+  outcome = load(system.any_path("{top.display()}/{main}")).pieces()[0].text catch Mistake(e) {
+    e.message
+  }
+
   is_hidden = folder is ".bo/" | "bo/.old/" | ".bo/old/" or file is ".song" | "..song"
   expect outcome
     == if is_hidden { "can't include {name}: it's hidden, or in a hidden folder" } else { "la" }
@@ -166,22 +169,17 @@ test "a folder's include passes over the including file, under any of its names"
   expect bound() == ["la (the_end)"]
 }
 
-test "the main file is passed over even if it's hidden, or a link out of the story's folder" {
+test "the main file is passed over even if it's hidden, or is named by a link" {
   main = each("main.story", ".main.story")
-  io.make_folders("drafts")
   write([
-    ("drafts/top", "@include ./\n@include ann/\n@end"),
+    ("book/{main}", "@include ./\n@include ann/\n@end"),
     ("book/song.story", "la"),
     ("book/ann/main.story", "Ann's"),
   ])
-  if each(true, false) {
-    file_details.make_symlink("../drafts/top", "book/{main}")
-  } else {
-    io.rename("drafts/top", "book/{main}")
-  }
-
-  expect sketches(story.assemble(load(system.any_path("book/{main}"), "book"), 100))
-    == ["la Ann's (the_end)"]
+  file_details.make_symlink(system.any_path(main), "book/near.story")
+  file_details.make_symlink("book/near.story", "far.story")
+  given = system.any_path(each("book/{main}", "book/near.story", "far.story"))
+  expect sketches(story.assemble(load(given), 100)) == ["la Ann's (the_end)"]
 }
 
 test "no other file that's being included is passed over" {

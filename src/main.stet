@@ -74,7 +74,7 @@ fn run(options: Options) -> u8 {
   claim never uses Stdout except [print]
   claim never uses Stderr except [print_aside]
 
-  manuscript = files.load(options.story.path(), "{options.story.setting().parent_folder()}")
+  manuscript = files.load(options.story.path())
   whole = story.assemble(manuscript, options.limit)
   found = versions.explore(whole, options.limit)
   bound = booklet.bind(found.passages)

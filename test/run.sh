@@ -90,3 +90,15 @@ expect_text err "can't include ./3.story: it's outside the story's folder"
 code=0
 "$PROGRAM" door.story > out 2> /dev/full || code=$?
 [ "$code" = 2 ] || { echo "a lost report gave exit code $code"; exit 1; }
+
+# A linked main file takes its includes from the folder that the link finally leads to.
+mkdir v2
+printf '@include part.story\n@end\n' > v2/book.story
+echo 'New.' > v2/part.story
+echo 'Old.' > part.story
+ln -s v2/book.story latest.story
+ln -s "$PWD/latest.story" book/latest.story
+for story in latest.story book/latest.story; do
+  expect_exit 0 "$PROGRAM" "$story"
+  expect_text out 'New.'
+done
