@@ -1,8 +1,5 @@
 # Notes
 
-## Open questions
-- Should a folder's include pass over a hidden `.story` file, such as `.draft.story` or the `._01.story` that a Mac can leave? The ticket says "every file", and rule 7 forbids reading it. For now it's refused by name, as it would be if listed, so that no chapter is dropped in silence.
-
 ## Rules that must always hold
 1. Every turn-to number that Binder adds leads to a passage that exists, and one that a writer typed is reported.
 2. Whatever I choose, the booklet tells me just what the story would have, had I kept a score sheet.
@@ -41,8 +38,8 @@
 - An include of a hidden name is refused as hidden, whether or not the file is there. A symbolic link is judged by where it leads, and a hard link by its own name.
 - Messages and the report name a linked main file by where the link leads, unless it leads to no file.
 - A file that's hard-linked into two folders is refused if one of its includes names a different file in each.
-- A folder's include is refused if the folder, or one of its `.story` files, is hidden, is outside the story's folder or can't be read. So is one with a `.story` link that leads nowhere. The message has the `@include`'s line, and names the file.
-- A folder's include passes over a link to a subfolder, and the including file under any of its names, even if they're hidden. If that leaves nothing, the folder "has no .story files".
+- A folder's include is refused if the folder, or one of its `.story` files that isn't passed over, is hidden, is outside the story's folder or can't be read. So is one with a plainly named `.story` link that leads nowhere. The message has the `@include`'s line, and names the file.
+- A folder's include passes over every entry whose own name begins with a dot, and never follows or reads it. It also passes over a link to a subfolder, and the including file under any of its names, even if it's hidden. If that leaves nothing, the folder "has no .story files".
 - Each of a folder's files counts as one include toward `--limit`, and the folder itself as none.
 - Choices in an included file aren't offered together with those next to its `@include`. If they end its opening, the including file can `@rejoin` them.
 - If the main file has no chapters and nothing happens in it, the story begins at the first included chapter.
