@@ -104,11 +104,11 @@ End an include's name with `/`, and a writer can hand in a chapter by dropping i
     @title The Rock
     @include chapters/
 
-That includes every file directly in the folder whose name ends in `.story`, in lower case. Other files and subfolders are passed over. So is the file that has the line, so `@include ./` works. The files' openings are read at that line, one after another, and their chapters are added to the story. A condition before the `@include` is tested once for them all.
+That includes every file directly in the folder whose name ends in `.story`, in lower case. Other files and subfolders are passed over, as is anything whose own name begins with a dot, such as a Mac's `._01.story`. So is the file that has the line, so `@include ./` works. The files' openings are read at that line, one after another, and their chapters are added to the story. A condition before the `@include` is tested once for them all.
 
 The files go in order of their names, compared character by character by Unicode number. So `10.story` comes before `2.story`, and `Zoe.story` before `ann.story`. **Where their order matters, number them `01`, `02` and so on.** Above, it decides where the story begins.
 
-A folder with no `.story` files is a mistake. So is one with a `.story` file that couldn't be included by name, such as a hidden `.draft.story`. To leave a file out, move it to a subfolder or change its ending.
+It's a mistake if that leaves no files, or one that couldn't be included by name, such as a link to a hidden or outside file. To leave a file out, move it to a subfolder, change its ending or begin its name with a dot.
 
 ## What's proved, and what's tested
 

@@ -155,7 +155,7 @@ fn Loader.file_by_file(self, line: Include) -> List<Include> {
   below = @resolve(line)
   line.refuse_if_hidden(below)
   singles = io.list_names(@folder.inside(below) else @folder)
-    .filter(name => name.ends_with(".story"))
+    .filter(name => name.ends_with(".story") and not name.starts_with("."))
     .map(name => line.of_entry(name))
     .filter(each => not @is_passed_over(each))
   if singles.is_empty() { fail line.refusal("it has no .story files") }

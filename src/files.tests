@@ -220,10 +220,8 @@ test "an included folder has to be a folder inside the story's, and not hidden" 
   expect complaint() == "book/main:1: can't include {name}: {reason}"
 }
 
-test "a folder's file is refused just as it is by name" {
+test "a folder's plainly named link is refused just as it is by name" {
   (name, target, reason) = each(
-    (".2.story", "", as_hidden),
-    (".story", "", as_hidden),
     ("2.story", "../.diary", as_hidden),
     ("2.story", "../../diary", as_outside),
     ("2.story", "lost", "no such file or folder"),
@@ -234,13 +232,34 @@ test "a folder's file is refused just as it is by name" {
     ("book/main", "@include ann/{each("", name)}"),
     ("book/ann/1.story", "la"),
   ])
-  if target.is_empty() {
-    write([("book/ann/{name}", "secret")])
-  } else {
-    file_details.make_symlink(system.any_path(target), "book/ann/{name}")
+  file_details.make_symlink(system.any_path(target), "book/ann/{name}")
+  expect complaint() == "book/main:1: can't include ann/{name}: {reason}"
+}
+
+test "a folder's entry whose name begins with a dot is passed over, whatever it is" {
+  name = each("._2.story", ".#2.story", "..story", ".story")
+  path: Path = "book/ann/{name}"
+  write([("diary", "secret"), ("book/verse", "di"), ("book/main", "@include ann/\n@end")])
+  match each("file", "damaged", "pipe", "../verse", "../../diary", "lost", name) {
+    "file" => io.save(path, "secret")
+    "damaged" => io.save(path, [0xff])
+    "pipe" => file_details.make_pipe(path, 0o600)
+    target => file_details.make_symlink(system.any_path(target), path)
   }
 
-  expect complaint() == "book/main:1: can't include ann/{name}: {reason}"
+  expect complaint() == "book/main:1: can't include ann/: it has no .story files"
+  write([("book/ann/1.story", "la")])
+  expect bound() == ["la (the_end)"]
+}
+
+test "a hidden file that its folder passes over is still refused by name" {
+  name = each(".2.story", ".story")
+  write([
+    ("book/main", "@include ann/\n@include ann/{name}"),
+    ("book/ann/1.story", "la"),
+    ("book/ann/{name}", "secret"),
+  ])
+  expect complaint() == "book/main:2: can't include ann/{name}: {as_hidden}"
 }
 
 test "a link in a folder goes by its own name, and other names aren't followed" {

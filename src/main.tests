@@ -1317,6 +1317,29 @@ test "a folder with nothing to include is a mistake" with scenarios {
   })
 }
 
+test "a folder's hidden files are passed over" with scenarios {
+  sources: List<(Str, Str)> = [
+    ("main.story", "@include chapters/\n@end\n"),
+    ("chapters/01.story", "You row out.\n"),
+    ("chapters/02.story", "You land.\n"),
+    ("chapters/._01.story", "\u{5}\u{16}\u{7}Mac OS X\n"),
+    ("chapters/.draft.story", "My secret.\n"),
+  ]
+  with_files(sources, () => {
+    result = run_command("main.story")
+    expect result.exit_code == 0 and result.stderr.contains("Loose ends: none")
+    expect result.stdout.words().list().join(" ") == "- 1 - You row out. You land. THE END"
+  })
+}
+
+test "a folder with only hidden files has nothing to include" with scenarios {
+  with_story("You row out.\n@include chapters/\n@end\n", () => {
+    write_file("chapters/.draft.story", "My secret.\n")
+    expect run_command("main.story")
+      == refusal(1, "main.story:2: can't include chapters/: it has no .story files")
+  })
+}
+
 test "a folder that isn't there is refused as a missing file is" with scenarios {
   sources: List<(Str, Str)> = [
     ("main.story", "You row out.\n@include chapter/\n@end\n"),
@@ -1331,14 +1354,16 @@ test "a folder that isn't there is refused as a missing file is" with scenarios 
 test "a name in an included folder can't act on a screen" with scenarios {
   code = each("\u{1b}[31m", "\n!", "\u{202e}")
   (name, source) = each(
-    (".a^", "hidden"),
+    ("a^", "damaged"),
     ("a^", "@include ../main.story"),
     ("a^", "@b"),
     ("a^", "@end\nunreachable"),
     ("a^", "@include ./"),
   )
   with_story("@include bo/", () => {
-    write_file("bo/{name.replace("^", code)}.story", source)
+    path = "bo/{name.replace("^", code)}.story"
+    write_file(path, source)
+    if source == "damaged" { write_file(path, [0xff]) }
     if source == "@include ./" { write_file("bo/b.story", source) }
     result = run_command("main.story")
     expect result.stderr.contains("a\u{fffd}") and not result.stderr.contains(code)
