@@ -275,6 +275,19 @@ test "a link in a folder goes by its own name, and other names aren't followed" 
   expect bound() == ["one two (the_end)"]
 }
 
+test "a file that's saved while its folder is listed isn't doubled, or dropped in silence" {
+  // Some disks move a renamed entry, so that a long listing meets it twice or not at all.
+  write([
+    ("book/main", "@include ann/\n@end"),
+    ("book/ann/1.story", "la"),
+    ("book/ann/2.story", "di"),
+  ])
+  Fs.list.answer_next(:ok(["1.story", "2.story", "2.story"]))
+  expect bound() == ["la di (the_end)"]
+  Fs.list.answer_next(:ok(["1.story"]))
+  expect bound() fails _
+}
+
 test "each of a folder's files counts as one include" {
   write([("book/ann/1.story", "la"), ("book/ann/2.story", "di")])
   write([("book/main", "@include ann/\n".repeat(51))])

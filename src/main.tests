@@ -1,6 +1,8 @@
 // These tests run the real main on a simulated machine.
 import file_details
+import io
 import random
+import sim
 import system { any_path }
 import unicode
 import server/scenarios { CommandResult, main_host, run_command, start_command, write_file }
@@ -1665,5 +1667,63 @@ test "a main file that's a link to no file is refused by its own name" with scen
   with_files([], () => {
     make_link("main.story", target)
     expect run_command("main.story") == refusal(2, "main.story: {reason}")
+  })
+}
+
+// Saves a file unchanged, by renaming a copy over it. Unless a file is open, the copy gets the
+// inode that the last save freed. It keeps the file's time, as with cp -p.
+fn save_unchanged(name: Str) {
+  is_held = main_host().edit_disk(disk => disk.open_count() > 0)
+  main_host().run_function(() => {
+    path = any_path(name)
+    stat = io.stat(path) else panic("only a story's files are saved")
+    if is_held { io.remove("spare") }
+    io.open_to_write("spare").write_at(0, io.read(path))
+    file_details.set_times("spare", stat.modified, stat.modified)
+    expect io.swap("spare", path)
+  })
+}
+
+const much_included: List<(Text, Text)> = [
+  (
+    "main.story",
+    "@include ch/all.story\n@include link\n@include ch/bo.story\n@include ch/BO.story",
+  ),
+  ("ch/all.story", "@author Cy\nBegin.\n@include ./"),
+  ("ch/ann.story", "@author Ann\nYou land."),
+  ("ch/bo.story", "@author Bo\nThe bell rings."),
+]
+
+test "files that are saved at any point in a run change nothing, or else one is named"
+    with scenarios {
+  first = each(much_included).0
+  second = each(much_included).0
+  operation = each(1..=90)
+  with_files([], () => {
+    // Their sizes don't tell them apart, and as on a Mac, each name has several spellings.
+    main_host().edit_disk(disk => { disk.ignores_case = true })
+    for (name, source) in much_included { write_file(name, source.pad_end(100)) }
+    make_link("link", "ch/ann.story")
+    usual = run_command("main.story")
+    expect usual.exit_code == 0
+
+    (result, saves) = sim.pause_at_file_operation(
+      operation,
+      1m,
+      () => run_command("main.story"),
+      _ => {
+        save_unchanged(first)
+        if second != first { save_unchanged(second) }
+      },
+    )
+
+    if operation == 90 { expect saves is none }  // So no operation was left out.
+    refusals = [first, second].map(name => {
+      refusal(2, "{name} changed while the story was being read. Try again")
+    })
+
+    if not refusals.has(CommandResult { ..result, stderr: result.stderr.replace("BO", "bo") }) {
+      expect result == usual
+    }
   })
 }
