@@ -4,7 +4,7 @@
 1. Every turn-to number that Binder adds leads to a passage that exists, and one that a writer typed is reported.
 2. Whatever I choose, the booklet tells me just what the story would have, had I kept a score sheet.
 3. Versions are combined only when their text and onward choices agree.
-4. My words are counted once, however many versions contain them.
+4. My words are counted once, however many versions contain them, and even if files are saved during the run.
 5. Writing is called unreachable exactly when no reader can get to it, and every loose end that a reader can meet is reported.
 6. A story with too many combinations is refused, and never bound in part, since some numbers would then lead nowhere. One that's within the limit isn't refused for its size.
 7. No include reads a hidden file, or one outside the story's folder.
@@ -14,6 +14,7 @@
 11. With `--compact`, no paragraph of a story's files is printed twice.
 12. A folder's files give just the booklet and word counts that they would if I had listed them, in order of their names, in a file and included that.
 13. The booklet doesn't depend on the order in which files were put into a folder.
+14. One file's text is never printed in place of another's. While files are being saved unchanged, a run gives the usual booklet and report, or else names a file that changed and gives no booklet.
 
 ## Other rules
 - Silent jumps count toward the limit. A run of them may be as long as `--limit` plus the story's steps, of which a line makes a few. So a story with few passages can still be refused, and a higher `--limit` binds it.
@@ -37,6 +38,7 @@
 - A file may be included many times, by any name, and its words and chapters count once. It can't include itself, even through others. Repeated includes may not outnumber `--limit`.
 - An include of a hidden name is refused as hidden, whether or not the file is there. A symbolic link is judged by where it leads, and a hard link by its own name.
 - Messages and the report name a linked main file by where the link leads, unless it leads to no file.
+- Saving by renaming a copy over a link, hard or symbolic, makes it a separate file, whose words count separately from then on.
 - A file that's hard-linked into two folders is refused if one of its includes names a different file in each.
 - A folder's include is refused if the folder, or one of its `.story` files that isn't passed over, is hidden, is outside the story's folder or can't be read. So is one with a plainly named `.story` link that leads nowhere. The message has the `@include`'s line, and names the file.
 - A folder's include passes over every entry whose own name begins with a dot, and never follows or reads it. It also passes over a link to a subfolder, and the including file under any of its names, even if it's hidden. If that leaves nothing, the folder "has no .story files".

@@ -13,7 +13,9 @@ Binder follows up to 10,000 combinations, or the number after `--limit`. A combi
 
 `--limit` doesn't bound time or memory. Within the default limit, a contrived story of 1 KB takes a minute or more, and one of 150 KB takes 5 GB.
 
-It exits with 1 for a mistake in the story, a story over the limit, or anything that `--check` finds, and with 2 for a wrong command line, a main file that can't be read, or a booklet or report that can't be written. If a pipe on standard output is closed early, it exits with 141.
+It exits with 1 for a mistake in the story, a story over the limit, or anything that `--check` finds, and with 2 for a wrong command line, a main file that can't be read, a file that changes while the story is being read, or a booklet or report that can't be written. If a pipe on standard output is closed early, it exits with 141.
+
+If a file is saved while Binder is reading the story, the run may stop with no booklet, and name that file. Just run it again.
 
 ## A compact booklet
 
@@ -124,7 +126,7 @@ Proved:
 - **Every turn-to number that Binder adds leads to its passage.** Each passage is printed under its number, and each turn ends with the number of the passage that it leads to, which exists. Under a shared heading, a turn ends with the one number that they all lead to, or else with the right arrow for each.
 - **Versions are combined only when they agree** in their text, ending and choices, and those choices lead to the same passages. That all such versions are combined is only tested.
 - **The limit is exact.** A story with more combinations gets no booklet or report, and one within the limit isn't refused for its combinations. A fact counts only while some way onward tests it before changing it, even a way that conditions close to every reader. A story can still be refused for a longer run of silent jumps than NOTES.md allows, or for repeated includes. Counting those includes, and where passages break, are only tested.
-- **Words are counted once, for their own author.** A file is loaded once, whatever its names. Each of its lines of writing is collected once, under the `@author` that's in force there, and the spellings of a name share one total. Those three are proved separately. Joining them up into the report's table is only tested, and so is telling what a word is and which names are the same.
+- **Words are counted once, for their own author.** Once symbolic links are followed, a name is read at most once, and names with the same inode share one text. Each of a file's lines of writing is collected once, under the `@author` that's in force there, and the spellings of a name share one total. Those three are proved separately. Joining them up into the report's table is only tested, and so is telling what a word is, which authors' names are the same, and whether a file was saved during the run.
 - **A loose end is found for every unfinished passage.** Its line, its kind, its "after:" choices and passing it on to the report are only tested. So is finding rings with no way out, facts that are never set or never tested, typed turns, misplaced marks and unreachable writing.
 - **A `@set` or `@unset` is listed as not carried out exactly when no reader carries it out,** in any copy of its line, on any route. Listing it just once is only tested.
 - **The report isn't lost in silence.** A run that prints a booklet fails unless the report's text was all written to standard error.

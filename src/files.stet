@@ -2,20 +2,31 @@
 import file_details
 import io
 import printf
-import system { components_of }
+import system { components_of, decode_file_name }
 import ./outline { Manuscript }
 import ./place { Mistake, Place }
+
+// A file was saved or removed during the run, so what was read can't be trusted.
+pub data Changed { file: Text }
+
+// What a name led to when it was first met, and that file's position in the manuscript.
+type Sighting { path: Path, stat: io.Stat, position: Size }
+
+fn Sighting.confirm(self) {
+  if io.stat(@path) != @stat { fail Changed { file: short_name(@path) } }
+}
 
 type Loader {
   folder: Path,  // The main file's folder, which an include can't leave.
   manuscript: Manuscript = Manuscript {},
-  known: Map<(Int, Int), Size> = Map(),  // By device and inode, as one file may have many names.
+  by_name: Map<Text, Sighting> = Map(),  // These names lead from the folder, through no links.
+  by_inode: Map<(Int, Int), Sighting> = Map(),  // With the device, this finds hard links.
   unfinished: Set<Size> = Set(),
   followed: Set<(Size, Text)> = Set(),  // Each file, with the subfolders that it was met in.
 }
   // The manuscript has one outline for each file on the disk, however many names lead to it.
-  claim @known.size == @manuscript.files.size
-  claim every at, position in @known.values() { position == at }
+  claim @by_inode.size == @manuscript.files.size
+  claim every at, first in @by_inode.values() { first.position == at }
 
 type Include {
   includer: Size,  // The position of the file that has the line.
@@ -72,16 +83,21 @@ fn load_within(main: Path, folder: Path) -> Manuscript {
     io.read_text,
     io.list_names,
     file_details.resolve_inside_text,
+    file_details.open_regular_file,
+    io.File.stat,
   ]
 
+  name = main.name() else fail io.error(main, :is_folder)
   var loader = Loader { folder }
-  _ = loader.load(main, "")
+  _ = loader.load(main, decode_file_name(name.bytes))
+
+  // If a disk ignores case, a save between two spellings of a name makes them look like two files.
+  for _, sighting in loader.by_name { sighting.confirm() }
   loader.manuscript
 }
 
-// Returns the file's position in the manuscript. `subfolder` leads from the main file's folder to
-// this file's, and is empty or ends with a slash.
-fn Loader.load(edit self, path: Path, subfolder: Str) -> Size {
+// Returns the file's position in the manuscript. `below` leads to it from the story's folder.
+fn Loader.load(edit self, path: Path, below: Str) -> Size {
   claim before io.read_text(each, _) { each == path or was_found_inside(old @folder, each) }
   claim before io.read_text(each, _) { each == path or is_in_plain_sight(old @folder, each) }
   claim before io.list_names(each) {
@@ -91,7 +107,8 @@ fn Loader.load(edit self, path: Path, subfolder: Str) -> Size {
 
   claim @folder == old @folder
 
-  position = @position_of(path)
+  position = @position_of(path, below)
+  subfolder = subfolder_of(below)
 
   // A hard link puts one file in two folders, and its includes are relative to each.
   if @unfinished.has(position) or not @followed.add((position, subfolder)) { return position }
@@ -115,24 +132,53 @@ fn Loader.load(edit self, path: Path, subfolder: Str) -> Size {
 }
 
 // Reads the file, unless it has been read already.
-fn Loader.position_of(edit self, path: Path) -> Size {
-  claim if succeeds {
+fn Loader.position_of(edit self, path: Path, below: Str) -> Size {
+  // A name always stands for the same outline, whatever has happened on the disk since.
+  claim if succeeds { @by_name.get(below)?.position == result }
+  claim every name, first in old @by_name { @by_name.get(name)?.position == first.position }
+  claim if (old @by_name).has(below) { io.read_text never called }
+
+  // A new name gets the one outline of the file that it leads to.
+  claim if succeeds and not (old @by_name).has(below) {
     any io.stat(asked) returned answer {
-      asked == path and answer is some(found) and @known.get((found.device, found.inode)) == result
+      asked == path
+        and answer is some(found)
+        and @by_inode.get((found.device, found.inode))?.position == result
     }
   }
 
-  claim (old @known).keys().is_prefix_of(@known.keys())
-  claim @known.size == if succeeds { max(old @known.size, result + 1) } else { old @known.size }
+  claim (old @by_inode).keys().is_prefix_of(@by_inode.keys())
+  claim @by_inode.size
+    == if succeeds and not (old @by_name).has(below) {
+      max(old @by_inode.size, result + 1)
+    } else {
+      old @by_inode.size
+    }
+
+  if @by_name.get(below) is some(earlier) { return earlier.position }
 
   stat = stat_of_file(path)
-  if @known.get((stat.device, stat.inode)) is some(earlier) { return earlier }
+  linked = @hard_linked(path, stat)
+  sighting = Sighting { path, stat, position: linked else @manuscript.files.size }
+  if linked is none {
+    file = outline.parse(short_name(path), io.read_text(path))
+    @by_inode[(stat.device, stat.inode)] = sighting
+    @manuscript.files.push(file)
+  }
 
-  file = outline.parse(short_name(path), io.read_text(path))
-  position = @manuscript.files.size
-  @known[(stat.device, stat.inode)] = position
-  @manuscript.files.push(file)
-  position
+  @by_name[below] = sighting
+  sighting.position
+}
+
+// The position of this file, if it has been read by another name.
+fn Loader.hard_linked(self, path: Path, stat: io.Stat) -> Size? {
+  earlier = try @by_inode.get((stat.device, stat.inode))
+
+  // A save frees a file's inode for any other file, but not while the file is open.
+  held = file_details.open_regular_file(path)
+  earlier.confirm()
+  if held.stat() != earlier.stat { fail Changed { file: short_name(path) } }
+  earlier.position
 }
 
 fn stat_of_file(path: Path) -> io.Stat {
@@ -154,20 +200,37 @@ fn Loader.file_by_file(self, line: Include) -> List<Include> {
 
   below = @resolve(line)
   line.refuse_if_hidden(below)
-  singles = io.list_names(@folder.inside(below) else @folder)
-    .filter(name => name.ends_with(".story") and not name.starts_with("."))
+  singles = story_names(@folder.inside(below) else @folder)
     .map(name => line.of_entry(name))
     .filter(each => not @is_passed_over(each))
   if singles.is_empty() { fail line.refusal("it has no .story files") }
   singles
 }
 
+// On some disks, a listing can repeat or miss a file that's saved meanwhile, so this takes two.
+fn story_names(folder: Path) -> List<Text> {
+  names = Set.of(io.list_names(folder).filter(is_story_name))
+  for name in io.list_names(folder) {
+    if is_story_name(name) and not names.has(name) {
+      fail Changed { file: short_name("{folder}/{name}") }
+    }
+  }
+
+  names.keys()
+}
+
+fn is_story_name(name: Str) -> Bool { name.ends_with(".story") and not name.starts_with(".") }
+
 // Whether this entry of a folder leads to a folder, or to the including file. One that
 // can't be followed isn't passed over, so that including it says what's wrong.
 fn Loader.is_passed_over(self, single: Include) -> Bool {
-  found = io.stat(@folder.inside(@resolve(single)) else @folder) catch _ { none }
+  below = @resolve(single) catch _ { return false }
+  if @by_name.get(below) is some(earlier) { return earlier.position == single.includer }
+
+  path = @folder.inside(below) else @folder
+  found = io.stat(path) catch _ { none }
   stat = found else return false
-  stat.kind is :folder or @known.get((stat.device, stat.inode)) == single.includer
+  stat.kind is :folder or @hard_linked(path, stat) == single.includer
 }
 
 // Returns the position of the file that it names.
@@ -175,7 +238,7 @@ fn Loader.include(edit self, single: Include) -> Size {
   below = @resolve(single)
   single.refuse_if_hidden(below)
   path = @folder.inside(below) else fail io.error(@folder, :is_folder)
-  position = @load(path, subfolder_of(below))
+  position = @load(path, below)
   if @unfinished.has(position) {
     fail single.place.mistake("{single.shown} would include itself")
   }

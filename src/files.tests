@@ -285,7 +285,7 @@ test "a file that's saved while its folder is listed isn't doubled, or dropped i
   Fs.list.answer_next(:ok(["1.story", "2.story", "2.story"]))
   expect bound() == ["la di (the_end)"]
   Fs.list.answer_next(:ok(["1.story"]))
-  expect bound() fails _
+  expect bound() fails Changed { file: "book/ann/2.story" }
 }
 
 test "each of a folder's files counts as one include" {

@@ -1,10 +1,11 @@
 // binder STORY [--check] [--compact] [--limit N]
 import cli
 import io
+import printf
 import ./booklet { stand_for_all }
 import ./compact
 import ./fidelity { is_faithful }
-import ./files
+import ./files { Changed }
 import ./loose_ends { lists_idle_changes }
 import ./passage { are_under, is_closed }
 import ./place { Mistake }
@@ -134,6 +135,10 @@ fn main() -> u8 {
     match failure {
       Mistake(mistake) => complain(1, "{mistake.place}: {mistake.message}")
       OverLimit(over) => complain(1, over_limit_message(over, options.limit))
+      Changed(changed) => {
+        file = printf.replace_control_chars(changed.file)
+        complain(2, "{file} changed while the story was being read. Try again")
+      }
       io.Error(cause) => complain(2, cause.unquoted())
     }
   }
