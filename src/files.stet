@@ -21,6 +21,7 @@ type Loader {
   manuscript: Manuscript = Manuscript {},
   by_name: Map<Text, Sighting> = Map(),  // These names lead from the folder, through no links.
   by_inode: Map<(Int, Int), Sighting> = Map(),  // With the device, this finds hard links.
+  detours: List<(Include, Text)> = [],  // Each include that led to another name, with that name.
   unfinished: Set<Size> = Set(),
   followed: Set<(Size, Text)> = Set(),  // Each file, with the subfolders that it was met in.
 }
@@ -90,10 +91,20 @@ fn load_within(main: Path, folder: Path) -> Manuscript {
   name = main.name() else fail io.error(main, :is_folder)
   var loader = Loader { folder }
   _ = loader.load(main, decode_file_name(name.bytes))
-
-  // If a disk ignores case, a save between two spellings of a name makes them look like two files.
-  for _, sighting in loader.by_name { sighting.confirm() }
+  loader.confirm_all()
   loader.manuscript
+}
+
+// A save between two includes of one file can make it look like two: if the disk ignores case and
+// they spell it differently, or if they name a link and the save puts a copy in its place.
+fn Loader.confirm_all(self) {
+  for _, sighting in @by_name { sighting.confirm() }
+  for (single, below) in @detours {
+    is_same = (@resolve(single) == below) catch _ { false }
+    if not is_same {
+      fail Changed { file: single.subfolder + single.name.trim_prefix("./") }
+    }
+  }
 }
 
 // Returns the file's position in the manuscript. `below` leads to it from the story's folder.
@@ -237,6 +248,7 @@ fn Loader.is_passed_over(self, single: Include) -> Bool {
 fn Loader.include(edit self, single: Include) -> Size {
   below = @resolve(single)
   single.refuse_if_hidden(below)
+  if below != single.subfolder + single.name { @detours.push((single, below)) }
   path = @folder.inside(below) else fail io.error(@folder, :is_folder)
   position = @load(path, below)
   if @unfinished.has(position) {

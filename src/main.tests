@@ -1671,13 +1671,13 @@ test "a main file that's a link to no file is refused by its own name" with scen
 }
 
 // Saves a file unchanged, by renaming a copy over it. Unless a file is open, the copy gets the
-// inode that the last save freed. It keeps the file's time, as with cp -p.
+// inode that the last save freed, if that wasn't a link's. It keeps the file's time, as with cp -p.
 fn save_unchanged(name: Str) {
   is_held = main_host().edit_disk(disk => disk.open_count() > 0)
   main_host().run_function(() => {
     path = any_path(name)
     stat = io.stat(path) else panic("only a story's files are saved")
-    if is_held { io.remove("spare") }
+    if is_held or io.stat_no_follow("spare")?.kind is some(:link) { io.remove("spare") }
     io.open_to_write("spare").write_at(0, io.read(path))
     file_details.set_times("spare", stat.modified, stat.modified)
     expect io.swap("spare", path)
@@ -1687,23 +1687,24 @@ fn save_unchanged(name: Str) {
 const much_included: List<(Text, Text)> = [
   (
     "main.story",
-    "@include ch/all.story\n@include link\n@include ch/bo.story\n@include ch/BO.story",
+    "@include ch/all.story\n@include link\n@include ./link\n@include ch/bo.story\n@include ch/BO.story",
   ),
   ("ch/all.story", "@author Cy\nBegin.\n@include ./"),
   ("ch/ann.story", "@author Ann\nYou land."),
   ("ch/bo.story", "@author Bo\nThe bell rings."),
+  ("song", "@author Di\nLa la."),
 ]
 
 test "files that are saved at any point in a run change nothing, or else one is named"
     with scenarios {
-  first = each(much_included).0
-  second = each(much_included).0
-  operation = each(1..=90)
+  names = much_included.map(file => file.0) + ["link"]
+  (first, second) = (each(names), each(names))
+  operation = each(1..=120)
   with_files([], () => {
     // Their sizes don't tell them apart, and as on a Mac, each name has several spellings.
     main_host().edit_disk(disk => { disk.ignores_case = true })
     for (name, source) in much_included { write_file(name, source.pad_end(100)) }
-    make_link("link", "ch/ann.story")
+    make_link("link", "song")
     usual = run_command("main.story")
     expect usual.exit_code == 0
 
@@ -1717,7 +1718,7 @@ test "files that are saved at any point in a run change nothing, or else one is 
       },
     )
 
-    if operation == 90 { expect saves is none }  // So no operation was left out.
+    if operation == 120 { expect saves is none }  // So no operation was left out.
     refusals = [first, second].map(name => {
       refusal(2, "{name} changed while the story was being read. Try again")
     })
