@@ -1,5 +1,8 @@
 # Notes
 
+## Open questions
+- Should an invisible character be able to hide a misplaced mark, as between the `-` and `>` of an arrow? It can't hide a typed turn, but the ticket for that kept every other answer as it was, so for now it can.
+
 ## Rules that must always hold
 1. Every turn-to number that Binder adds leads to a passage that exists, and one that a writer typed is reported.
 2. Whatever I choose, the booklet tells me just what the story would have, had I kept a score sheet.
@@ -51,6 +54,7 @@
 - A title or an author's name may begin with a mark, which is a loose end and not a mistake. One that's only a backslash is a mistake, as such a paragraph is.
 - `@unset` doesn't count as setting a fact.
 - A `@set` or `@unset` is carried out by any reader who gets to it, even if it changes nothing. Otherwise it's listed, even in an unreachable chapter. In a file that's included several times, it's listed only if no copy is carried out.
+- An invisible character doesn't divide a typed turn's words, so "Return to 12" isn't one even with a soft hyphen after "Re", and nor is "Turn to 12" with a zero-width space in place of a real one.
 - Names ignore invisible characters and the kind of space. Invisible characters at the start of a line are dropped, unless a backslash comes first.
 - Story files are UTF-8, and their lines end with LF or CR LF. A line that isn't blank can't have another line separator, a direction override, or any control character but a tab.
 - Lines of one choice have to be indented by the same spaces or tabs.

@@ -140,4 +140,6 @@ Random stories are also given a folder to include, which is filled in a random o
 
 Another 500 stories have random marks and near misses on every kind of line, and the report has to list just those that a separate model finds.
 
+Each pair of a small story's files is saved before each of a run's file operations, and files are saved during runs on a real disk. The run has to give the usual booklet and report, or name a file that was saved.
+
 Written cases test mistakes in the notation, Unicode's spaces, dashes and invisible characters, the layout, links on a real disk, stories at the default limit, a folder of 10,000 chapters, and a story with 200,000 loose ends.
