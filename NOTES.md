@@ -1,8 +1,5 @@
 # Notes
 
-## Open questions
-- Should an invisible character be able to hide a misplaced mark, as between the `-` and `>` of an arrow? It can't hide a typed turn, but the ticket for that kept every other answer as it was, so for now it can.
-
 ## Rules that must always hold
 1. Every turn-to number that Binder adds leads to a passage that exists, and one that a writer typed is reported.
 2. Whatever I choose, the booklet tells me just what the story would have, had I kept a score sheet.

@@ -97,7 +97,7 @@ A **misplaced mark** is one of these, in any case of letters, among the printed 
 - `//`, at the start of the words or after a space
 - `*`, at the start of words that have no other `*`, as in `*Go`
 
-A line is listed once, for its leftmost mark. If it's meant as text, begin that line's words with a backslash, after any condition, a choice's own `*`, `@title` or `@author`. The backslash is dropped, so `@author \Ann` is Ann. Other marks aren't noticed, such as a `#` or `*` in the middle of a line, `#Cellar`, or a misspelled `@ned` after some words.
+A line is listed once, for its leftmost mark. If it's meant as text, begin that line's words with a backslash, after any condition, a choice's own `*`, `@title` or `@author`. The backslash is dropped, so `@author \Ann` is Ann. Other marks aren't noticed, such as a `#` or `*` in the middle of a line, `#Cellar`, or a misspelled `@ned` after some words. An invisible character inside a mark hides it.
 
 ## A folder of chapters
 
