@@ -165,6 +165,7 @@ test "a folder's include passes over the including file, under any of its names"
     ("book/ann/song.story", "la"),
   ])
   file_details.make_symlink("list.story", "book/ann/soft.story")
+  file_details.make_hard_link("book/ann/list.story", "book/ann/hard.story")
   file_details.make_hard_link("book/ann/list.story", "book/ann/.hard.story")
   expect bound() == ["la (the_end)"]
 }
