@@ -4,7 +4,7 @@ import ./compact_model
 import ./drafts { Draft }
 import ./files
 import ./random_stories { random_story }
-import ./samples { sketch, versions_of }
+import ./samples { fork, sketch, versions_of }
 import ./story
 
 with Fs, Disk, FileInfo, FileControl = FakeDisk.new()
@@ -17,10 +17,8 @@ fn sketches(source: Str) -> List<Text> {
   by_heading(bind(versions_of(source))).map(alike => alike.map(sketch).join(", "))
 }
 
-const fork = "* Take\n  @set x\n* Leave\n@rejoin\n"
-
 test "parts that agree are combined, and those with the same words share a heading" {
-  expect sketches(fork + "a\n[if x] b\n\nc\n@end")
+  expect sketches(fork + "a\n[if lamp] b\n\nc\n@end")
     == ["Take>2 Leave>3", "a >4, a >5", "b >5", "c (the_end)"]
 }
 

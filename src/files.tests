@@ -3,7 +3,7 @@ import ./booklet
 import ./place { Mistake }
 import ./random_stories { random_story }
 import ./reading { OverLimit }
-import ./samples { sketches }
+import ./samples { complaint_from, sketches }
 import ./story { Story }
 import ./versions
 
@@ -14,12 +14,9 @@ fn write(contents: [(Str, Str)]) {
   for (name, text) in contents { Fs.files[name] = copy text.bytes }
 }
 
-fn bound() -> List<Text> { sketches(story.assemble(load("book/main"), 100)) }
+fn book() -> Story { story.assemble(load("book/main"), 100) }
 
-fn complaint() -> Text {
-  _ = bound() catch Mistake(e) { return "{e.place}: {e.message}" }
-  "accepted"
-}
+fn book_sketches() -> List<Text> { sketches(book()) }
 
 test "an included file's opening is read in place, and its chapters join the story" {
   write([
@@ -27,7 +24,7 @@ test "an included file's opening is read in place, and its chapters join the sto
     ("book/ann/one", "b\n@include two\n# Far\nfar\n@end"),
     ("book/ann/two", "c"),
   ])
-  expect bound() == ["a b c d >2", "far (the_end)"]
+  expect book_sketches() == ["a b c d >2", "far (the_end)"]
 }
 
 test "a file can be included twice, by any name, and each time goes on from there" {
@@ -38,27 +35,27 @@ test "a file can be included twice, by any name, and each time goes on from ther
     ),
     ("book/ann/song", "la\n# Far\n@end"),
   ])
-  expect bound() == ["A>2 B>3", "la a (the_end)", "la (the_end)"]
+  expect book_sketches() == ["A>2 B>3", "la a (the_end)", "la (the_end)"]
   expect load("book/main").files.size == 2
 }
 
 test "included choices can be rejoined by the file that includes them" {
   write([("book/main", "[if not x] @include fork\n@rejoin\nboth\n@end"), ("book/fork", "* A\n* B")])
-  expect bound() == ["A>2 B>2", "both (the_end)"]
+  expect book_sketches() == ["A>2 B>2", "both (the_end)"]
 }
 
 test "a main file that only lists others begins at the first of their chapters" {
   write([("book/main", "@include a\n@include b"), ("book/a", "# A\na\n-> b"), ("book/b", "# B\nb")])
-  expect bound() == ["a >2", "b (unfinished)"]
+  expect book_sketches() == ["a >2", "b (unfinished)"]
 }
 
 test "a file can't include itself, or what isn't there" {
   write([("book/main", "@include ann/one"), ("book/ann/one", "a\n@include ../main")])
-  expect complaint() == "book/ann/one:2: ../main would include itself"
+  expect complaint_from(book) == "book/ann/one:2: ../main would include itself"
   write([("book/main", "@include lost")])
-  expect complaint() == "book/main:1: can't include lost: no such file or folder"
+  expect complaint_from(book) == "book/main:1: can't include lost: no such file or folder"
   write([("book/main", "@include ann/..")])
-  expect complaint() == "book/main:1: can't include ann/..: it's a folder"
+  expect complaint_from(book) == "book/main:1: can't include ann/..: it's a folder"
   expect load("book/ann") fails io.Error { reason: :is_folder, .. }
 }
 
@@ -70,7 +67,7 @@ test "an include can't leave the story's folder" {
     ("book/ann/one", "@include {name}"),
   ])
   file_details.make_symlink("../../diary", "book/ann/link")
-  expect complaint()
+  expect complaint_from(book)
     == "book/ann/one:1: can't include {name}: it's outside the story's folder, or access is denied"
 }
 
@@ -80,7 +77,8 @@ test "includes that double at each level stop at the limit" {
     write([("book/{level}", "@include {level + 1}\n".repeat(2))])
   }
 
-  expect complaint().ends_with("files are included again more often than --limit 100 allows")
+  expect complaint_from(book)
+    .ends_with("files are included again more often than --limit 100 allows")
 }
 
 fn load_random_story(seed: Int) -> Story {
@@ -108,12 +106,12 @@ test "a file that's linked into two folders can't include a different file from 
     ("book/verse", "everyone's"),
   ])
   file_details.make_hard_link("book/ann/both", "book/both")
-  expect complaint()
+  expect complaint_from(book)
     == "book/ann/both:1: this file is in two folders, where verse names different files"
 
   io.remove("book/verse")
   file_details.make_hard_link("book/ann/verse", "book/verse")
-  expect bound() == ["Ann's Ann's (the_end)"]
+  expect book_sketches() == ["Ann's Ann's (the_end)"]
   expect load("book/main").pieces().size == 1
 }
 
@@ -128,9 +126,10 @@ test "a random story is bound at just its number of combinations, and refused be
 
 test "files may be included again as often as the limit, but no more" {
   write([("book/main", "@include song\n".repeat(101)), ("book/song", "la")])
-  expect complaint() == "accepted"
+  expect complaint_from(book) == "accepted"
   write([("book/main", "@include song\n".repeat(102))])
-  expect complaint() == "book/main:102: files are included again more often than --limit 100 allows"
+  expect complaint_from(book)
+    == "book/main:102: files are included again more often than --limit 100 allows"
 }
 
 test "an include is refused just when the file that it leads to is hidden below the story" {
@@ -167,7 +166,7 @@ test "a folder's include passes over the including file, under any of its names"
   file_details.make_symlink("list.story", "book/ann/soft.story")
   file_details.make_hard_link("book/ann/list.story", "book/ann/hard.story")
   file_details.make_hard_link("book/ann/list.story", "book/ann/.hard.story")
-  expect bound() == ["la (the_end)"]
+  expect book_sketches() == ["la (the_end)"]
 }
 
 test "the main file is passed over even if it's hidden, or is named by a link" {
@@ -189,7 +188,7 @@ test "no other file that's being included is passed over" {
     ("book/ann/1.story", "@include 2.story"),
     ("book/ann/2.story", "@include ./"),
   ])
-  expect complaint() == "book/ann/2.story:1: ./1.story would include itself"
+  expect complaint_from(book) == "book/ann/2.story:1: ./1.story would include itself"
 }
 
 test "a folder with only the including file and subfolders has nothing to include" {
@@ -197,7 +196,7 @@ test "a folder with only the including file and subfolders has nothing to includ
   io.make_folders("book/ann/.older.story")
   write([("book/main", "@include ann/"), ("book/ann/1.story", "@include ./")])
   file_details.make_symlink("..", "book/ann/top.story")
-  expect complaint() == "book/ann/1.story:1: can't include ./: it has no .story files"
+  expect complaint_from(book) == "book/ann/1.story:1: can't include ./: it has no .story files"
 }
 
 const as_hidden = "it's hidden, or in a hidden folder"
@@ -218,7 +217,7 @@ test "an included folder has to be a folder inside the story's, and not hidden" 
   write([("diary.story", "secret"), ("book/main", "@include {name}"), ("book/ann/1.story", "la")])
   file_details.make_symlink(".attic", "book/hatch")
   file_details.make_symlink("..", "book/gate")
-  expect complaint() == "book/main:1: can't include {name}: {reason}"
+  expect complaint_from(book) == "book/main:1: can't include {name}: {reason}"
 }
 
 test "a folder's plainly named link is refused just as it is by name" {
@@ -234,7 +233,7 @@ test "a folder's plainly named link is refused just as it is by name" {
     ("book/ann/1.story", "la"),
   ])
   file_details.make_symlink(system.any_path(target), "book/ann/{name}")
-  expect complaint() == "book/main:1: can't include ann/{name}: {reason}"
+  expect complaint_from(book) == "book/main:1: can't include ann/{name}: {reason}"
 }
 
 test "a folder's entry whose name begins with a dot is passed over, whatever it is" {
@@ -248,9 +247,9 @@ test "a folder's entry whose name begins with a dot is passed over, whatever it 
     target => file_details.make_symlink(system.any_path(target), path)
   }
 
-  expect complaint() == "book/main:1: can't include ann/: it has no .story files"
+  expect complaint_from(book) == "book/main:1: can't include ann/: it has no .story files"
   write([("book/ann/1.story", "la")])
-  expect bound() == ["la (the_end)"]
+  expect book_sketches() == ["la (the_end)"]
 }
 
 test "a hidden file that its folder passes over is still refused by name" {
@@ -260,7 +259,7 @@ test "a hidden file that its folder passes over is still refused by name" {
     ("book/ann/1.story", "la"),
     ("book/ann/{name}", "secret"),
   ])
-  expect complaint() == "book/main:2: can't include ann/{name}: {as_hidden}"
+  expect complaint_from(book) == "book/main:2: can't include ann/{name}: {as_hidden}"
 }
 
 test "a link in a folder goes by its own name, and other names aren't followed" {
@@ -273,7 +272,7 @@ test "a link in a folder goes by its own name, and other names aren't followed" 
   ])
   file_details.make_symlink("../zoe", "book/ann/1.story")
   file_details.make_symlink("../../diary", "book/ann/diary")
-  expect bound() == ["one two (the_end)"]
+  expect book_sketches() == ["one two (the_end)"]
 }
 
 test "a file that's saved while its folder is listed isn't doubled, or dropped in silence" {
@@ -284,17 +283,18 @@ test "a file that's saved while its folder is listed isn't doubled, or dropped i
     ("book/ann/2.story", "di"),
   ])
   Fs.list.answer_next(:ok(["1.story", "2.story", "2.story"]))
-  expect bound() == ["la di (the_end)"]
+  expect book_sketches() == ["la di (the_end)"]
   Fs.list.answer_next(:ok(["1.story"]))
-  expect bound() fails Changed { file: "book/ann/2.story" }
+  expect book_sketches() fails Changed { file: "book/ann/2.story" }
 }
 
 test "each of a folder's files counts as one include" {
   write([("book/ann/1.story", "la"), ("book/ann/2.story", "di")])
   write([("book/main", "@include ann/\n".repeat(51))])
-  expect complaint() == "accepted"
+  expect complaint_from(book) == "accepted"
   write([("book/main", "@include ann/2.story\n" + "@include ann/\n".repeat(51))])
-  expect complaint() == "book/main:52: files are included again more often than --limit 100 allows"
+  expect complaint_from(book)
+    == "book/main:52: files are included again more often than --limit 100 allows"
 }
 
 test "a file that's linked into two folders can't include different folders from each" {
@@ -306,6 +306,6 @@ test "a file that's linked into two folders can't include different folders from
   ])
   file_details.make_hard_link("book/ann/both", "book/both")
   file_details.make_hard_link("book/ann/1.story", "book/1.story")
-  expect complaint()
+  expect complaint_from(book)
     == "book/ann/both:1: this file is in two folders, where ./ names different files"
 }

@@ -1,9 +1,6 @@
-fn mark(line: Str) -> Mark { read_lines("a", line)[0].mark }
+import ./samples { complaint }
 
-fn complaint(line: Str) -> Text {
-  _ = read_lines("a", line) catch e { return e.message }
-  "accepted"
-}
+fn mark(line: Str) -> Mark { read_lines("a", line)[0].mark }
 
 test "each mark is read" {
   expect mark("It  was\tdark. ") == :action(:say(Prose { text: "It was dark." }))
@@ -26,14 +23,14 @@ test "prose may look like a mark" {
 }
 
 test "a line that makes no sense is refused" {
-  expect complaint("*") == "expected the choice's words after *"
-  expect complaint("* -> hall") == "expected the choice's words after *"
-  expect complaint("* Go ->") == "expected a chapter's name after ->"
-  expect complaint("#") == "expected a chapter's name after #"
-  expect complaint("@end now") == "expected nothing after @end"
-  expect complaint("@ned") == `@ned means nothing here. To print it, write \@ned`
-  expect complaint("* * *") == `* means nothing here. To print it, write \*`
-  expect complaint("a\u{1b}[2J") == "this line has a control character, U+001B"
+  expect complaint("*") == "main:1: expected the choice's words after *"
+  expect complaint("* -> hall") == "main:1: expected the choice's words after *"
+  expect complaint("* Go ->") == "main:1: expected a chapter's name after ->"
+  expect complaint("#") == "main:1: expected a chapter's name after #"
+  expect complaint("@end now") == "main:1: expected nothing after @end"
+  expect complaint("@ned") == `main:1: @ned means nothing here. To print it, write \@ned`
+  expect complaint("* * *") == `main:1: * means nothing here. To print it, write \*`
+  expect complaint("a\u{1b}[2J") == "main:1: this line has a control character, U+001B"
 }
 
 test "lines keep their numbers past comments, a byte-order mark and Windows line ends" {
@@ -52,24 +49,24 @@ test "not binds tighter than and, and that tighter than or" (a: Bool, b: Bool, c
 }
 
 test "a condition that makes no sense is refused" {
-  expect complaint("[if lamp Lit.") == "expected ]"
-  expect complaint("[if lamp]") == "expected more on this line after ]"
-  expect complaint("[else lamp] Lit.") == "expected [if ...], [else if ...] or [else]"
-  expect complaint("* [else] Go") == "a choice can have [if ...], but not [else]"
+  expect complaint("[if lamp Lit.") == "main:1: expected ]"
+  expect complaint("[if lamp]") == "main:1: expected more on this line after ]"
+  expect complaint("[else lamp] Lit.") == "main:1: expected [if ...], [else if ...] or [else]"
+  expect complaint("* [else] Go") == "main:1: a choice can have [if ...], but not [else]"
   expect complaint("[if a] * Go").ends_with("A choice's goes after its *")
-  expect complaint("[if a] [if b] Lit.").starts_with("[if means nothing here")
+  expect complaint("[if a] [if b] Lit.").starts_with("main:1: [if means nothing here")
   for line in ["[if] a", "[if a b] c", "[if a and] b", "[if or a] b"] {
-    expect complaint(line).starts_with("expected a condition")
+    expect complaint(line).starts_with("main:1: expected a condition")
   }
 
   for line in ["@set", "@set a b", "@unset not", "[if !a] b", "[if (a)] b"] {
-    expect complaint(line).starts_with("expected a fact's name")
+    expect complaint(line).starts_with("main:1: expected a fact's name")
   }
 }
 
 test "a comment doesn't swallow a file that has old Mac line ends" {
   expect complaint("// Bo's part\r@author Bo\rMy chapter.\r")
-    == "this line has a control character, U+000D"
+    == "main:1: this line has a control character, U+000D"
 }
 
 test "whatever an editor may show as a new line is read as one, or else refused" {
@@ -79,7 +76,8 @@ test "whatever an editor may show as a new line is read as one, or else refused"
   if line_end == "\r\n" {
     expect read_lines("a", source) == read_lines("a", "{first}\n@set lamp")
   } else {
-    expect complaint(source).starts_with("this line has a control character")
+    line = 1 + line_end.count("\n")
+    expect complaint(source).starts_with("main:{line}: this line has a control character")
   }
 }
 
@@ -104,7 +102,7 @@ test "an invisible character doesn't hide a mark, an indent or a blank line" {
   for unseen in chars_where(unicode.is_default_ignorable) {
     pasted = source.replace("^", "{unseen}")
     if unseen is '\u{202d}' | '\u{202e}' {
-      expect complaint(pasted).starts_with("this line has a control character")
+      expect complaint(pasted).starts_with("main:1: this line has a control character")
     } else {
       expect read_lines("a", pasted) == expected
     }

@@ -1,3 +1,5 @@
+import ./samples { complaint }
+
 // The tree on one line, with each choice's body in parentheses.
 fn sketch(items: [Item]) -> Text {
   items
@@ -22,11 +24,6 @@ fn sketch_action(action: Action) -> Text {
 }
 
 fn opening(source: Str) -> Text { sketch(parse("a", source).opening) }
-
-fn complaint(source: Str) -> Text {
-  _ = parse("a", source) catch e { return "{e.place}: {e.message}" }
-  "accepted"
-}
 
 test "lines make paragraphs" { expect opening("a\nb\n\nc\n@end\nd") == "a b, c, end, d" }
 
@@ -56,20 +53,20 @@ test "headings divide a file into chapters" {
 }
 
 test "a line that's out of place is refused" {
-  expect complaint("a\n  b") == "a:2: {stray_indent}"
-  expect complaint("* A\n    a\n  b") == "a:3: {stray_indent}"
-  expect complaint("* A\n    a\n\tb") == "a:3: {stray_indent}"
-  expect complaint("* A\n  # One") == "a:2: a chapter can't begin inside a choice"
+  expect complaint("a\n  b") == "main:2: {stray_indent}"
+  expect complaint("* A\n    a\n  b") == "main:3: {stray_indent}"
+  expect complaint("* A\n    a\n\tb") == "main:3: {stray_indent}"
+  expect complaint("* A\n  # One") == "main:2: a chapter can't begin inside a choice"
   expect complaint("* A -> far\n  @set x")
-    == "a:1: this choice has lines of its own, so put its -> after them"
-  expect complaint("@title A\n@title B") == "a:2: this is a second title"
+    == "main:1: this choice has lines of its own, so put its -> after them"
+  expect complaint("@title A\n@title B") == "main:2: this is a second title"
 }
 
 test "an else belongs to the if above it" {
   expect opening("[if a] one\nmore\n\n[else if b] @set c\n[else] two\n[if c] @end")
     == "one more? else c=true? else two?, end?"
   for source in ["a\nb\n[else] c", "[if a] b\n[else] c\n[else] d", "* A\n  [if a] b\n[else] c"] {
-    expect complaint(source).starts_with("a:3: [else] has to come")
+    expect complaint(source).starts_with("main:3: [else] has to come")
   }
 }
 
@@ -107,7 +104,7 @@ test "a comment is a mistake just when ending the paragraph there would change w
   if_joined = words_under_conditions(parse("a", joined).opening)
   if if_joined.first_where(word => not if_parted.has(word)) is some(line) {
     expect complaint(source)
-      == "a:{line}: a condition runs on past a comment. Add a blank line, or move the comment"
+      == "main:{line}: a condition runs on past a comment. Add a blank line, or move the comment"
   } else {
     expect opening(source) == opening(joined)
   }

@@ -2,8 +2,12 @@
 import ./booklet
 import ./outline { Manuscript }
 import ./passage { Passage }
+import ./place { Mistake }
 import ./story { Story }
 import ./versions { Versions }
+
+// Two choices that rejoin, of which only the first sets `lamp`.
+pub const fork = "* Take\n  @set lamp\n* Leave\n@rejoin\n"
 
 pub fn manuscript_of(source: Str) -> Manuscript {
   Manuscript { files: [outline.parse("main", source)] }
@@ -12,6 +16,14 @@ pub fn manuscript_of(source: Str) -> Manuscript {
 pub fn story_of(source: Str) -> Story { story.assemble(manuscript_of(source), 1000) }
 
 pub fn versions_of(source: Str) -> Versions { versions.explore(story_of(source), 1000) }
+
+// The mistake that's found in putting a story together, or else "accepted".
+pub fn complaint_from<E>(attempt: fn() -> Story fails Mistake | E) -> Text {
+  _ = attempt() catch Mistake(mistake) { return "{mistake.place}: {mistake.message}" }
+  "accepted"
+}
+
+pub fn complaint(source: Str) -> Text { complaint_from(() => story_of(source)) }
 
 // The booklet, with a line for each passage.
 pub fn sketches(whole: Story) -> List<Text> {

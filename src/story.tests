@@ -1,4 +1,4 @@
-import ./samples { bound, story_of }
+import ./samples { bound, complaint, story_of }
 
 // For each thread that rejoins, its last line and the line of the mark that picks it up.
 fn ties(source: Str) -> List<(Int, Int)> {
@@ -7,11 +7,6 @@ fn ties(source: Str) -> List<(Int, Int)> {
     :go_to(meeting) = step.kind else return none
     (step.place.line, steps[meeting].place.line)
   })
-}
-
-fn complaint(source: Str) -> Text {
-  _ = story_of(source) catch e { return "{e.place}: {e.message}" }
-  "accepted"
 }
 
 test "a rejoin mark picks up the choices above it, and those nested in them" {

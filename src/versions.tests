@@ -1,5 +1,5 @@
 import ./reading { OverLimit }
-import ./samples { bound, story_of, versions_of }
+import ./samples { bound, fork, story_of, versions_of }
 
 test "text after a rejoin mark is printed once" {
   expect bound("fork\n* A\n  a\n* B\n  b\n@rejoin\nboth\n@end")
@@ -28,8 +28,6 @@ test "a story may reach the limit, but not pass it" {
   expect explore(story, 3).passages.size == 3
   expect explore(story, 2) fails OverLimit { .. }
 }
-
-const fork = "* Take\n  @set lamp\n* Leave\n@rejoin\n"
 
 test "an earlier choice makes separate versions, all the way to where it matters" {
   expect bound(
