@@ -1,13 +1,6 @@
-import io
-import system { FakeDisk }
 import ./compact_model
-import ./drafts { Draft }
-import ./files
 import ./random_stories { random_story }
-import ./samples { fork, sketch, versions_of }
-import ./story
-
-with Fs, Disk, FileInfo, FileControl = FakeDisk.new()
+import ./samples { fork, sketch, versions_of, versions_of_draft }
 
 fn by_heading(bound: Compact) -> List<List<Passage>> {
   bound.headings.map(heading => copy bound.passages[heading.first..heading.last + 1])
@@ -46,22 +39,16 @@ test "the same words written in two places share a heading" {
     == ["P>2 Q>3", "a On>4, a On>5", "b (unfinished)", "c (unfinished)"]
 }
 
-fn explored(draft: Draft) -> Versions {
-  for folder in ["ann", "bo"] { io.make_folders("./{folder}") }
-  for name, source in draft.sources { Fs.files[name] = copy source.bytes }
-  versions.explore(story.assemble(files.load("main.story"), 10_000), 10_000)
-}
-
 test "the passages, their order and their headings are the model's" {
   draft = random_story(each(0..2000))
-  expect by_heading(bind(explored(draft)))
-    == compact_model.compact_booklet(explored(draft.tagged()).passages)
+  expect by_heading(bind(versions_of_draft(draft)))
+    == compact_model.compact_booklet(versions_of_draft(draft.tagged()).passages)
 }
 
 test "many of the random stories have each kind of cut, and shared headings" {
   var between = 0, before_choices = 0, before_ending = 0, shared = 0
   for seed in 0..2000 {
-    found = explored(random_story(seed))
+    found = versions_of_draft(random_story(seed))
     cut_off = copy cuts.parts(found)[found.passages.size..]
     if cut_off.any(part => not part.paragraphs.is_empty()) { between += 1 }
     if cut_off.any(part => part.paragraphs.is_empty() and part.ending is none) {

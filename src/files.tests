@@ -1,11 +1,7 @@
 import system { FakeDisk }
-import ./booklet
 import ./place { Mistake }
-import ./random_stories { random_story }
-import ./reading { OverLimit }
 import ./samples { complaint_from, sketches }
 import ./story { Story }
-import ./versions
 
 with Fs, Disk, FileInfo, FileControl = FakeDisk.new()
 
@@ -81,23 +77,6 @@ test "includes that double at each level stop at the limit" {
     .ends_with("files are included again more often than --limit 100 allows")
 }
 
-fn load_random_story(seed: Int) -> Story {
-  io.make_folders("book/bo")
-  for name, source in random_story(seed).sources { write([("book/{name}", source)]) }
-  story.assemble(load("book/main.story"), 10_000)
-}
-
-test "many of the random stories have versions to keep apart, and versions to combine" {
-  var split = 0, combined = 0
-  for seed in 0..100 {
-    found = versions.explore(load_random_story(seed), 10_000)
-    if Set.of(found.starts.map(start => start.step)).size < found.starts.size { split += 1 }
-    if booklet.bind(found.passages).passages.size < found.passages.size { combined += 1 }
-  }
-
-  expect split >= 20 and combined >= 20
-}
-
 test "a file that's linked into two folders can't include a different file from each" {
   write([
     ("book/main", "@include ann/both\n@include both\n@end"),
@@ -113,15 +92,6 @@ test "a file that's linked into two folders can't include a different file from 
   file_details.make_hard_link("book/ann/verse", "book/verse")
   expect book_sketches() == ["Ann's Ann's (the_end)"]
   expect load("book/main").pieces().size == 1
-}
-
-test "a random story is bound at just its number of combinations, and refused below that" {
-  whole = load_random_story(each(0..200))
-  passages = versions.explore(whole, 10_000).passages
-  expect versions.explore(whole, passages.size).passages == passages
-  if passages.size > 1 {
-    expect versions.explore(whole, passages.size - 1) fails OverLimit { .. }
-  }
 }
 
 test "files may be included again as often as the limit, but no more" {

@@ -1,5 +1,8 @@
 // Helpers that several modules' tests share.
+import system { FakeDisk }
 import ./booklet
+import ./drafts { Draft }
+import ./files
 import ./outline { Manuscript }
 import ./passage { Passage }
 import ./place { Mistake }
@@ -16,6 +19,19 @@ pub fn manuscript_of(source: Str) -> Manuscript {
 pub fn story_of(source: Str) -> Story { story.assemble(manuscript_of(source), 1000) }
 
 pub fn versions_of(source: Str) -> Versions { versions.explore(story_of(source), 1000) }
+
+// A draft may have several files, so it's loaded from a disk of its own.
+pub fn story_of_draft(draft: Draft) -> Story {
+  var disk = FakeDisk.new()
+  for name, source in draft.sources { disk.files[name] = copy source.bytes }
+  with Fs, Disk, FileInfo, FileControl = take disk {
+    story.assemble(files.load("main.story"), 10_000)
+  }
+}
+
+pub fn versions_of_draft(draft: Draft) -> Versions {
+  versions.explore(story_of_draft(draft), 10_000)
+}
 
 // The mistake that's found in putting a story together, or else "accepted".
 pub fn complaint_from<E>(attempt: fn() -> Story fails Mistake | E) -> Text {

@@ -1,5 +1,7 @@
+import ./booklet
+import ./random_stories { random_story }
 import ./reading { OverLimit }
-import ./samples { bound, fork, story_of, versions_of }
+import ./samples { bound, fork, story_of, story_of_draft, versions_of, versions_of_draft }
 
 test "text after a rejoin mark is printed once" {
   expect bound("fork\n* A\n  a\n* B\n  b\n@rejoin\nboth\n@end")
@@ -84,4 +86,24 @@ test "a run of silent jumps may be as long as the limit plus the story's steps" 
 
 test "taking a jump again isn't a circle if there was something to read in between" {
   expect bound("# A\n[if x] again\n@set x\n-> a") == ["again >1"]
+}
+
+test "many of the random stories have versions to keep apart, and versions to combine" {
+  var split = 0, combined = 0
+  for seed in 0..100 {
+    found = versions_of_draft(random_story(seed))
+    if Set.of(found.starts.map(start => start.step)).size < found.starts.size { split += 1 }
+    if booklet.bind(found.passages).passages.size < found.passages.size { combined += 1 }
+  }
+
+  expect split >= 20 and combined >= 20
+}
+
+test "a random story is bound at just its number of combinations, and refused below that" {
+  whole = story_of_draft(random_story(each(0..200)))
+  passages = explore(whole, 10_000).passages
+  expect explore(whole, passages.size).passages == passages
+  if passages.size > 1 {
+    expect explore(whole, passages.size - 1) fails OverLimit { .. }
+  }
 }
