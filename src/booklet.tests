@@ -54,12 +54,13 @@ fn pairs_that_differ(versions: [Passage]) -> Set<(Int, Int)> {
   }
 }
 
-type Sketches = List<(Bool, u8, u8?)> where it.size <= 40
+// For each version, whether it says "day", and where its one or two turns lead.
+type Plans = List<(Bool, u8, u8?)> where it.size <= 40
 
-test "versions are combined exactly when no reader can tell them apart" (sketches: Sketches) {
-  versions = sketches.map(((is_day, first, second)) => {
-    var targets: List<Size> = [Int(first) % sketches.size]
-    if second is some(other) { targets.push(Int(other) % sketches.size) }
+test "versions are combined exactly when no reader can tell them apart" (plans: Plans) {
+  versions = plans.map(((is_day, first, second)) => {
+    var targets: List<Size> = [Int(first) % plans.size]
+    if second is some(other) { targets.push(Int(other) % plans.size) }
     scene(if is_day { "day" } else { "night" }, targets)
   })
 

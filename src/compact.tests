@@ -2,21 +2,24 @@ import ./compact_model
 import ./random_stories { random_story }
 import ./samples { fork, sketch, versions_of, versions_of_draft }
 
-fn by_heading(bound: Compact) -> List<List<Passage>> {
-  bound.headings.map(heading => copy bound.passages[heading.first..heading.last + 1])
+fn by_heading(compact_booklet: Compact) -> List<List<Passage>> {
+  compact_booklet.headings.map(
+    heading => copy compact_booklet.passages[heading.first..heading.last + 1]
+  )
 }
 
-fn sketches(source: Str) -> List<Text> {
+// The compact booklet, with a line for each heading.
+fn compacted(source: Str) -> List<Text> {
   by_heading(bind(versions_of(source))).map(alike => alike.map(sketch).join(", "))
 }
 
 test "parts that agree are combined, and those with the same words share a heading" {
-  expect sketches(fork + "a\n[if lamp] b\n\nc\n@end")
+  expect compacted(fork + "a\n[if lamp] b\n\nc\n@end")
     == ["Take>2 Leave>3", "a >4, a >5", "b >5", "c (the_end)"]
 }
 
 test "the turns at cuts count toward the order" {
-  expect sketches(
+  expect compacted(
     "* P\n  @set x\n* Q\n* R\n  r\n  * S\n    s\n    @end\n@rejoin\na\n[if x] b\n@end"
   )
     == [
@@ -30,12 +33,12 @@ test "the turns at cuts count toward the order" {
 }
 
 test "a passage moves up to follow the earlier ones of its heading" {
-  expect sketches("# Top\na\n* [if not x] P\n  @set x\n  -> top\n* Q\n  @end")
+  expect compacted("# Top\na\n* [if not x] P\n  @set x\n  -> top\n* Q\n  @end")
     == ["a >3, a >5", "P>2 Q>4", "(the_end)", "Q>4"]
 }
 
 test "the same words written in two places share a heading" {
-  expect sketches("* P\n  a\n  * On\n    b\n* Q\n  a\n  * On\n    c")
+  expect compacted("* P\n  a\n  * On\n    b\n* Q\n  a\n  * On\n    c")
     == ["P>2 Q>3", "a On>4, a On>5", "b (unfinished)", "c (unfinished)"]
 }
 

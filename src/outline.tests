@@ -1,19 +1,19 @@
 import ./samples { complaint }
 
 // The tree on one line, with each choice's body in parentheses.
-fn sketch(items: [Item]) -> Text {
+fn tree_text(items: [Item]) -> Text {
   items
     .map(item => match item.kind {
-      :action(action) => sketch_action(action)
-      :first_of(branches) =>
-        branches.map(branch => "{sketch_action(branch.action)}?").join(" else ")
-      :choices(choices) => choices.map(choice => "{choice.label}({sketch(choice.body)})").join("|")
+      :action(action) => action_text(action)
+      :first_of(branches) => branches.map(branch => "{action_text(branch.action)}?").join(" else ")
+      :choices(choices) =>
+        choices.map(choice => "{choice.label}({tree_text(choice.body)})").join("|")
       :rejoin => "rejoin"
     })
     .join(", ")
 }
 
-fn sketch_action(action: Action) -> Text {
+fn action_text(action: Action) -> Text {
   match action {
     :say(prose) => prose.text
     :set(term) => "{term.fact}={term.is_set}"
@@ -23,7 +23,7 @@ fn sketch_action(action: Action) -> Text {
   }
 }
 
-fn opening(source: Str) -> Text { sketch(parse("a", source).opening) }
+fn opening(source: Str) -> Text { tree_text(parse("a", source).opening) }
 
 test "lines make paragraphs" { expect opening("a\nb\n\nc\n@end\nd") == "a b, c, end, d" }
 
@@ -47,8 +47,8 @@ test "choices nest by their indents" {
 
 test "headings divide a file into chapters" {
   outline = parse("a", "@title Night\nhello\n# One\n* A\n  a\n# Two\n# Three\n@end")
-  expect outline.title?.text == "Night" and sketch(outline.opening) == "hello"
-  expect outline.chapters.map(chapter => "{chapter.name}: {sketch(chapter.body)}")
+  expect outline.title?.text == "Night" and tree_text(outline.opening) == "hello"
+  expect outline.chapters.map(chapter => "{chapter.name}: {tree_text(chapter.body)}")
     == ["One: A(a)", "Two: ", "Three: end"]
 }
 
@@ -79,7 +79,7 @@ fn words_under_conditions(items: [Item]) -> List<Text> {
 
     :first_of(branches) = item.kind else continue
     for branch in branches {
-      for word in sketch_action(branch.action).words() { words.push(word) }
+      for word in action_text(branch.action).words() { words.push(word) }
     }
   }
 
