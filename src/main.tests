@@ -12,11 +12,15 @@ import ./printout { Pages }
 import ./random_stories { random_story }
 import ./stray_marks
 
-fn with_files(files: [(Str, Str)], scene: fn()) {
+fn with_files(files: [(Text, Text)], scene: fn()) {
   scenarios.run(main, autostart: false, files: files.map(x => (x.0, x.1.bytes)), scene)
 }
 
 fn with_story(source: Str, scene: fn()) { with_files([("main.story", source)], scene) }
+
+fn with_draft(invented: Draft, scene: fn()) {
+  with_files(invented.sources.map((name, source) => (name, source)), scene)
+}
 
 fn refusal(exit_code: Int, message: Str) -> CommandResult {
   CommandResult { exit_code, stderr: "binder: {message}\n" }
@@ -135,8 +139,8 @@ test "a loose end alone fails the check, and so does unreachable writing" with s
 }
 
 test "the title is the main file's, and --limit covers repeated includes" with scenarios {
-  with_story("@title Night\n" + "@include song\n".repeat(3), () => {
-    write_file("song", "@title Song\nla")
+  source = "@title Night\n" + "@include song\n".repeat(3)
+  with_files([("main.story", source), ("song", "@title Song\nla")], () => {
     expect Pages(run_command("main.story --limit 2").stdout).rows
       == ["Night", "- 1 -", "la", "la", "la", "(This thread is unfinished.)"]
     expect run_command("main.story --limit 1")
@@ -144,31 +148,26 @@ test "the title is the main file's, and --limit covers repeated includes" with s
   })
 }
 
-const lighthouse: [u8] = embed "../example/lighthouse.story"
-const cellar: [u8] = embed "../example/chapters/cellar.story"
-const lamp: [u8] = embed "../example/chapters/lamp.story"
+const lighthouse: Str = embed "../example/lighthouse.story"
+const cellar: Str = embed "../example/chapters/cellar.story"
+const lamp: Str = embed "../example/chapters/lamp.story"
 
 test "the example, by three writers in three files, passes its check" with scenarios {
-  with_story("", () => {
-    write_file("book/lighthouse.story", lighthouse)
-    write_file("book/chapters/cellar.story", cellar)
-    write_file("book/chapters/lamp.story", lamp)
+  sources: List<(Text, Text)> = [
+    ("book/lighthouse.story", lighthouse),
+    ("book/chapters/cellar.story", cellar),
+    ("book/chapters/lamp.story", lamp),
+  ]
+  with_files(sources, () => {
     result = run_command("book/lighthouse.story --check")
     expect result.exit_code == 0 and result.stdout.starts_with("11 passages")
     expect result.stdout.words().list().join(" ").ends_with("Ann 74 74 Bo 51 51 Cy 54 54")
   })
 }
 
-fn write_random_story(seed: Int) -> ignorable Draft {
-  invented = random_story(seed)
-  for name, source in invented.sources { write_file(name, source) }
-  invented
-}
-
 test "the booklet and the report agree with a reader who keeps a score sheet" with scenarios {
-  seed = each(0..2000)
-  with_story("", () => {
-    invented = write_random_story(seed)
+  invented = random_story(each(0..2000))
+  with_draft(invented, () => {
     result = run_command("main.story")
     expect result.exit_code == 0
     scenes = playthrough.play_every_route(invented, Pages(result.stdout))
@@ -179,45 +178,42 @@ test "the booklet and the report agree with a reader who keeps a score sheet" wi
 
 test "the random stories have every kind of loose end, and routes that are cut short"
     with scenarios {
-  with_story("", () => {
-    var reports = ""
-    for seed in 0..200 {
-      write_random_story(seed)
-      reports += run_command("main.story --check").stdout
-    }
+  var reports = ""
+  for seed in 0..200 {
+    with_draft(random_story(seed), () => { reports += run_command("main.story --check").stdout })
+  }
 
-    for words in [
-      "stops here",
-      "no chapter",
-      "is open",
-      "nothing to read",
-      "no way to an ending",
-      "never set",
-      "never tested",
-      "this @set",
-      "this @unset",
-      "after: ...",
-    ] {
-      expect reports.contains(words)
-    }
-  })
+  for words in [
+    "stops here",
+    "no chapter",
+    "is open",
+    "nothing to read",
+    "no way to an ending",
+    "never set",
+    "never tested",
+    "this @set",
+    "this @unset",
+    "after: ...",
+  ] {
+    expect reports.contains(words)
+  }
 }
 
 test "readers of the random stories go into every kind of include" with scenarios {
-  with_story("", () => {
-    var conditional = 0, in_a_choice = 0, nested = 0, repeated = 0
-    for seed in 0..200 {
-      invented = write_random_story(seed)
-      scenes = playthrough.play_every_route(invented, Pages(run_command("main.story").stdout))
-      entered = Set.of(scenes.flat_map(scene => scene.includes)).map(at => invented.lines[at])
-      if entered.any(line => not line.gate.alternatives.is_empty()) { conditional += 1 }
-      if entered.any(line => line.depth > 0) { in_a_choice += 1 }
-      if scenes.any(scene => scene.includes.size > 1) { nested += 1 }
-      if Set.of(entered.map(line => line.kind)).size < entered.size { repeated += 1 }
-    }
+  var conditional = 0, in_a_choice = 0, nested = 0, repeated = 0
+  for seed in 0..200 {
+    invented = random_story(seed)
+    var printed = ""
+    with_draft(invented, () => { printed = run_command("main.story").stdout })
+    scenes = playthrough.play_every_route(invented, Pages(printed))
+    entered = Set.of(scenes.flat_map(scene => scene.includes)).map(at => invented.lines[at])
+    if entered.any(line => not line.gate.alternatives.is_empty()) { conditional += 1 }
+    if entered.any(line => line.depth > 0) { in_a_choice += 1 }
+    if scenes.any(scene => scene.includes.size > 1) { nested += 1 }
+    if Set.of(entered.map(line => line.kind)).size < entered.size { repeated += 1 }
+  }
 
-    expect conditional >= 10 and in_a_choice >= 10 and nested >= 10 and repeated >= 10
-  })
+  expect conditional >= 10 and in_a_choice >= 10 and nested >= 10 and repeated >= 10
 }
 
 test "a misspelled @unset fails the check" with scenarios {
@@ -258,8 +254,7 @@ test "no code that acts on a screen gets into the output, wherever it's written"
     ("a^", "b"),
     ("a^", "@b"),
   )
-  with_story("", () => {
-    write_file(name.replace("^", code), source.replace("^", code))
+  with_files([(name.replace("^", code), source.replace("^", code))], () => {
     for options in ["", " --check"] {
       result = run_command(name.replace("^", code) + options)
       expect result.exit_code != 2 and not (result.stdout + result.stderr).contains(code)
@@ -309,9 +304,12 @@ test "a first choice's typed turn is reported, and its jump finds a chapter in c
 }
 
 test "another writer's file can't print a hidden diary" with scenarios {
-  with_story("A door.\n\n@include bo/part.story\n@end\n", () => {
-    write_file("bo/part.story", "@include ../.private/diary.story\n")
-    write_file(".private/diary.story", "My secret.\n")
+  sources: List<(Text, Text)> = [
+    ("main.story", "A door.\n\n@include bo/part.story\n@end\n"),
+    ("bo/part.story", "@include ../.private/diary.story\n"),
+    (".private/diary.story", "My secret.\n"),
+  ]
+  with_files(sources, () => {
     expect run_command("main.story") == refusal(
       1,
       "bo/part.story:1: can't include ../.private/diary.story: it's hidden, or in a hidden folder",
@@ -320,12 +318,11 @@ test "another writer's file can't print a hidden diary" with scenarios {
 }
 
 test "the story's own folder may be hidden, and other dots hide nothing" with scenarios {
-  with_story("", () => {
-    write_file(
-      ".drafts/main.story",
-      "@author Ann\nA door.\n@include ./bo/../bo/v1.2/song.txt\n@end\n",
-    )
-    write_file(".drafts/bo/v1.2/song.txt", "@author Bo\nLa la la.\n")
+  sources: List<(Text, Text)> = [
+    (".drafts/main.story", "@author Ann\nA door.\n@include ./bo/../bo/v1.2/song.txt\n@end\n"),
+    (".drafts/bo/v1.2/song.txt", "@author Bo\nLa la la.\n"),
+  ]
+  with_files(sources, () => {
     expected = """
       1 passage, from 1 combination of place and facts
 
@@ -491,8 +488,8 @@ test "a line is listed just when a misplaced mark on it is shown, or is in a nam
     }
   }
 
-  with_story("@set x\n[if not x] @include part\n@include part\n@include part\n@end", () => {
-    write_file("part", rows.join("\n"))
+  source = "@set x\n[if not x] @include part\n@include part\n@include part\n@end"
+  with_files([("main.story", source), ("part", rows.join("\n"))], () => {
     expect printout.section(run_command("main.story").stderr, "Loose ends") == expected
   })
 }
@@ -563,8 +560,7 @@ test "a @set or @unset is listed only if no copy of it is carried out" with scen
     Ann             7               6
 
     """
-  with_story(source, () => {
-    write_file("soak.story", "@set wet\n")
+  with_files([("main.story", source), ("soak.story", "@set wet\n")], () => {
     expect run_command("main.story --check") == CommandResult { exit_code: 1, stdout: expected }
   })
 }
@@ -1019,9 +1015,8 @@ test "--compact leaves the findings and the exit code as they are" with scenario
 
 test "the compact booklet agrees with that reader too, and its report only gains a line"
     with scenarios {
-  seed = each(0..2000)
-  with_story("", () => {
-    invented = write_random_story(seed)
+  invented = random_story(each(0..2000))
+  with_draft(invented, () => {
     full = run_command("main.story")
     result = run_command("main.story --compact")
     expect result.exit_code == 0
@@ -1045,9 +1040,7 @@ test "the compact booklet agrees with that reader too, and its report only gains
 }
 
 test "the compact booklet prints no paragraph twice" with scenarios {
-  seed = each(0..2000)
-  with_story("", () => {
-    for name, source in random_story(seed).tagged().sources { write_file(name, source) }
+  with_draft(random_story(each(0..2000)).tagged(), () => {
     expect tags_in(run_command("main.story --compact").stdout).sorted()
       == Set.of(tags_in(run_command("main.story").stdout)).keys().sorted()
   })
@@ -1059,7 +1052,7 @@ fn tags_in(booklet: Str) -> List<Text> {
 
 test "a folder's .story files are included, and its other files and subfolders aren't"
     with scenarios {
-  sources: List<(Str, Str)> = [
+  sources: List<(Text, Text)> = [
     ("main.story", "@title The Rock\n@include chapters/\n"),
     (
       "chapters/02.story",
@@ -1127,7 +1120,7 @@ test "a folder's .story files are included, and its other files and subfolders a
 }
 
 test "a folder's files go in order of their names, by Unicode number" with scenarios {
-  sources: List<(Str, Str)> = [
+  sources: List<(Text, Text)> = [
     ("main.story", "First.\n\n@include verses/\n\nLast.\n@end\n"),
     ("verses/ann.story", "Ann.\n"),
     ("verses/2.story", "Two.\n"),
@@ -1165,7 +1158,7 @@ test "a folder's files go in order of their names, by Unicode number" with scena
 }
 
 test "a condition is tested once for all of a folder's files" with scenarios {
-  sources: List<(Str, Str)> = [
+  sources: List<(Text, Text)> = [
     (
       "main.story",
       """
@@ -1233,7 +1226,7 @@ test "a condition is tested once for all of a folder's files" with scenarios {
 }
 
 test "a folder is relative to the including file, which is passed over" with scenarios {
-  sources: List<(Str, Str)> = [
+  sources: List<(Text, Text)> = [
     ("main.story", "The door opens.\n@include ./\n-> Hall\n"),
     ("ann.story", "A draught blows.\n@include bo/part.story\n"),
     ("zed.story", "The door shuts.\n"),
@@ -1267,7 +1260,7 @@ test "a folder is relative to the including file, which is passed over" with sce
 
 test "the report names a folder's file, whose words count once if it's included again"
     with scenarios {
-  sources: List<(Str, Str)> = [
+  sources: List<(Text, Text)> = [
     (
       "main.story",
       "@author Ann\nYou row out.\n@include chapters/\n@include chapters/1.story\n-> Rock\n",
@@ -1296,7 +1289,7 @@ test "the report names a folder's file, whose words count once if it's included 
 }
 
 test "a mistake in a folder's file is at its own line" with scenarios {
-  sources: List<(Str, Str)> = [
+  sources: List<(Text, Text)> = [
     ("main.story", "@include chapters/\n"),
     ("chapters/1.story", "# Door\nIt opens.\n-> Hall\n"),
     ("chapters/2.story", "# Hall\nIt is empty.\n@ned\n"),
@@ -1308,7 +1301,7 @@ test "a mistake in a folder's file is at its own line" with scenarios {
 }
 
 test "a folder with nothing to include is a mistake" with scenarios {
-  sources: List<(Str, Str)> = [
+  sources: List<(Text, Text)> = [
     ("main.story", "You row out.\n@include chapters/\n@end\n"),
     ("chapters/notes.txt", "To do.\n"),
     ("chapters/old/1.story", "An old draft.\n"),
@@ -1320,7 +1313,7 @@ test "a folder with nothing to include is a mistake" with scenarios {
 }
 
 test "a folder's hidden files are passed over" with scenarios {
-  sources: List<(Str, Str)> = [
+  sources: List<(Text, Text)> = [
     ("main.story", "@include chapters/\n@end\n"),
     ("chapters/01.story", "You row out.\n"),
     ("chapters/02.story", "You land.\n"),
@@ -1335,15 +1328,18 @@ test "a folder's hidden files are passed over" with scenarios {
 }
 
 test "a folder with only hidden files has nothing to include" with scenarios {
-  with_story("You row out.\n@include chapters/\n@end\n", () => {
-    write_file("chapters/.draft.story", "My secret.\n")
+  sources: List<(Text, Text)> = [
+    ("main.story", "You row out.\n@include chapters/\n@end\n"),
+    ("chapters/.draft.story", "My secret.\n"),
+  ]
+  with_files(sources, () => {
     expect run_command("main.story")
       == refusal(1, "main.story:2: can't include chapters/: it has no .story files")
   })
 }
 
 test "a folder that isn't there is refused as a missing file is" with scenarios {
-  sources: List<(Str, Str)> = [
+  sources: List<(Text, Text)> = [
     ("main.story", "You row out.\n@include chapter/\n@end\n"),
     ("chapters/1.story", "The sea is cold.\n"),
   ]
@@ -1362,11 +1358,11 @@ test "a name in an included folder can't act on a screen" with scenarios {
     ("a^", "@end\nunreachable"),
     ("a^", "@include ./"),
   )
-  with_story("@include bo/", () => {
-    path = "bo/{name.replace("^", code)}.story"
-    write_file(path, source)
+  path = "bo/{name.replace("^", code)}.story"
+  var sources: List<(Text, Text)> = [("main.story", "@include bo/"), (path, source)]
+  if source == "@include ./" { sources.push(("bo/b.story", source)) }
+  with_files(sources, () => {
     if source == "damaged" { write_file(path, [0xff]) }
-    if source == "@include ./" { write_file("bo/b.story", source) }
     result = run_command("main.story")
     expect result.stderr.contains("a\u{fffd}") and not result.stderr.contains(code)
   })
@@ -1393,38 +1389,37 @@ const names_in_order: List<Text> = [
 test "a folder gives just what a list of its files does, in whatever order they came"
     with scenarios {
   batch = each(0..20)
-  with_story("", () => {
-    var bound = 0
-    for seed in batch * 50..(batch + 1) * 50 {
-      var sources = random_story(seed).sources, rng = random.new(seed)
-      top = copy sources["main.story"]
-      if not top.contains("ann/one.story") { continue }
+  var accepted = 0
+  for seed in batch * 50..(batch + 1) * 50 {
+    var sources = random_story(seed).sources, rng = random.new(seed)
+    top = copy sources["main.story"]
+    if not top.contains("ann/one.story") { continue }
 
-      var listing = ""
-      for at, name in names_in_order {
-        if not sources.has("ann/{name}") and rng.chance(0.2) {
-          sources["ann/{name}"] = "[if not f0] verse {at}\n@set f{at % 3}\n# Extra {at}\nMore."
-        }
-
-        if sources.has("ann/{name}") { listing.add("@include {name}\n") }
+    var listing = ""
+    for at, name in names_in_order {
+      if not sources.has("ann/{name}") and rng.chance(0.2) {
+        sources["ann/{name}"] = "[if not f0] verse {at}\n@set f{at % 3}\n# Extra {at}\nMore."
       }
 
-      sources["ann/list"] = listing
-      var arrivals = sources.keys()
-      rng.shuffle(edit arrivals)
-      for name in arrivals { write_file("{seed}/{name}", sources[name]) }
+      if sources.has("ann/{name}") { listing.add("@include {name}\n") }
+    }
+
+    sources["ann/list"] = listing
+    var arrivals = sources.keys()
+    rng.shuffle(edit arrivals)
+    with_files(arrivals.map(name => ("book/{name}", sources[name])), () => {
       results = ["ann/", "ann/list"].map(name => {
-        write_file("{seed}/main.story", top.replace("ann/one.story", name))
-        run_command("{seed}/main.story")
+        write_file("book/main.story", top.replace("ann/one.story", name))
+        run_command("book/main.story")
       })
 
       expect results[0] == results[1]
-      if results[0].exit_code == 0 { bound += 1 }
-    }
+      if results[0].exit_code == 0 { accepted += 1 }
+    })
+  }
 
-    // A file that comes between choices and their @rejoin has some of them refused both ways.
-    expect bound >= 5
-  })
+  // A file that comes between choices and their @rejoin has some of them refused both ways.
+  expect accepted >= 5
 }
 
 const lamp_or_not = "A lamp.\n* Take it\n    @set lamp\n* Leave it\n@rejoin\n"
@@ -1435,12 +1430,9 @@ test "a condition that would run on past a comment is a mistake, in any file" wi
     ("[if lamp] You see stairs.\n// Everyone reads this:\nThe door slams.\n@end\n", "main.story:8"),
     ("@include bo.story\n@end\n", "bo.story:6"),
   )
-  with_story(lamp_or_not + rest, () => {
-    write_file(
-      "bo.story",
-      "[if lamp] You see stairs.\n[else] It is dark,\nand cold.\n"
-        + "// Ask Ann.\n    // And Cy.\nThe door slams.\n",
-    )
+  included = "[if lamp] You see stairs.\n[else] It is dark,\nand cold.\n"
+    + "// Ask Ann.\n    // And Cy.\nThe door slams.\n"
+  with_files([("main.story", lamp_or_not + rest), ("bo.story", included)], () => {
     expect run_command("main.story") == refusal(1, "{place}: {message}")
   })
 }
@@ -1532,7 +1524,7 @@ test "a typed turn with invisible characters fails the check, and is printed wit
 }
 
 test "a note in the title or an author's name fails the check" with scenarios {
-  sources: List<(Str, Str)> = [
+  sources: List<(Text, Text)> = [
     (
       "main.story",
       "@title The Rock // working title\n@author Ann\nYou row out.\n@author Ann // second draft\nYou land.\n@include part.story\n@end\n",
@@ -1619,7 +1611,7 @@ fn make_link(name: Str, target: Str) {
 }
 
 test "a linked main file binds the draft that it leads to" with scenarios {
-  sources: List<(Str, Str)> = [
+  sources: List<(Text, Text)> = [
     ("v2/book.story", "@include part.story\n@end\n"),
     ("v2/part.story", "New.\n"),
     ("part.story", "Old.\n"),
@@ -1700,10 +1692,10 @@ test "files that are saved at any point in a run change nothing, or else one is 
   names = much_included.map(file => file.0) + ["link"]
   (first, second) = (each(names), each(names))
   operation = each(1..=120)
-  with_files([], () => {
-    // Their sizes don't tell them apart, and as on a Mac, each name has several spellings.
+
+  // Their sizes don't tell them apart, and as on a Mac, each name has several spellings.
+  with_files(much_included.map(((name, source)) => (name, source.pad_end(100))), () => {
     main_host().edit_disk(disk => { disk.ignores_case = true })
-    for (name, source) in much_included { write_file(name, source.pad_end(100)) }
     make_link("link", "song")
     usual = run_command("main.story")
     expect usual.exit_code == 0
