@@ -26,6 +26,18 @@ fn refusal(exit_code: Int, message: Str) -> CommandResult {
   CommandResult { exit_code, stderr: "binder: {message}\n" }
 }
 
+// Expects the command to succeed and print just this booklet. Returns the report.
+fn expect_booklet(command: Str, expected: Str) -> ignorable Text {
+  result = run_command(command)
+  expect result.exit_code == 0 and result.stdout == expected
+  result.stderr
+}
+
+// Expects --check to find something in main.story, and to print just this report.
+fn expect_failed_check(expected: Str) {
+  expect run_command("main.story --check") == CommandResult { exit_code: 1, stdout: expected }
+}
+
 test "a story is bound" with scenarios {
   with_story(
     "@title Night\nA door.\n* Knock\n  Nothing.\n* Leave\n@rejoin\nYou go home.\n@end",
@@ -123,12 +135,12 @@ const draft_report = """
 
   """
 
-test "a draft is bound, and its report has every kind of finding" with scenarios {
+test "a draft is bound, and its loose ends and unreachable writing are reported" with scenarios {
   with_story(draft, () => {
     result = run_command("main.story")
     expect result.exit_code == 0 and result.stdout.contains("(This thread is unfinished.)")
     expect result.stderr == draft_report
-    expect run_command("main.story --check") == CommandResult { exit_code: 1, stdout: draft_report }
+    expect_failed_check(draft_report)
   })
 }
 
@@ -176,7 +188,7 @@ test "the booklet and the report agree with a reader who keeps a score sheet" wi
   })
 }
 
-test "the random stories have every kind of loose end, and routes that are cut short"
+test "the random stories have loose threads, half-used facts, idle changes and long routes"
     with scenarios {
   var reports = ""
   for seed in 0..200 {
@@ -298,9 +310,7 @@ test "a first choice's typed turn is reported, and its jump finds a chapter in c
     Ann            10              10
 
     """
-  with_story(source, () => {
-    expect run_command("main.story --check") == CommandResult { exit_code: 1, stdout: expected }
-  })
+  with_story(source, () => expect_failed_check(expected))
 }
 
 test "another writer's file can't print a hidden diary" with scenarios {
@@ -365,9 +375,7 @@ test "a jump in the middle of a line fails the check" with scenarios {
     Ann             9               9
 
     """
-  with_story(source, () => {
-    expect run_command("main.story --check") == CommandResult { exit_code: 1, stdout: expected }
-  })
+  with_story(source, () => expect_failed_check(expected))
 }
 
 test "each shown line's leftmost misplaced mark is listed, after its other loose ends"
@@ -412,9 +420,7 @@ test "each shown line's leftmost misplaced mark is listed, after its other loose
     Ann            30              28
 
     """
-  with_story(source, () => {
-    expect run_command("main.story --check") == CommandResult { exit_code: 1, stdout: expected }
-  })
+  with_story(source, () => expect_failed_check(expected))
 }
 
 test "fair prose passes the check, with a backslash if it needs one" with scenarios {
@@ -521,9 +527,7 @@ test "a @set below a jump fails the check" with scenarios {
     Ann             8               8
 
     """
-  with_story(source, () => {
-    expect run_command("main.story --check") == CommandResult { exit_code: 1, stdout: expected }
-  })
+  with_story(source, () => expect_failed_check(expected))
 }
 
 test "a @set or @unset is listed only if no copy of it is carried out" with scenarios {
@@ -560,17 +564,17 @@ test "a @set or @unset is listed only if no copy of it is carried out" with scen
     Ann             7               6
 
     """
-  with_files([("main.story", source), ("soak.story", "@set wet\n")], () => {
-    expect run_command("main.story --check") == CommandResult { exit_code: 1, stdout: expected }
-  })
+  with_files(
+    [("main.story", source), ("soak.story", "@set wet\n")],
+    () => expect_failed_check(expected),
+  )
 }
 
 // Expects the compact booklet, and that --check prints just the report that came with it.
-fn expect_compact(booklet: Str) {
-  result = run_command("main.story --compact")
-  expect result.exit_code == 0 and result.stdout == booklet
-  expect result.stderr.lines()[1].starts_with("Compact: ")
-  expect run_command("main.story --compact --check").stdout == result.stderr
+fn expect_compact(expected: Str) {
+  report = expect_booklet("main.story --compact", expected)
+  expect report.lines()[1].starts_with("Compact: ")
+  expect run_command("main.story --compact --check").stdout == report
 }
 
 const pets = """
@@ -848,10 +852,8 @@ test "--compact prints an included paragraph once, and the same words elsewhere 
                           (This thread is unfinished.)
 
     """
-  with_story(source, () => {
-    write_file("bo/song.story", "La la la.\n\nThe song ends.\n")
-    expect_compact(expected)
-  })
+  song = "La la la.\n\nThe song ends.\n"
+  with_files([("main.story", source), ("bo/song.story", song)], () => expect_compact(expected))
 }
 
 test "--compact wraps a long choice, and a long run of arrows" with scenarios {
@@ -1013,7 +1015,7 @@ test "--compact leaves the findings and the exit code as they are" with scenario
   })
 }
 
-test "the compact booklet agrees with that reader too, and its report only gains a line"
+test "--compact agrees with a reader who keeps a score sheet, and only adds a line to the report"
     with scenarios {
   invented = random_story(each(0..2000))
   with_draft(invented, () => {
@@ -1113,10 +1115,7 @@ test "a folder's .story files are included, and its other files and subfolders a
                                     THE END
 
     """
-  with_files(sources, () => {
-    result = run_command("main.story")
-    expect result.exit_code == 0 and result.stdout == expected
-  })
+  with_files(sources, () => expect_booklet("main.story", expected))
 }
 
 test "a folder's files go in order of their names, by Unicode number" with scenarios {
@@ -1151,10 +1150,7 @@ test "a folder's files go in order of their names, by Unicode number" with scena
                                     THE END
 
     """
-  with_files(sources, () => {
-    result = run_command("main.story")
-    expect result.exit_code == 0 and result.stdout == expected
-  })
+  with_files(sources, () => expect_booklet("main.story", expected))
 }
 
 test "a condition is tested once for all of a folder's files" with scenarios {
@@ -1219,10 +1215,7 @@ test "a condition is tested once for all of a folder's files" with scenarios {
                                     THE END
 
     """
-  with_files(sources, () => {
-    result = run_command("main.story --compact")
-    expect result.exit_code == 0 and result.stdout == expected
-  })
+  with_files(sources, () => expect_booklet("main.story --compact", expected))
 }
 
 test "a folder is relative to the including file, which is passed over" with scenarios {
@@ -1252,10 +1245,7 @@ test "a folder is relative to the including file, which is passed over" with sce
                                     THE END
 
     """
-  with_files(sources, () => {
-    result = run_command("main.story")
-    expect result.exit_code == 0 and result.stdout == expected
-  })
+  with_files(sources, () => expect_booklet("main.story", expected))
 }
 
 test "the report names a folder's file, whose words count once if it's included again"
@@ -1282,10 +1272,7 @@ test "the report names a folder's file, whose words count once if it's included 
     (unsigned)        5               5
 
     """
-  with_files(sources, () => {
-    result = run_command("main.story --check")
-    expect result.exit_code == 1 and result.stdout == expected
-  })
+  with_files(sources, () => expect_failed_check(expected))
 }
 
 test "a mistake in a folder's file is at its own line" with scenarios {
@@ -1492,9 +1479,8 @@ test "other comments may come in and around paragraphs" with scenarios {
 
     """
   with_story(lamp_or_not + source, () => {
-    result = run_command("main.story")
-    expect result.exit_code == 0 and result.stdout == expected
-    expect result.stderr.contains("Loose ends: none")
+    report = expect_booklet("main.story", expected)
+    expect report.contains("Loose ends: none")
   })
 }
 
@@ -1516,7 +1502,7 @@ test "a typed turn with invisible characters fails the check, and is printed wit
 
     """
   with_story(source, () => {
-    expect run_command("main.story --check") == CommandResult { exit_code: 1, stdout: expected }
+    expect_failed_check(expected)
     expect run_command("main.story").stdout.contains(
       "Turn to \u{200b}99.\n\nOr tu\u{ad}rn to\u{2060} 1\u{200e}2.\n\n    Turn \u{200b} to 7."
     )
@@ -1553,7 +1539,7 @@ test "a note in the title or an author's name fails the check" with scenarios {
 
     """
   with_files(sources, () => {
-    expect run_command("main.story --check") == CommandResult { exit_code: 1, stdout: expected }
+    expect_failed_check(expected)
     expect run_command("main.story").stdout.trim().starts_with("The Rock // working title\n")
   })
 }
