@@ -1,40 +1,43 @@
-// These tests run the real main on a simulated machine.
+// Runs the real main on a simulated machine. The tests here are of the command line and the limit.
+// Those of the other rules are in command/, a file for each subject, and use these helpers.
 import file_details
 import io
 import random
 import sim
 import system { any_path }
-import unicode
 import server/scenarios { CommandResult, main_host, run_command, start_command, write_file }
 import ./drafts { Draft }
 import ./playthrough
 import ./printout { Pages }
 import ./random_stories { random_story }
-import ./stray_marks
 
-fn with_files(files: [(Text, Text)], scene: fn()) {
+pub fn with_files(files: [(Text, Text)], scene: fn()) {
   scenarios.run(main, autostart: false, files: files.map(x => (x.0, x.1.bytes)), scene)
 }
 
-fn with_story(source: Str, scene: fn()) { with_files([("main.story", source)], scene) }
+pub fn with_story(source: Str, scene: fn()) { with_files([("main.story", source)], scene) }
 
-fn with_draft(invented: Draft, scene: fn()) {
+pub fn with_draft(invented: Draft, scene: fn()) {
   with_files(invented.sources.map((name, source) => (name, source)), scene)
 }
 
-fn refusal(exit_code: Int, message: Str) -> CommandResult {
+pub fn make_link(name: Str, target: Str) {
+  main_host().run_function(() => file_details.make_symlink(any_path(target), any_path(name)))
+}
+
+pub fn refusal(exit_code: Int, message: Str) -> CommandResult {
   CommandResult { exit_code, stderr: "binder: {message}\n" }
 }
 
 // Expects the command to succeed and print just this booklet. Returns the report.
-fn expect_booklet(command: Str, expected: Str) -> ignorable Text {
+pub fn expect_booklet(command: Str, expected: Str) -> ignorable Text {
   result = run_command(command)
   expect result.exit_code == 0 and result.stdout == expected
   result.stderr
 }
 
 // Expects --check to find something in main.story, and to print just this report.
-fn expect_failed_check(expected: Str) {
+pub fn expect_failed_check(expected: Str) {
   expect run_command("main.story --check") == CommandResult { exit_code: 1, stdout: expected }
 }
 
@@ -237,15 +240,6 @@ test "a misspelled @unset fails the check" with scenarios {
   })
 }
 
-test "a turn-to number that a writer typed fails the check" with scenarios {
-  with_story("A door.\n* Knock\n  It opens. Turn to 99.\n  @end", () => {
-    result = run_command("main.story --check")
-    expect result.exit_code == 1
-    expect printout.section(result.stdout, "Loose ends")
-      == [`main.story:3: "turn to 99" is typed by hand, and could lead anywhere. Use -> instead`]
-  })
-}
-
 test "a choice can't make its turn-to number show backward" with scenarios {
   with_story("* Go \u{202e}on\n  @end", () => {
     expect run_command("main.story")
@@ -287,32 +281,6 @@ test "a doubled slash doesn't move the story to the root in messages" with scena
   })
 }
 
-test "a first choice's typed turn is reported, and its jump finds a chapter in capitals"
-    with scenarios {
-  source = """
-    @author Ann
-    A gate.
-    * Give up and turn to 40 -> THE  CAFÉ
-    * Knock -> the café
-    # The Café
-    Tea.
-    @end
-    """
-  expected = """
-    2 passages, from 3 combinations of place and facts
-
-    Loose ends:
-      main.story:3: "turn to 40" is typed by hand, and could lead anywhere. Use -> instead
-
-    Unreachable writing: none
-
-    Words by  Written  In the booklet
-    Ann            10              10
-
-    """
-  with_story(source, () => expect_failed_check(expected))
-}
-
 test "another writer's file can't print a hidden diary" with scenarios {
   sources: List<(Text, Text)> = [
     ("main.story", "A door.\n\n@include bo/part.story\n@end\n"),
@@ -346,157 +314,6 @@ test "the story's own folder may be hidden, and other dots hide nothing" with sc
 
       """
     expect run_command(".drafts/main.story --check") == CommandResult { stdout: expected }
-  })
-}
-
-test "a jump in the middle of a line fails the check" with scenarios {
-  source = """
-    @author Ann
-    A door.
-    * Run
-      You run. -> Cellar
-    * Walk -> Cellar
-    @rejoin
-    Home.
-    @end
-    # Cellar
-    Dark.
-    @end
-    """
-  expected = """
-    4 passages, from 4 combinations of place and facts
-
-    Loose ends:
-      main.story:4: "->" is printed as text. If that's meant, begin the words with \\
-
-    Unreachable writing: none
-
-    Words by  Written  In the booklet
-    Ann             9               9
-
-    """
-  with_story(source, () => expect_failed_check(expected))
-}
-
-test "each shown line's leftmost misplaced mark is listed, after its other loose ends"
-    with scenarios {
-  source = """
-    @author Ann
-    A lamp.
-    *Kick it
-    * Take it
-      @set lamp
-    * Leave it
-    @rejoin
-    [if lamp] // ask Bo
-    The stairs
-    go down.@END -> Cellar
-
-    Be brave, or turn to 9. [Else] wait.
-    * Go [if lamp] -> Cellar
-    * Stay
-      @end
-    # Cellar
-    Dark.
-    @end
-    # Attic
-    Dust. @end
-    """
-  expected = """
-    5 passages, from 5 combinations of place and facts
-
-    Loose ends:
-      main.story:3: "*" is printed as text. If that's meant, begin the words with \\
-      main.story:8: "//" is printed as text. If that's meant, begin the words with \\
-      main.story:10: "@end" is printed as text. If that's meant, begin the words with \\
-      main.story:12: "turn to 9" is typed by hand, and could lead anywhere. Use -> instead
-      main.story:12: "[else" is printed as text. If that's meant, begin the words with \\
-      main.story:13: "[if" is printed as text. If that's meant, begin the words with \\
-
-    Unreachable writing:
-      main.story:20: 2 words by Ann
-
-    Words by  Written  In the booklet
-    Ann            30              28
-
-    """
-  with_story(source, () => expect_failed_check(expected))
-}
-
-test "fair prose passes the check, with a backslash if it needs one" with scenarios {
-  source = """
-    @author Ann
-    @set lamp
-    *Never* trust an [iffy] note from ann@end, or an @ending and//or 2 * 3.
-    \\The sign says EXIT -> left.
-
-    [if lamp] \\It adds: [if lost] shout // twice.
-    * \\Write @end on the wall -> Out
-    # Out
-    \\* * *
-    @end
-    """
-  expected = """
-    2 passages, from 2 combinations of place and facts
-
-    Loose ends: none
-
-    Unreachable writing: none
-
-    Words by  Written  In the booklet
-    Ann            29              29
-
-    """
-  with_story(source, () => {
-    expect run_command("main.story --check") == CommandResult { stdout: expected }
-  })
-}
-
-// An included file. Random words go in place of each ^, which is a name or is shown to a reader,
-// and each ~, which is neither.
-const every_kind_of_line = """
-  ^
-  // You run. -> Cellar
-  ^
-  ^
-  @author ^
-  @title ~
-  [if x] ^
-  ^
-  [else] ~
-  [if not x] ~
-  ~
-  [else if x] ^
-  * ^
-    ^
-    ^
-  * [if not x] ~
-    @author ^
-    ~
-  * [if x] ^ -> Out* @end
-  * ^ -> Out* @end
-  @rejoin
-  # Out* @end
-  @end
-  ~
-  @author ^
-  """
-
-test "a line is listed just when a misplaced mark on it is shown, or is in a name" with scenarios {
-  var rng = random.new(each(0..500)), rows = List<Text>(), expected = List<Text>()
-  for at, row in every_kind_of_line.lines() {
-    words = stray_marks.random_words(row.replace("~", "^").cut('^').0, edit rng)
-    rows.push(row.replace("^", words).replace("~", words))
-    if row.has('^') and stray_marks.expected_mark(words) is some(mark) {
-      expected.push(
-        "part:{at + 1}: \"{mark}\" is printed as text. If that's meant, begin the words with \\"
-      )
-    }
-  }
-
-  source = "@set x\n[if not x] @include part\n@include part\n@include part\n@end"
-  with_files([("main.story", source), ("part", rows.join("\n"))], () => {
-    expect printout.section(run_command("main.story").stderr, "Loose ends") == expected
   })
 }
 
@@ -1482,118 +1299,6 @@ test "other comments may come in and around paragraphs" with scenarios {
     report = expect_booklet("main.story", expected)
     expect report.contains("Loose ends: none")
   })
-}
-
-test "a typed turn with invisible characters fails the check, and is printed with them"
-    with scenarios {
-  source = "@author Ann\nTurn to \u{200b}99.\n\nOr tu\u{ad}rn to\u{2060} 1\u{200e}2.\n* Turn \u{200b} to 7\n    @end\n"
-  expected = """
-    2 passages, from 2 combinations of place and facts
-
-    Loose ends:
-      main.story:2: "turn to 99" is typed by hand, and could lead anywhere. Use -> instead
-      main.story:4: "turn to 12" is typed by hand, and could lead anywhere. Use -> instead
-      main.story:5: "turn to 7" is typed by hand, and could lead anywhere. Use -> instead
-
-    Unreachable writing: none
-
-    Words by  Written  In the booklet
-    Ann            10              10
-
-    """
-  with_story(source, () => {
-    expect_failed_check(expected)
-    expect run_command("main.story").stdout.contains(
-      "Turn to \u{200b}99.\n\nOr tu\u{ad}rn to\u{2060} 1\u{200e}2.\n\n    Turn \u{200b} to 7."
-    )
-  })
-}
-
-test "a note in the title or an author's name fails the check" with scenarios {
-  sources: List<(Text, Text)> = [
-    (
-      "main.story",
-      "@title The Rock // working title\n@author Ann\nYou row out.\n@author Ann // second draft\nYou land.\n@include part.story\n@end\n",
-    ),
-    (
-      "part.story",
-      "@title My part // not printed\n@author Bo\nGulls cry.\n# Attic\n@author Cy @END // ask\nDust.\n@end\n",
-    ),
-  ]
-  expected = """
-    1 passage, from 1 combination of place and facts
-
-    Loose ends:
-      main.story:1: "//" is printed as text. If that's meant, begin the words with \\
-      main.story:4: "//" is printed as text. If that's meant, begin the words with \\
-      part.story:5: "@end" is printed as text. If that's meant, begin the words with \\
-
-    Unreachable writing:
-      part.story:6: 1 word by Cy @END // ask
-
-    Words by             Written  In the booklet
-    Ann                        3               3
-    Ann // second draft        2               2
-    Bo                         2               2
-    Cy @END // ask             1               0
-
-    """
-  with_files(sources, () => {
-    expect_failed_check(expected)
-    expect run_command("main.story").stdout.trim().starts_with("The Rock // working title\n")
-  })
-}
-
-test "a backslash before a title or a name clears its marks, and is dropped" with scenarios {
-  expected = """
-                                  Sink // Swim
-
-                                     - 1 -
-
-    You row out.
-
-    You land.
-
-                                    THE END
-
-    """
-  with_story(
-    "@title \\Sink // Swim\n@author Ann\nYou row out.\n@author \\Ann\nYou land.\n@end\n",
-    () => {
-      result = run_command("main.story")
-      expect result.exit_code == 0 and result.stdout == expected
-      expect result.stderr.ends_with(
-        "Loose ends: none\n\nUnreachable writing: none\n\n"
-          + "Words by  Written  In the booklet\nAnn             5               5\n"
-      )
-    },
-  )
-}
-
-test "any title or name is printed as written, and listed just if it has a misplaced mark"
-    with scenarios {
-  // Unlike a paragraph, these may begin with what would be a real mark.
-  var rng = random.new(each(0..50))
-  words = each("", "\\", "* ", "# ", "@ann ", "@end ", "-> ", "[if a] ")
-    + stray_marks.random_words("@title ", edit rng)
-  printed = unicode.trim(words.trim_prefix("\\")).words().list().join(" ")
-  var expected = List<Text>()
-  if stray_marks.expected_mark(words) is some(mark) {
-    expected = [1, 2].map(line => {
-      "main.story:{line}: \"{mark}\" is printed as text. If that's meant, begin the words with \\"
-    })
-  }
-
-  with_story("@title {words}\n@author {words}\nHi.\n@end", () => {
-    result = run_command("main.story")
-    expect result.exit_code == 0 and result.stdout.lines()[0].trim() == printed
-    expect result.stderr.contains("In the booklet\n{printed}  ")
-    expect printout.section(result.stderr, "Loose ends") == expected
-  })
-}
-
-fn make_link(name: Str, target: Str) {
-  main_host().run_function(() => file_details.make_symlink(any_path(target), any_path(name)))
 }
 
 test "a linked main file binds the draft that it leads to" with scenarios {
