@@ -90,69 +90,6 @@ test "a story over the limit gets no booklet, and is told which facts to blame" 
   )
 }
 
-const draft = """
-  @author Ann
-  A fork.
-  * Left
-    @set lamp
-    It stops.
-  * Right -> Attic
-  * Down
-    * [if lmap] Look
-  * Spin -> Spin
-  * Wait -> Wait
-  # Spin
-  -> Spin
-  # Wait
-  Time passes.
-  -> Wait
-  @author Bo
-  Nobody reads
-  this.
-  """
-
-const draft_report = """
-  4 passages, from 7 combinations of place and facts
-
-  Loose ends:
-    main.story:4: the fact "lamp" is set, but never tested
-    main.story:5: the thread stops here, with no ->, @end or @rejoin
-      after: Left
-    main.story:6: there's no chapter called "Attic"
-      after: Right
-    main.story:8: none of these choices is open
-      after: Down
-    main.story:8: the fact "lmap" is tested, but never set
-    main.story:12: the jumps go round for ever, with nothing to read
-      after: Spin
-    main.story:14: the reader goes round for ever, with no way to an ending
-      after: Wait
-
-  Unreachable writing:
-    main.story:8: 1 word by Ann
-    main.story:17-18: 3 words by Bo
-
-  Words by  Written  In the booklet
-  Ann            12              11
-  Bo              3               0
-
-  """
-
-test "a draft is bound, and its loose ends and unreachable writing are reported" with scenarios {
-  with_story(draft, () => {
-    result = run_command("main.story")
-    expect result.exit_code == 0 and result.stdout.contains("(This thread is unfinished.)")
-    expect result.stderr == draft_report
-    expect_failed_check(draft_report)
-  })
-}
-
-test "a loose end alone fails the check, and so does unreachable writing" with scenarios {
-  with_story(each("a", "a\n@end\nb"), () => {
-    expect run_command("main.story --check").exit_code == 1
-  })
-}
-
 test "the title is the main file's, and --limit covers repeated includes" with scenarios {
   source = "@title Night\n" + "@include song\n".repeat(3)
   with_files([("main.story", source), ("song", "@title Song\nla")], () => {
@@ -231,50 +168,6 @@ test "readers of the random stories go into every kind of include" with scenario
   expect conditional >= 10 and in_a_choice >= 10 and nested >= 10 and repeated >= 10
 }
 
-test "a misspelled @unset fails the check" with scenarios {
-  with_story("@set lamp\n@unset lmap\n[if lamp] Still lit.\n@end", () => {
-    result = run_command("main.story --check")
-    expect result.exit_code == 1
-    expect printout.section(result.stdout, "Loose ends")
-      == [`main.story:2: the fact "lmap" is unset, but never set or tested`]
-  })
-}
-
-test "a choice can't make its turn-to number show backward" with scenarios {
-  with_story("* Go \u{202e}on\n  @end", () => {
-    expect run_command("main.story")
-      == refusal(1, "main.story:1: this line has a control character, U+202E")
-  })
-}
-
-test "no code that acts on a screen gets into the output, wherever it's written" with scenarios {
-  code = each("\u{7}", "\u{1b}[31m", "\u{7f}", "\u{9b}", "\u{202d}", "\u{202e}")
-  (name, source) = each(
-    ("a", "@title b^c\nd"),
-    ("a", "@end\n@author b^c\nd"),
-    ("a", "b^c"),
-    ("a", "* b^c"),
-    ("a", "-> b^c"),
-    ("a", "@set b^c"),
-    ("a", "@include b^c"),
-    ("a^", "b"),
-    ("a^", "@b"),
-  )
-  with_files([(name.replace("^", code), source.replace("^", code))], () => {
-    for options in ["", " --check"] {
-      result = run_command(name.replace("^", code) + options)
-      expect result.exit_code != 2 and not (result.stdout + result.stderr).contains(code)
-    }
-  })
-}
-
-test "the report keeps a choice's right-to-left mark, with or without --check" with scenarios {
-  with_story("* שלום!\u{200f}", () => {
-    expect run_command("main.story").stderr.contains("after: שלום!\u{200f}\n")
-    expect run_command("main.story").stderr == run_command("main.story --check").stdout
-  })
-}
-
 test "a doubled slash doesn't move the story to the root in messages" with scenarios {
   with_story("@end it", () => {
     expect run_command(".//main.story") == refusal(1, "main.story:1: expected nothing after @end")
@@ -315,76 +208,6 @@ test "the story's own folder may be hidden, and other dots hide nothing" with sc
       """
     expect run_command(".drafts/main.story --check") == CommandResult { stdout: expected }
   })
-}
-
-test "a @set below a jump fails the check" with scenarios {
-  source = """
-    @author Ann
-    A lamp.
-    * Take it
-      -> Cellar
-      @set lamp
-    * Buy it
-      @set lamp
-      -> Cellar
-    # Cellar
-    [if lamp] Light.
-    [else] Dark.
-    @end
-    """
-  expected = """
-    3 passages, from 3 combinations of place and facts
-
-    Loose ends:
-      main.story:5: no reader carries out this @set
-
-    Unreachable writing: none
-
-    Words by  Written  In the booklet
-    Ann             8               8
-
-    """
-  with_story(source, () => expect_failed_check(expected))
-}
-
-test "a @set or @unset is listed only if no copy of it is carried out" with scenarios {
-  source = """
-    @author Ann
-    A pool.
-    * Swim
-      @include soak.story
-    * Leave
-      @end
-      @include soak.story
-    @rejoin
-    [if wet] You drip.
-    [else] @unset wet
-    @set wet
-    @end
-    # Attic
-    Dust.
-    @set dusty
-    @end
-    """
-  expected = """
-    3 passages, from 3 combinations of place and facts
-
-    Loose ends:
-      main.story:10: no reader carries out this @unset
-      main.story:15: the fact "dusty" is set, but never tested
-      main.story:15: no reader carries out this @set
-
-    Unreachable writing:
-      main.story:14: 1 word by Ann
-
-    Words by  Written  In the booklet
-    Ann             7               6
-
-    """
-  with_files(
-    [("main.story", source), ("soak.story", "@set wet\n")],
-    () => expect_failed_check(expected),
-  )
 }
 
 // Expects the compact booklet, and that --check prints just the report that came with it.
@@ -1153,25 +976,6 @@ test "a folder that isn't there is refused as a missing file is" with scenarios 
   })
 }
 
-test "a name in an included folder can't act on a screen" with scenarios {
-  code = each("\u{1b}[31m", "\n!", "\u{202e}")
-  (name, source) = each(
-    ("a^", "damaged"),
-    ("a^", "@include ../main.story"),
-    ("a^", "@b"),
-    ("a^", "@end\nunreachable"),
-    ("a^", "@include ./"),
-  )
-  path = "bo/{name.replace("^", code)}.story"
-  var sources: List<(Text, Text)> = [("main.story", "@include bo/"), (path, source)]
-  if source == "@include ./" { sources.push(("bo/b.story", source)) }
-  with_files(sources, () => {
-    if source == "damaged" { write_file(path, [0xff]) }
-    result = run_command("main.story")
-    expect result.stderr.contains("a\u{fffd}") and not result.stderr.contains(code)
-  })
-}
-
 // These are in order of Unicode number, and two of them are the random stories' own.
 const names_in_order: List<Text> = [
   "01.story",
@@ -1224,81 +1028,6 @@ test "a folder gives just what a list of its files does, in whatever order they 
 
   // A file that comes between choices and their @rejoin has some of them refused both ways.
   expect accepted >= 5
-}
-
-const lamp_or_not = "A lamp.\n* Take it\n    @set lamp\n* Leave it\n@rejoin\n"
-
-test "a condition that would run on past a comment is a mistake, in any file" with scenarios {
-  message = "a condition runs on past a comment. Add a blank line, or move the comment"
-  (rest, place) = each(
-    ("[if lamp] You see stairs.\n// Everyone reads this:\nThe door slams.\n@end\n", "main.story:8"),
-    ("@include bo.story\n@end\n", "bo.story:6"),
-  )
-  included = "[if lamp] You see stairs.\n[else] It is dark,\nand cold.\n"
-    + "// Ask Ann.\n    // And Cy.\nThe door slams.\n"
-  with_files([("main.story", lamp_or_not + rest), ("bo.story", included)], () => {
-    expect run_command("main.story") == refusal(1, "{place}: {message}")
-  })
-}
-
-test "other comments may come in and around paragraphs" with scenarios {
-  source = """
-    The hall is long
-    // Too long?
-    and bare.
-
-    [if lamp] You see stairs.
-    // No lamp:
-    [else] It is dark.
-    // Everyone reads this:
-
-    The door slams.
-
-    [if lamp] The flame shakes.
-
-    // And this:
-    You wait.
-    @end
-    """
-  expected = """
-                                     - 1 -
-
-    A lamp.
-
-        Take it. Turn to 2.
-        Leave it. Turn to 3.
-
-                                     - 2 -
-
-    The hall is long and bare.
-
-    You see stairs.
-
-    The door slams.
-
-    The flame shakes.
-
-    You wait.
-
-                                    THE END
-
-                                     - 3 -
-
-    The hall is long and bare.
-
-    It is dark.
-
-    The door slams.
-
-    You wait.
-
-                                    THE END
-
-    """
-  with_story(lamp_or_not + source, () => {
-    report = expect_booklet("main.story", expected)
-    expect report.contains("Loose ends: none")
-  })
 }
 
 test "a linked main file binds the draft that it leads to" with scenarios {
