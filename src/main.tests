@@ -1,5 +1,5 @@
-// Runs the real main on a simulated machine. The tests here are of the command line and the limit.
-// Those of the other rules are in command/, a file for each subject, and use these helpers.
+// Runs the real main on a simulated machine. The tests here are of its basic answers, its exit
+// codes and its limit. The others are in command/, a file for each subject, and use these helpers.
 import file_details
 import system { any_path }
 import server/scenarios { CommandResult, main_host, run_command, start_command }
@@ -49,9 +49,70 @@ test "a story is bound" with scenarios {
   )
 }
 
+test "a choice is wrapped, and gets a full stop only if it needs one" with scenarios {
+  source = """
+    The light on Gannet Rock has been out since dusk, and the mail boat is due at midnight, so you row across.
+    * Shout!
+        Something answers.
+        * Run?
+        * Stand still
+        @rejoin
+        It was only a gull.
+    * Tie up the boat, shoulder your pack and climb the long wet stair to the door
+    @rejoin
+    The door is open.
+    @end
+    """
+  expected = """
+                                     - 1 -
+
+    The light on Gannet Rock has been out since dusk, and the mail boat is
+    due at midnight, so you row across.
+
+        Shout! Turn to 2.
+        Tie up the boat, shoulder your pack and climb the long wet stair
+          to the door. Turn to 3.
+
+                                     - 2 -
+
+    Something answers.
+
+        Run? Turn to 4.
+        Stand still. Turn to 4.
+
+                                     - 3 -
+
+    The door is open.
+
+                                    THE END
+
+                                     - 4 -
+
+    It was only a gull.
+
+        Turn to 3.
+
+    """
+  with_story(source, () => {
+    report = expect_booklet("main.story", expected)
+    expect report.contains("Loose ends: none")
+  })
+}
+
 test "a story with a mistake gets no booklet" with scenarios {
   with_story("a\n@end it", () => {
     expect run_command("main.story") == refusal(1, "main.story:2: expected nothing after @end")
+  })
+}
+
+test "a story that would include itself gets no booklet" with scenarios {
+  sources: List<(Text, Text)> = [
+    ("main.story", "A door.\n@include bo/part.story\n@end\n"),
+    ("bo/part.story", "It opens.\n@include ../main.story\n"),
+  ]
+  with_files(sources, () => {
+    expect run_command("main.story")
+      == refusal(1, "bo/part.story:2: ../main.story would include itself")
   })
 }
 

@@ -144,3 +144,84 @@ test "a @set or @unset is listed only if no copy of it is carried out" with scen
     () => expect_failed_check(expected),
   )
 }
+
+test "a closed choice and the writing under it are one unreachable run" with scenarios {
+  source = """
+    @author Ann
+    A fork.
+    @unset wet
+    * Spin -> Spin
+    * Wait -> Wait
+    * Go down
+        * [if lamp] Look about
+            You see
+            old nets.
+    # Spin
+    -> Spin
+    # Wait
+    Time passes.
+    -> Wait
+    """
+  expected = """
+    3 passages, from 5 combinations of place and facts
+
+    Loose ends:
+      main.story:3: the fact "wet" is unset, but never set or tested
+      main.story:7: none of these choices is open
+        after: Go down
+      main.story:7: the fact "lamp" is tested, but never set
+      main.story:11: the jumps go round for ever, with nothing to read
+        after: Spin
+      main.story:13: the reader goes round for ever, with no way to an ending
+        after: Wait
+
+    Unreachable writing:
+      main.story:7-9: 6 words by Ann
+
+    Words by  Written  In the booklet
+    Ann            14               8
+
+    """
+  with_story(source, () => expect_failed_check(expected))
+}
+
+test "a loose thread comes with just the last eight choices" with scenarios {
+  source = """
+    @author Ann
+    * One
+    @rejoin
+    * Two
+    @rejoin
+    * Three
+    @rejoin
+    * Four
+    @rejoin
+    * Five
+    @rejoin
+    * Six
+    @rejoin
+    * Seven
+    @rejoin
+    * Eight
+    @rejoin
+    * Nine
+    @rejoin
+    * Ten
+    @rejoin
+    The top.
+    """
+  expected = """
+    11 passages, from 11 combinations of place and facts
+
+    Loose ends:
+      main.story:22: the thread stops here, with no ->, @end or @rejoin
+        after: ... > Three > Four > Five > Six > Seven > Eight > Nine > Ten
+
+    Unreachable writing: none
+
+    Words by  Written  In the booklet
+    Ann            12              12
+
+    """
+  with_story(source, () => expect_failed_check(expected))
+}

@@ -315,3 +315,15 @@ test "a folder gives just what a list of its files does, in whatever order they 
   // A file that comes between choices and their @rejoin has some of them refused both ways.
   expect accepted >= 5
 }
+
+test "each of a folder's files counts toward --limit when it's included again" with scenarios {
+  sources: List<(Text, Text)> = [
+    ("main.story", "@include verses/\n@include verses/\n@end\n"),
+    ("verses/1.story", "La.\n"),
+    ("verses/2.story", "Di.\n"),
+  ]
+  with_files(sources, () => {
+    expect run_command("main.story --limit 1")
+      == refusal(1, "main.story:2: files are included again more often than --limit 1 allows")
+  })
+}
