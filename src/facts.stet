@@ -1,17 +1,9 @@
 // The yes-or-no facts that choices set, and the conditions that depend on them.
+part proofs/facts
 
 // The facts that are set. They're kept sorted, so that the order of setting them doesn't matter.
 pub type Facts { pub readonly names: List<Text> = [] }
   claim @names.strictly_sorted((a, b) => a < b)
-
-// So one combination is never counted as two.
-pub proof fn same_facts_are_equal(one: Facts, other: Facts) {
-  require every fact: Text { one.has(fact) == other.has(fact) }
-  claim one == other
-
-  // This is why the names are kept sorted.
-  same_members_sorted(one.names, other.names, (a, b) => a < b)
-}
 
 pub fn Facts.new() -> Facts { Facts {} }
 
