@@ -3,7 +3,7 @@
 import graph { Graph }
 import unicode
 import ./facts { Term }
-import ./notation { StrayMark, without_invisibles }
+import ./notation { MisplacedMark, without_invisibles }
 import ./outline { Manuscript }
 import ./passage { Passage }
 import ./place { Place }
@@ -22,7 +22,7 @@ pub type Problem =
   | never_tested(fact: Text)
   | only_unset(fact: Text)
   | typed_turn(number: Text)
-  | stray_mark(Text)
+  | misplaced_mark(Text)
   | not_carried_out(Term)
 
 // Each is listed once, however many versions have it.
@@ -33,7 +33,7 @@ pub fn find(story: Story, versions: Versions, manuscript: Manuscript) -> List<Lo
   ends = loose_threads(versions)
     + half_used_facts(story)
     + typed_turns(story, versions.shown)
-    + stray_marks(manuscript, versions.shown)
+    + misplaced_marks(manuscript, versions.shown)
     + idle_changes(story, versions.carried_out)
   by_file_and_line(ends)
 }
@@ -225,19 +225,19 @@ fn turn_number(text: Str) -> Text? {
   none
 }
 
-fn stray_marks(manuscript: Manuscript, shown: Set<Place>) -> List<LooseEnd> {
-  claim every end in result { end.problem is :stray_mark(_) }
+fn misplaced_marks(manuscript: Manuscript, shown: Set<Place>) -> List<LooseEnd> {
+  claim every end in result { end.problem is :misplaced_mark(_) }
 
-  var strays = List<StrayMark>()
-  if manuscript.title() is some(title) { strays.extend(title.stray_marks) }
+  var marks = List<MisplacedMark>()
+  if manuscript.title() is some(title) { marks.extend(title.misplaced_marks) }
   for file in manuscript.files {
-    strays.extend(file.marks_in_names)
+    marks.extend(file.marks_in_names)
     for piece in file.pieces {
-      if shown.has(piece.place) { strays.extend(piece.stray_marks) }
+      if shown.has(piece.place) { marks.extend(piece.misplaced_marks) }
     }
   }
 
-  strays.map(stray => LooseEnd { place: stray.place, problem: :stray_mark(stray.mark) })
+  marks.map(found => LooseEnd { place: found.place, problem: :misplaced_mark(found.mark) })
 }
 
 // A file that's included several times has a step for each copy of a line, and any one will do.

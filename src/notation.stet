@@ -3,11 +3,11 @@ import unicode
 import ./facts { Condition, Term }
 import ./place { Place }
 
-// Words to print, with the first stray mark on each of their lines that has one.
-pub data Prose { text: Text, stray_marks: List<StrayMark> = [] }
+// Words to print, with the first misplaced mark on each of their lines that has one.
+pub data Prose { text: Text, misplaced_marks: List<MisplacedMark> = [] }
 
 // A mark that's written where it does nothing, and so is printed.
-pub data StrayMark { place: Place, mark: Text }
+pub data MisplacedMark { place: Place, mark: Text }
 
 pub type Action = say(Prose) | set(Term) | include(file: Text) | jump(chapter: Text) | end
 
@@ -210,7 +210,7 @@ fn read_words(text: Str, place: Place) -> Prose {
   }
 
   var prose = Prose { text: single_spaced(text) }
-  if leftmost_mark(text) is some(mark) { prose.stray_marks.push(StrayMark { place, mark }) }
+  if leftmost_mark(text) is some(mark) { prose.misplaced_marks.push(MisplacedMark { place, mark }) }
   prose
 }
 

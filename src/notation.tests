@@ -109,7 +109,7 @@ test "an invisible character doesn't hide a mark, an indent or a blank line" {
   }
 }
 
-test "a stray mark is named as the report spells it, and a near miss is none" {
+test "a misplaced mark is named as the report spells it, and a near miss is none" {
   expect leftmost_mark("Wait [ ELSE if a] -> b") == "[else"
   expect leftmost_mark("*Go -> Cellar") == "*"
   expect leftmost_mark("*Go* --> Cellar") == "->"

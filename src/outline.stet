@@ -1,7 +1,7 @@
 // One story file as a tree, in which each choice holds the lines that are indented below it.
 import ./authorship { account_for, action_on, runs_on, signature, writing_in }
 import ./facts { Condition }
-import ./notation { Action, Line, Prose, StrayMark }
+import ./notation { Action, Line, Prose, MisplacedMark }
 import ./place { Place }
 
 // The main file comes first. `included` has the positions of the files that each @include names.
@@ -14,7 +14,7 @@ pub data Outline {
   chapters: List<Chapter> = [],
   includes: List<(Place, Text)> = [],
   pieces: List<Piece> = [],
-  marks_in_names: List<StrayMark> = [],  // These are on its @author lines.
+  marks_in_names: List<MisplacedMark> = [],  // These are on its @author lines.
 }
 
 // A paragraph, or the words of a choice.
@@ -23,7 +23,7 @@ pub data Piece {
   last_line: Int,
   author: Text?,
   text: Text,
-  stray_marks: List<StrayMark>,
+  misplaced_marks: List<MisplacedMark>,
 }
 
 // An included file's title isn't printed.
@@ -128,7 +128,7 @@ fn Parser.block(edit self, indent: Str) -> List<Item> {
       :title(title) => @outline.title = title
       :author(name) => {
         @author = name.text
-        @outline.marks_in_names.extend(name.stray_marks)
+        @outline.marks_in_names.extend(name.misplaced_marks)
       }
     }
   }
@@ -168,7 +168,7 @@ fn Parser.completed(edit self, take action: Action, first: Line) -> Action {
       }
 
       prose.text += " {more.text}"
-      prose.stray_marks.extend(more.stray_marks)
+      prose.misplaced_marks.extend(more.misplaced_marks)
       @next += 1
     }
 
@@ -180,9 +180,9 @@ fn Parser.completed(edit self, take action: Action, first: Line) -> Action {
 
 // The piece ends at the line that was read last.
 fn Parser.add_piece(edit self, place: Place, prose: Prose) {
-  Prose { text, stray_marks } = prose
+  Prose { text, misplaced_marks } = prose
   last_line = @lines[@next - 1].place.line
-  @outline.pieces.push(Piece { place, last_line, author: @author, text, stray_marks })
+  @outline.pieces.push(Piece { place, last_line, author: @author, text, misplaced_marks })
 }
 
 fn Parser.choice_body(edit self, choice: Line, chapter: Text?) -> List<Item> {

@@ -58,7 +58,8 @@ fn describe(problem: Problem) -> Text {
     :only_unset(fact) => "the fact \"{fact}\" is unset, but never set or tested"
     :typed_turn(number) =>
       "\"turn to {number}\" is typed by hand, and could lead anywhere. Use -> instead"
-    :stray_mark(mark) => "\"{mark}\" is printed as text. If that's meant, begin the words with \\"
+    :misplaced_mark(mark) =>
+      "\"{mark}\" is printed as text. If that's meant, begin the words with \\"
     :not_carried_out(term) =>
       "no reader carries out this {if term.is_set { "@set" } else { "@unset" }}"
   }

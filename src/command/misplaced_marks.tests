@@ -3,8 +3,8 @@ import random
 import unicode
 import server/scenarios { CommandResult, run_command }
 import ../main { expect_failed_check, with_files, with_story }
+import ../marks_model
 import ../printout
-import ../stray_marks
 
 test "a jump in the middle of a line fails the check" with scenarios {
   source = """
@@ -142,9 +142,9 @@ const every_kind_of_line = """
 test "a line is listed just when a misplaced mark on it is shown, or is in a name" with scenarios {
   var rng = random.new(each(0..500)), rows = List<Text>(), expected = List<Text>()
   for at, row in every_kind_of_line.lines() {
-    words = stray_marks.random_words(row.replace("~", "^").cut('^').0, edit rng)
+    words = marks_model.random_words(row.replace("~", "^").cut('^').0, edit rng)
     rows.push(row.replace("^", words).replace("~", words))
-    if row.has('^') and stray_marks.expected_mark(words) is some(mark) {
+    if row.has('^') and marks_model.expected_mark(words) is some(mark) {
       expected.push(
         "part:{at + 1}: \"{mark}\" is printed as text. If that's meant, begin the words with \\"
       )
@@ -223,10 +223,10 @@ test "any title or name is printed as written, and listed just if it has a mispl
   // Unlike a paragraph, these may begin with what would be a real mark.
   var rng = random.new(each(0..50))
   words = each("", "\\", "* ", "# ", "@ann ", "@end ", "-> ", "[if a] ")
-    + stray_marks.random_words("@title ", edit rng)
+    + marks_model.random_words("@title ", edit rng)
   printed = unicode.trim(words.trim_prefix("\\")).words().list().join(" ")
   var expected = List<Text>()
-  if stray_marks.expected_mark(words) is some(mark) {
+  if marks_model.expected_mark(words) is some(mark) {
     expected = [1, 2].map(line => {
       "main.story:{line}: \"{mark}\" is printed as text. If that's meant, begin the words with \\"
     })
