@@ -10,7 +10,7 @@ pub spec fn account_for(pieces: [Piece], lines: [Line], count: Int) -> Bool {
   pieces.size == expected.size and every at, piece in pieces {
     piece.place == expected[at].place
       and piece.author == expected[at].author
-      and piece.text == expected[at].text
+      and piece.prose.text == expected[at].text
   }
 }
 

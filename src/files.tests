@@ -118,7 +118,8 @@ test "an include is refused just when the file that it leads to is hidden below 
     file_details.make_symlink(system.any_path(target), "{top}/{link}")
   }
 
-  outcome = load(system.any_path("{top.display()}/{main}")).pieces()[0].text catch Mistake(e) {
+  outcome = load(system.any_path("{top.display()}/{main}"))
+      .pieces()[0].prose.text catch Mistake(e) {
     e.message
   }
 

@@ -3,8 +3,8 @@
 import graph { Graph }
 import unicode
 import ./facts { Term }
-import ./notation { MisplacedMark, without_invisibles }
-import ./outline { Manuscript }
+import ./notation { Prose, without_invisibles }
+import ./outline { Manuscript, Piece }
 import ./passage { Passage }
 import ./place { Place }
 import ./reach { are_those_carried_out, is_carried_out }
@@ -30,10 +30,12 @@ pub fn find(story: Story, versions: Versions, manuscript: Manuscript) -> List<Lo
   claim lists_each_gap(result, versions.stops)
   claim if are_those_carried_out(versions.carried_out, story) { lists_idle_changes(result, story) }
 
+  var shown = manuscript.pieces()
+  shown.retain(piece => versions.shown.has(piece.place))
   ends = loose_threads(versions)
     + half_used_facts(story)
-    + typed_turns(story, versions.shown)
-    + misplaced_marks(manuscript, versions.shown)
+    + typed_turns(shown)
+    + misplaced_marks(shown.map(piece => piece.prose) + manuscript.title_and_names())
     + idle_changes(story, versions.carried_out)
   by_file_and_line(ends)
 }
@@ -196,19 +198,12 @@ fn half_used_facts(story: Story) -> List<LooseEnd> {
 }
 
 // A reader would follow these like any other turn, but no writer can know a passage's number.
-fn typed_turns(story: Story, shown: Set<Place>) -> List<LooseEnd> {
+fn typed_turns(pieces: [Piece]) -> List<LooseEnd> {
   claim every end in result { end.problem is :typed_turn(_) }
 
-  var texts = Map<Place, Text>()
-  for step in story.steps {
-    if step.kind is :say(text) { texts[step.place] = text }
-    if step.kind is :offer(offers) {
-      for offer in offers { texts[offer.place] = offer.label }
-    }
-  }
-
-  texts.retain((place, _) => shown.has(place))
-  texts.filter_map((place, text) => LooseEnd { place, problem: :typed_turn(try turn_number(text)) })
+  pieces.filter_map(piece => {
+    LooseEnd { place: piece.place, problem: :typed_turn(try turn_number(piece.prose.text)) }
+  })
 }
 
 // The first number that follows the words "turn to".
@@ -225,19 +220,12 @@ fn turn_number(text: Str) -> Text? {
   none
 }
 
-fn misplaced_marks(manuscript: Manuscript, shown: Set<Place>) -> List<LooseEnd> {
+fn misplaced_marks(printed: [Prose]) -> List<LooseEnd> {
   claim every end in result { end.problem is :misplaced_mark(_) }
 
-  var marks = List<MisplacedMark>()
-  if manuscript.title() is some(title) { marks.extend(title.misplaced_marks) }
-  for file in manuscript.files {
-    marks.extend(file.marks_in_names)
-    for piece in file.pieces {
-      if shown.has(piece.place) { marks.extend(piece.misplaced_marks) }
-    }
-  }
-
-  marks.map(found => LooseEnd { place: found.place, problem: :misplaced_mark(found.mark) })
+  printed
+    .flat_map(prose => prose.misplaced_marks)
+    .map(found => LooseEnd { place: found.place, problem: :misplaced_mark(found.mark) })
 }
 
 // A file that's included several times has a step for each copy of a line, and any one will do.

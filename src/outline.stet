@@ -1,7 +1,7 @@
 // One story file as a tree, in which each choice holds the lines that are indented below it.
 import ./authorship { account_for, action_on, runs_on, signature, writing_in }
 import ./facts { Condition }
-import ./notation { Action, Line, Prose, MisplacedMark }
+import ./notation { Action, Line, Prose }
 import ./place { Place }
 
 // The main file comes first. `included` has the positions of the files that each @include names.
@@ -14,20 +14,21 @@ pub data Outline {
   chapters: List<Chapter> = [],
   includes: List<(Place, Text)> = [],
   pieces: List<Piece> = [],
-  marks_in_names: List<MisplacedMark> = [],  // These are on its @author lines.
+  signatures: List<Prose> = [],  // The names on its @author lines.
 }
 
 // A paragraph, or the words of a choice.
-pub data Piece {
-  place: Place,
-  last_line: Int,
-  author: Text?,
-  text: Text,
-  misplaced_marks: List<MisplacedMark>,
-}
+pub data Piece { place: Place, last_line: Int, author: Text?, prose: Prose }
 
 // An included file's title isn't printed.
 pub fn Manuscript.title(self) -> Prose? { @files[0].title }
+
+// The words that are written outside any passage, for the top of the booklet or for the report.
+pub fn Manuscript.title_and_names(self) -> List<Prose> {
+  var all = @files.flat_map(file => file.signatures)
+  if @title() is some(title) { all.push(title) }
+  all
+}
 
 pub fn Manuscript.pieces(self) -> List<Piece> {
   // How often a file is included makes no difference.
@@ -128,7 +129,7 @@ fn Parser.block(edit self, indent: Str) -> List<Item> {
       :title(title) => @outline.title = title
       :author(name) => {
         @author = name.text
-        @outline.marks_in_names.extend(name.misplaced_marks)
+        @outline.signatures.push(name)
       }
     }
   }
@@ -180,9 +181,8 @@ fn Parser.completed(edit self, take action: Action, first: Line) -> Action {
 
 // The piece ends at the line that was read last.
 fn Parser.add_piece(edit self, place: Place, prose: Prose) {
-  Prose { text, misplaced_marks } = prose
   last_line = @lines[@next - 1].place.line
-  @outline.pieces.push(Piece { place, last_line, author: @author, text, misplaced_marks })
+  @outline.pieces.push(Piece { place, last_line, author: @author, prose })
 }
 
 fn Parser.choice_body(edit self, choice: Line, chapter: Text?) -> List<Item> {

@@ -24,7 +24,7 @@ spec fn author_key(author: Text?) -> Text? { name_key(try author) }
 pub fn credits(pieces: [Piece], shown: Set<Place>) -> List<Credit> {
   claim result.size == pieces.size
   claim every at, piece in pieces {
-    result[at].words == count_words(piece.text)
+    result[at].words == count_words(piece.prose.text)
       and result[at].is_reachable == shown.has(piece.place)
   }
 
@@ -52,7 +52,7 @@ pub fn credits(pieces: [Piece], shown: Set<Place>) -> List<Credit> {
     place: piece.place,
     last_line: piece.last_line,
     author: piece.author.map(name => spellings[name_key(name)]),
-    words: count_words(piece.text),
+    words: count_words(piece.prose.text),
     is_reachable: shown.has(piece.place),
   })
 }
