@@ -2,12 +2,14 @@
 // it's in.
 part proofs/cuts
 
-import ./passage { Passage, Turn, is_closed }
+import ./passage { Ending, Passage, Turn, is_closed }
 import ./retelling { closes_like, retell_all, retells }
 import ./versions { Source, Versions }
 
 // What's next to a paragraph in a version. `edge` is the top of the version, or a plain turn.
-type Neighbor = paragraph(Source) | close(Passage) | edge
+// Choices are known by their words alone, since a shared heading lets them lead to different
+// places.
+type Neighbor = paragraph(Source) | choices(labels: List<Text>) | ending(Ending) | edge
 
 // All that's ever found on each side of each paragraph.
 type Neighbors {
@@ -55,7 +57,8 @@ fn Neighbors.note(edit self, version: Passage, sources: [Source]) {
 fn next_after(at: Size, version: Passage, sources: [Source]) -> Neighbor {
   if sources.get(at + 1) is some(next) { return :paragraph(next) }
   if version.has_plain_turn() { return :edge }
-  :close(Passage { turns: version.turns, ending: version.ending }.wording())
+  if version.ending is some(ending) { return :ending(ending) }
+  :choices(version.turns.filter_map(turn => turn.label))
 }
 
 // For each cut, how many of the version's paragraphs come before it.
@@ -64,7 +67,7 @@ fn Neighbors.cuts(self, version: Passage, sources: [Source]) -> List<Size> {
   for at, source in sources {
     is_cut = match next_after(at, version, sources) {
       :paragraph(next) => @after[source].size > 1 or @before[next].size > 1
-      :close(_) => @after[source].size > 1
+      :choices(_) | :ending(_) => @after[source].size > 1
       :edge => false
     }
 

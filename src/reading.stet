@@ -14,12 +14,11 @@ import ./story { Limit, Offer, Story }
 // All that decides what a reader sees from here on.
 pub data Start { step: Size = 0, facts: Facts = Facts() }
 
-// `shown` has the places of the paragraphs and choices, and `carried_out` the steps that set or
-// unset a fact on the way.
 pub data Reading {
   paragraphs: List<Text>,
-  shown: List<Place>,
-  carried_out: Set<Size>,
+  paragraph_places: List<Place>,
+  choice_places: List<Place>,  // Those of the choices that are open at its close.
+  carried_out: Set<Size>,      // The steps that set or unset a fact on the way.
   close: Close,
   closes_at: Place,
   moves: ProofOnly<Moves>,
@@ -63,7 +62,8 @@ pub spec fn Reading.is_right_from(self, start: Start, story: Story, relevance: R
 // The player has read just this text, and has come to just this close.
 pub spec fn Reading.matches(self, story: Story, relevance: Relevance, player: Player) -> Bool {
   @paragraphs == player.paragraphs
-    and @shown == player.places + player.open_choices(story).map(offer => offer.place)
+    and @paragraph_places == player.places
+    and @choice_places == player.open_choices(story).map(offer => offer.place)
     and @close.matches(story, relevance, player)
 }
 
@@ -144,7 +144,8 @@ type Reader {
   step: Size,
   facts: Facts,
   paragraphs: List<Text> = [],
-  shown: List<Place> = [],
+  paragraph_places: List<Place> = [],
+  choice_places: List<Place> = [],
   carried_out: Set<Size> = Set(),
   is_past_meeting: Bool = false,
   jumps: Set<Start> = Set(),  // Those taken since the last paragraph.
@@ -212,7 +213,8 @@ pub fn read_passage(story: Story, relevance: Relevance, start: Start, limit: Lim
       closes_at = story.steps[reader.step].place
       return Reading {
         paragraphs: reader.paragraphs,
-        shown: reader.shown,
+        paragraph_places: reader.paragraph_places,
+        choice_places: reader.choice_places,
         carried_out: reader.carried_out,
         close,
         closes_at,
@@ -256,7 +258,8 @@ fn Reader.advance(edit self, story: Story) -> Close? {
   claim every player: Player {
     if (old self).follows(player) and result is some(close) {
       @paragraphs == player.paragraphs
-        and @shown == player.places + player.open_choices(story).map(offer => offer.place)
+        and @paragraph_places == player.places
+        and @choice_places == player.open_choices(story).map(offer => offer.place)
         and (close == :gap(:circle) or close.matches(story, @relevance, player))
     }
   }
@@ -289,7 +292,7 @@ fn Reader.advance(edit self, story: Story) -> Close? {
     :say(_) if @is_past_meeting => return :onward([Way { label: none, start: @start_at(@step) }])
     :say(text) => {
       @paragraphs.push(text)
-      @shown.push(story.steps[@step].place)
+      @paragraph_places.push(story.steps[@step].place)
       @jumps.clear()
     }
     :meeting => @is_past_meeting = not @paragraphs.is_empty()
@@ -322,8 +325,8 @@ fn Reader.advance(edit self, story: Story) -> Close? {
 }
 
 fn Reader.close_with(edit self, open: [Offer]) -> Close {
-  claim identical(self, Reader { ..old self, shown: @shown })
-  claim @shown == old @shown + open.map(offer => offer.place)
+  claim identical(self, Reader { ..old self, choice_places: @choice_places })
+  claim @choice_places == open.map(offer => offer.place)
   claim if open.is_empty() {
     result == :gap(:no_open_choice)
   } else {
@@ -332,7 +335,7 @@ fn Reader.close_with(edit self, open: [Offer]) -> Close {
     }
   }
 
+  @choice_places = open.map(offer => offer.place)
   if open.is_empty() { return :gap(:no_open_choice) }
-  for offer in open { @shown.push(offer.place) }
   :onward(open.map(offer => Way { label: offer.label, start: @start_at(offer.first_step) }))
 }

@@ -129,8 +129,9 @@ pub fn explore(story: Story, limit: Limit) -> Versions {
     passages.push(linked(reading, edit starts))
     gap: Gap? = if reading.close is :gap(why) { why } else { none }
     stops.push(Stop { place: reading.closes_at, gap })
-    shown.extend(reading.shown)
-    sources.push(sources_of(reading, shown))
+    shown.extend(reading.paragraph_places)
+    shown.extend(reading.choice_places)
+    sources.push(sources_of(reading.paragraph_places, shown))
     carried_out.add_all(reading.carried_out)
   }
 
@@ -178,8 +179,7 @@ pub fn explore(story: Story, limit: Limit) -> Versions {
   Versions { passages, starts: starts.keys(), stops, shown, carried_out, sources }
 }
 
-fn sources_of(reading: Reading, shown: Set<Place>) -> List<Source> {
-  places = reading.shown[..reading.paragraphs.size]
+fn sources_of(places: [Place], shown: Set<Place>) -> List<Source> {
   places.map(place => shown.position(place) else panic("a paragraph wasn't noted as shown"))
 }
 

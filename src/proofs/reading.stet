@@ -21,7 +21,8 @@ spec fn Reader.follows(self, player: Player) -> Bool {
   @step == player.step
     and agree(@relevance, @step, @facts, player.sheet)
     and @paragraphs == player.paragraphs
-    and @shown == player.places
+    and @paragraph_places == player.places
+    and @choice_places.size == 0
     and (not @is_past_meeting or @paragraphs.size > 0)
 }
 
