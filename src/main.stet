@@ -2,7 +2,7 @@
 import cli
 import io
 import printf
-import ./booklet { stand_for_all }
+import ./booklet { Booklet, stand_for_all }
 import ./compact
 import ./fidelity { is_faithful }
 import ./files { Changed }
@@ -14,7 +14,7 @@ import ./reading { OverLimit }
 import ./report { CompactSize, Report }
 import ./retelling { retell_all }
 import ./story { Limit }
-import ./versions
+import ./versions { Versions }
 import ./writing
 
 // Prints a branching story as a booklet of numbered passages, and a report on standard error.
@@ -79,26 +79,13 @@ fn run(options: Options) -> u8 {
   whole = story.assemble(manuscript, options.limit)
   found = versions.explore(whole, options.limit)
   bound = booklet.bind(found.passages)
-  var findings = Report {
+  layout = lay_out(options, manuscript.title()?.text, found, bound)
+  findings = Report {
     combinations: found.passages.size,
     passages: bound.passages.size,
     loose_ends: loose_ends.find(whole, found, manuscript),
     credits: writing.credits(manuscript.pieces(), found.shown),
-  }
-
-  title = manuscript.title()?.text
-  var compact_text: Text? = none
-  if options.compact {
-    compacted = compact.bind(found)
-    text = printing.compact_text(title, compacted.passages, compacted.headings)
-    findings.compact = CompactSize {
-      passages: compacted.passages.size,
-      headings: compacted.headings.size,
-      lines: text.count("\n"),
-      full_lines: printing.booklet_text(title, bound.passages).count("\n"),
-    }
-
-    compact_text = text
+    compact: layout.comparison,
   }
 
   if options.check {
@@ -106,9 +93,37 @@ fn run(options: Options) -> u8 {
     return if findings.is_clean() { 0 } else { 1 }
   }
 
-  print(compact_text else printing.booklet_text(title, bound.passages))
+  print(layout.text)
   print_aside(findings.text())
   0
+}
+
+// The booklet that was asked for, and if it's compact, how it compares with the full one.
+type Layout { text: Text = "", comparison: CompactSize? = none }
+
+fn lay_out(options: Options, title: Str?, found: Versions, bound: Booklet) -> Layout {
+  // --check prints no booklet, so it needs them only to compare their lengths.
+  if options.check and not options.compact { return Layout {} }
+
+  full = printing.booklet_text(title, bound.passages)
+  if not options.compact { return Layout { text: full } }
+
+  full_lines = full.count("\n")
+  _ = take full  // It can be huge, so it's freed before the other is made.
+  lay_out_compact(title, found, full_lines)
+}
+
+fn lay_out_compact(title: Str?, found: Versions, full_lines: Int) -> Layout {
+  compacted = compact.bind(found)
+  text = printing.compact_text(title, compacted.passages, compacted.headings)
+  comparison = CompactSize {
+    passages: compacted.passages.size,
+    headings: compacted.headings.size,
+    lines: text.count("\n"),
+    full_lines,
+  }
+
+  Layout { text, comparison }
 }
 
 fn print(text: Str) { io.with_stdout(add => add(text)) }
