@@ -1,33 +1,21 @@
 // Reads the main file and all that it includes.
+part files/catalog, files/saves
+
 import file_details
 import io
 import printf
 import system { components_of, decode_file_name }
-import ./outline { Manuscript }
+import ./outline { Manuscript, Outline }
 import ./place { Mistake, Place }
-
-// A file was saved or removed during the run, so what was read can't be trusted.
-pub data Changed { file: Text }
-
-// What a name led to when it was first met, and that file's position in the manuscript.
-type Sighting { path: Path, stat: io.Stat, position: Size }
-
-fn Sighting.confirm(self) {
-  if io.stat(@path) != @stat { fail Changed { file: short_name(@path) } }
-}
 
 type Loader {
   folder: Path,  // The main file's folder, which an include can't leave.
-  manuscript: Manuscript = Manuscript {},
-  by_name: Map<Text, Sighting> = Map(),  // These names lead from the folder, through no links.
-  by_inode: Map<(Int, Int), Sighting> = Map(),  // With the device, this finds hard links.
-  detours: List<(Include, Text)> = [],  // Each include that led to another name, with that name.
+  catalog: Catalog = Catalog {},
+  included: Map<Place, List<Size>> = Map(),
+  detours: List<Detour> = [],
   unfinished: Set<Size> = Set(),
   followed: Set<(Size, Text)> = Set(),  // Each file, with the subfolders that it was met in.
 }
-  // The manuscript has one outline for each file on the disk, however many names lead to it.
-  claim @by_inode.size == @manuscript.files.size
-  claim every at, first in @by_inode.values() { first.position == at }
 
 type Include {
   includer: Size,  // The position of the file that has the line.
@@ -91,20 +79,9 @@ fn load_within(main: Path, folder: Path) -> Manuscript {
   name = main.name() else fail io.error(main, :is_folder)
   var loader = Loader { folder }
   _ = loader.load(main, decode_file_name(name.bytes))
-  loader.confirm_all()
-  loader.manuscript
-}
-
-// A save between two includes of one file can make it look like two: if the disk ignores case and
-// they spell it differently, or if they name a link and the save puts a copy in its place.
-fn Loader.confirm_all(self) {
-  for _, sighting in @by_name { sighting.confirm() }
-  for (single, below) in @detours {
-    is_same = (@resolve(single) == below) catch _ { false }
-    if not is_same {
-      fail Changed { file: single.subfolder + single.name.trim_prefix("./") }
-    }
-  }
+  for _, sighting in loader.catalog.by_name { sighting.confirm_unchanged() }
+  for detour in loader.detours { detour.confirm_unchanged(folder) }
+  Manuscript { files: loader.catalog.outlines, included: loader.included }
 }
 
 // Returns the file's position in the manuscript. `below` leads to it from the story's folder.
@@ -118,14 +95,14 @@ fn Loader.load(edit self, path: Path, below: Str) -> Size {
 
   claim @folder == old @folder
 
-  position = @position_of(path, below)
+  position = @catalog.read_once(path, below)
   subfolder = subfolder_of(below)
 
   // A hard link puts one file in two folders, and its includes are relative to each.
   if @unfinished.has(position) or not @followed.add((position, subfolder)) { return position }
 
   @unfinished.add(position)
-  for (place, name) in copy @manuscript.files[position].includes {
+  for (place, name) in copy @catalog.outlines[position].includes {
     line = Include { includer: position, place, subfolder, name, shown: name }
     singles = @file_by_file(line) catch io.Error(cause) { fail line.refusal("{cause.reason}") }
     var files = List<Size>()
@@ -133,7 +110,7 @@ fn Loader.load(edit self, path: Path, below: Str) -> Size {
       files.push(@include(each) catch io.Error(cause) { fail each.refusal("{cause.reason}") })
     }
 
-    if @manuscript.included.get_or_insert(place, files) != files {
+    if @included.get_or_insert(place, files) != files {
       fail place.mistake("this file is in two folders, where {name} names different files")
     }
   }
@@ -142,113 +119,51 @@ fn Loader.load(edit self, path: Path, below: Str) -> Size {
   position
 }
 
-// Reads the file, unless it has been read already.
-fn Loader.position_of(edit self, path: Path, below: Str) -> Size {
-  // A name always stands for the same outline, whatever has happened on the disk since.
-  claim if succeeds { @by_name.get(below)?.position == result }
-  claim every name, first in old @by_name { @by_name.get(name)?.position == first.position }
-  claim if (old @by_name).has(below) { io.read_text never called }
-
-  // A new name gets the one outline of the file that it leads to.
-  claim if succeeds and not (old @by_name).has(below) {
-    any io.stat(asked) returned answer {
-      asked == path
-        and answer is some(found)
-        and @by_inode.get((found.device, found.inode))?.position == result
-    }
-  }
-
-  claim (old @by_inode).keys().is_prefix_of(@by_inode.keys())
-  claim @by_inode.size
-    == if succeeds and not (old @by_name).has(below) {
-      max(old @by_inode.size, result + 1)
-    } else {
-      old @by_inode.size
-    }
-
-  if @by_name.get(below) is some(earlier) { return earlier.position }
-
-  stat = stat_of_file(path)
-  linked = @hard_linked(path, stat)
-  sighting = Sighting { path, stat, position: linked else @manuscript.files.size }
-  if linked is none {
-    file = outline.parse(short_name(path), io.read_text(path))
-    @by_inode[(stat.device, stat.inode)] = sighting
-    @manuscript.files.push(file)
-  }
-
-  @by_name[below] = sighting
-  sighting.position
-}
-
-// The position of this file, if it has been read by another name.
-fn Loader.hard_linked(self, path: Path, stat: io.Stat) -> Size? {
-  earlier = try @by_inode.get((stat.device, stat.inode))
-
-  // A save frees a file's inode for any other file, but not while the file is open.
-  held = file_details.open_regular_file(path)
-  earlier.confirm()
-  if held.stat() != earlier.stat { fail Changed { file: short_name(path) } }
-  earlier.position
-}
-
-fn stat_of_file(path: Path) -> io.Stat {
-  stat = io.stat(path) else fail io.error(path, :missing)
-  if stat.kind is :folder { fail io.error(path, :is_folder) }
-  if stat.kind is not :file { fail io.error(path, :not_file) }
-  stat
-}
-
-fn short_name(path: Path) -> Text {
-  name = path.display()
-  rest = name.strip_prefix("./") else return name
-  rest.trim_chars("/")
-}
-
 // A folder's include stands for one of each story file in it. Any other stands for itself.
 fn Loader.file_by_file(self, line: Include) -> List<Include> {
   if not line.name.ends_with("/") { return [line] }
 
-  below = @resolve(line)
+  below = resolve(@folder, line)
   line.refuse_if_hidden(below)
-  singles = story_names(@folder.inside(below) else @folder)
-    .map(name => line.of_entry(name))
-    .filter(each => not @is_passed_over(each))
+  path = @folder.inside(below) else @folder
+  names = Set.of(list_story_names(path))  // A listing can repeat a file that's saved meanwhile.
+  confirm_listing(path, names)
+
+  var singles = List<Include>()
+  for name in names {
+    single = line.of_entry(name)
+    if @examine(single) is some(found) and is_passed_over(found, line.includer) { continue }
+    singles.push(single)
+  }
+
   if singles.is_empty() { fail line.refusal("it has no .story files") }
   singles
 }
 
-// On some disks, a listing can repeat or miss a file that's saved meanwhile, so this takes two.
-fn story_names(folder: Path) -> List<Text> {
-  names = Set.of(io.list_names(folder).filter(is_story_name))
-  for name in io.list_names(folder) {
-    if is_story_name(name) and not names.has(name) {
-      fail Changed { file: short_name("{folder}/{name}") }
-    }
-  }
-
-  names.keys()
+fn list_story_names(folder: Path) -> List<Text> {
+  io.list_names(folder).filter(name => name.ends_with(".story") and not name.starts_with("."))
 }
 
-fn is_story_name(name: Str) -> Bool { name.ends_with(".story") and not name.starts_with(".") }
+// Returns none for an entry that can't be followed. That's kept, so that including it says why.
+fn Loader.examine(self, single: Include) -> Identity? {
+  below = resolve(@folder, single) catch _ { return none }
+  @catalog.examine(@folder.inside(below) else @folder, below)
+}
 
-// Whether this entry of a folder leads to a folder, or to the including file. One that
-// can't be followed isn't passed over, so that including it says what's wrong.
-fn Loader.is_passed_over(self, single: Include) -> Bool {
-  below = @resolve(single) catch _ { return false }
-  if @by_name.get(below) is some(earlier) { return earlier.position == single.includer }
-
-  path = @folder.inside(below) else @folder
-  found = io.stat(path) catch _ { none }
-  stat = found else return false
-  stat.kind is :folder or @hard_linked(path, stat) == single.includer
+// A folder's include passes over subfolders, and the file that has the line.
+fn is_passed_over(found: Identity, includer: Size) -> Bool {
+  match found {
+    :known_name(position) | :hard_link(position, _) => position == includer
+    :new_file(_) => false
+    :no_file(cause) => cause.reason is :is_folder
+  }
 }
 
 // Returns the position of the file that it names.
 fn Loader.include(edit self, single: Include) -> Size {
-  below = @resolve(single)
+  below = resolve(@folder, single)
   single.refuse_if_hidden(below)
-  if below != single.subfolder + single.name { @detours.push((single, below)) }
+  if below != single.subfolder + single.name { @detours.push(Detour { single, below }) }
   path = @folder.inside(below) else fail io.error(@folder, :is_folder)
   position = @load(path, below)
   if @unfinished.has(position) {
@@ -259,12 +174,12 @@ fn Loader.include(edit self, single: Include) -> Size {
 }
 
 // The way from the story's folder to what's included, with no links, ./ or ../ left in it.
-fn Loader.resolve(self, line: Include) -> Text {
+fn resolve(folder: Path, line: Include) -> Text {
   outside = line.refusal("it's outside the story's folder, or access is denied")
   if line.name.starts_with("/") { fail outside }
 
   file_details.resolve_inside_text(
-    @folder,
+    folder,
     line.subfolder + line.name.trim_chars("/"),
     :follow,
   ) catch io.Error { reason: :denied, .. } {
