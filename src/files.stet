@@ -1,5 +1,5 @@
 // Reads the main file and all that it includes.
-part files/catalog, files/saves
+part files/catalog, files/confinement, files/folders, files/saves
 
 import file_details
 import io
@@ -17,34 +17,21 @@ type Loader {
   followed: Set<(Size, Text)> = Set(),  // Each file, with the subfolders that it was met in.
 }
 
-type Include {
-  includer: Size,  // The position of the file that has the line.
-  place: Place,
-  subfolder: Text,
-  name: Text,   // This is relative to the subfolder.
-  shown: Text,  // The name as messages give it.
+// An @include line. `includer` is the position of the file that has it.
+type Include { includer: Size, place: Place, target: Target }
+
+// A name to follow: the one on an @include line, or that of a file in the folder that it names.
+type Target {
+  subfolder: Text,  // The including file's, from the story's folder.
+  name: Text,       // This is relative to the subfolder.
+  shown: Text,      // The name as messages give it.
 }
 
-fn Include.refusal(self, reason: Str) -> Mistake {
-  @place.mistake("can't include {@shown}: {reason}")
-}
+// Why a target can't be included. It becomes a mistake at the line that asked for it.
+type Refusal { message: Text }
 
-// Unlike a line of the story, a name in a folder may have control characters.
-fn Include.of_entry(self, entry: Str) -> Include {
-  Include { ..self, name: @name + entry, shown: @shown + printf.replace_control_chars(entry) }
-}
-
-spec fn was_found_inside(folder: Path, path: Path) -> Bool {
-  any file_details.resolve_inside_text(top, _, link) returned below {
-    top == folder and link is :follow and folder.inside(below) == path
-  }
-}
-
-// Neither the file's name nor that of any folder below this one begins with a dot.
-spec fn is_in_plain_sight(folder: Path, path: Path) -> Bool {
-  every at, name in components_of(path.bytes) {
-    at < components_of(folder.bytes).size or not name.starts_with(".")
-  }
+fn Target.refusal(self, reason: Str) -> Refusal {
+  Refusal { message: "can't include {@shown}: {reason}" }
 }
 
 // The main file is the one that `given` finally leads to, and the story's folder is that file's.
@@ -103,94 +90,46 @@ fn Loader.load(edit self, path: Path, below: Str) -> Size {
 
   @unfinished.add(position)
   for (place, name) in copy @catalog.outlines[position].includes {
-    line = Include { includer: position, place, subfolder, name, shown: name }
-    singles = @file_by_file(line) catch io.Error(cause) { fail line.refusal("{cause.reason}") }
-    var files = List<Size>()
-    for each in singles {
-      files.push(@include(each) catch io.Error(cause) { fail each.refusal("{cause.reason}") })
-    }
-
-    if @included.get_or_insert(place, files) != files {
-      fail place.mistake("this file is in two folders, where {name} names different files")
-    }
+    line = Include { includer: position, place, target: Target { subfolder, name, shown: name } }
+    @follow(line) catch Refusal(refusal) { fail place.mistake(refusal.message) }
   }
 
   @unfinished.swap_remove(position)
   position
 }
 
-// A folder's include stands for one of each story file in it. Any other stands for itself.
-fn Loader.file_by_file(self, line: Include) -> List<Include> {
-  if not line.name.ends_with("/") { return [line] }
+fn Loader.follow(edit self, line: Include) {
+  targets = @targets_of(line) catch io.Error(cause) { fail line.target.refusal("{cause.reason}") }
+  var positions = List<Size>()
+  for target in targets {
+    position = @enter(target) catch io.Error(cause) { fail target.refusal("{cause.reason}") }
+    if @unfinished.has(position) {
+      fail line.place.mistake("{target.shown} would include itself")
+    }
 
-  below = resolve(@folder, line)
-  line.refuse_if_hidden(below)
-  path = @folder.inside(below) else @folder
-  names = Set.of(list_story_names(path))  // A listing can repeat a file that's saved meanwhile.
-  confirm_listing(path, names)
-
-  var singles = List<Include>()
-  for name in names {
-    single = line.of_entry(name)
-    if @examine(single) is some(found) and is_passed_over(found, line.includer) { continue }
-    singles.push(single)
+    positions.push(position)
   }
 
-  if singles.is_empty() { fail line.refusal("it has no .story files") }
-  singles
-}
-
-fn list_story_names(folder: Path) -> List<Text> {
-  io.list_names(folder).filter(name => name.ends_with(".story") and not name.starts_with("."))
-}
-
-// Returns none for an entry that can't be followed. That's kept, so that including it says why.
-fn Loader.examine(self, single: Include) -> Identity? {
-  below = resolve(@folder, single) catch _ { return none }
-  @catalog.examine(@folder.inside(below) else @folder, below)
-}
-
-// A folder's include passes over subfolders, and the file that has the line.
-fn is_passed_over(found: Identity, includer: Size) -> Bool {
-  match found {
-    :known_name(position) | :hard_link(position, _) => position == includer
-    :new_file(_) => false
-    :no_file(cause) => cause.reason is :is_folder
+  if @included.get_or_insert(line.place, positions) != positions {
+    name = line.target.name
+    fail line.place.mistake("this file is in two folders, where {name} names different files")
   }
 }
 
-// Returns the position of the file that it names.
-fn Loader.include(edit self, single: Include) -> Size {
-  below = resolve(@folder, single)
-  single.refuse_if_hidden(below)
-  if below != single.subfolder + single.name { @detours.push(Detour { single, below }) }
+fn Loader.targets_of(self, line: Include) -> List<Target> {
+  if line.target.name.ends_with("/") {
+    list_targets(line, @folder, @catalog)
+  } else {
+    [line.target]
+  }
+}
+
+// Returns the position of the file that the target leads to.
+fn Loader.enter(edit self, target: Target) -> Size {
+  below = resolve_to_read(@folder, target)
+  if below != target.subfolder + target.name { @detours.push(Detour { target, below }) }
   path = @folder.inside(below) else fail io.error(@folder, :is_folder)
-  position = @load(path, below)
-  if @unfinished.has(position) {
-    fail single.place.mistake("{single.shown} would include itself")
-  }
-
-  position
-}
-
-// The way from the story's folder to what's included, with no links, ./ or ../ left in it.
-fn resolve(folder: Path, line: Include) -> Text {
-  outside = line.refusal("it's outside the story's folder, or access is denied")
-  if line.name.starts_with("/") { fail outside }
-
-  file_details.resolve_inside_text(
-    folder,
-    line.subfolder + line.name.trim_chars("/"),
-    :follow,
-  ) catch io.Error { reason: :denied, .. } {
-    fail outside
-  }
-}
-
-fn Include.refuse_if_hidden(self, below: Str) {
-  if below.split('/').any(each => each.starts_with(".")) {
-    fail @refusal("it's hidden, or in a hidden folder")
-  }
+  @load(path, below)
 }
 
 fn subfolder_of(below: Str) -> Str {

@@ -25,10 +25,10 @@ fn confirm_listing(folder: Path, names: Set<Text>) {
 }
 
 // An include that led to another name, as one of a symbolic link does.
-type Detour { single: Include, below: Text }
+type Detour { target: Target, below: Text }
 
 // A save can put a copy in a link's place, so that two includes of the link look like two files.
 fn Detour.confirm_unchanged(self, folder: Path) {
-  is_same = (resolve(folder, @single) == @below) catch _ { false }
-  confirm(@single.subfolder + @single.name.trim_prefix("./"), is_same)
+  is_same = (resolve(folder, @target) == @below) catch _ { false }
+  confirm(@target.subfolder + @target.name.trim_prefix("./"), is_same)
 }
