@@ -1,4 +1,5 @@
-// Reads the main file and all that it includes.
+// Reads the main file and all that it includes. This file walks from one include to the next, and
+// each part has one other job. Throughout, `below` is the way to a file from the story's folder.
 part files/catalog, files/confinement, files/folders, files/saves
 
 import file_details
@@ -8,12 +9,12 @@ import system { components_of, decode_file_name }
 import ./outline { Manuscript, Outline }
 import ./place { Mistake, Place }
 
-type Loader {
+type Walk {
   folder: Path,  // The main file's folder, which an include can't leave.
   catalog: Catalog = Catalog {},
   included: Map<Place, List<Size>> = Map(),
   detours: List<Detour> = [],
-  unfinished: Set<Size> = Set(),
+  unfinished: Set<Size> = Set(),        // The files whose includes are still being followed.
   followed: Set<(Size, Text)> = Set(),  // Each file, with the subfolders that it was met in.
 }
 
@@ -36,15 +37,15 @@ fn Target.refusal(self, reason: Str) -> Refusal {
 
 // The main file is the one that `given` finally leads to, and the story's folder is that file's.
 pub fn load(given: Path) -> Manuscript {
-  claim never uses files except [load_within, io.stat, file_details.resolve_link]
+  claim never uses files except [walk_from, io.stat, file_details.resolve_link]
 
   // Anything but a file is refused by the name that was given.
   _ = stat_of_file(given)
   main = file_details.resolve_link(given)
-  load_within(main, main.parent() else ".")
+  walk_from(main, main.parent() else ".")
 }
 
-fn load_within(main: Path, folder: Path) -> Manuscript {
+fn walk_from(main: Path, folder: Path) -> Manuscript {
   // Every file but the main one was first found to be inside the folder, and isn't hidden.
   claim before io.read_text(path, _) { path == main or was_found_inside(folder, path) }
   claim before io.read_text(path, _) { path == main or is_in_plain_sight(folder, path) }
@@ -64,15 +65,15 @@ fn load_within(main: Path, folder: Path) -> Manuscript {
   ]
 
   name = main.name() else fail io.error(main, :is_folder)
-  var loader = Loader { folder }
-  _ = loader.load(main, decode_file_name(name.bytes))
-  for _, sighting in loader.catalog.by_name { sighting.confirm_unchanged() }
-  for detour in loader.detours { detour.confirm_unchanged(folder) }
-  Manuscript { files: loader.catalog.outlines, included: loader.included }
+  var walk = Walk { folder }
+  _ = walk.visit(main, decode_file_name(name.bytes))
+  for _, sighting in walk.catalog.by_name { sighting.confirm_unchanged() }
+  for detour in walk.detours { detour.confirm_unchanged(folder) }
+  Manuscript { files: walk.catalog.outlines, included: walk.included }
 }
 
-// Returns the file's position in the manuscript. `below` leads to it from the story's folder.
-fn Loader.load(edit self, path: Path, below: Str) -> Size {
+// Reads the file and follows its includes. Returns its position in the manuscript.
+fn Walk.visit(edit self, path: Path, below: Str) -> Size {
   claim before io.read_text(each, _) { each == path or was_found_inside(old @folder, each) }
   claim before io.read_text(each, _) { each == path or is_in_plain_sight(old @folder, each) }
   claim before io.list_names(each) {
@@ -98,7 +99,7 @@ fn Loader.load(edit self, path: Path, below: Str) -> Size {
   position
 }
 
-fn Loader.follow(edit self, line: Include) {
+fn Walk.follow(edit self, line: Include) {
   targets = @targets_of(line) catch io.Error(cause) { fail line.target.refusal("{cause.reason}") }
   var positions = List<Size>()
   for target in targets {
@@ -116,7 +117,7 @@ fn Loader.follow(edit self, line: Include) {
   }
 }
 
-fn Loader.targets_of(self, line: Include) -> List<Target> {
+fn Walk.targets_of(self, line: Include) -> List<Target> {
   if line.target.name.ends_with("/") {
     list_targets(line, @folder, @catalog)
   } else {
@@ -125,11 +126,11 @@ fn Loader.targets_of(self, line: Include) -> List<Target> {
 }
 
 // Returns the position of the file that the target leads to.
-fn Loader.enter(edit self, target: Target) -> Size {
+fn Walk.enter(edit self, target: Target) -> Size {
   below = resolve_to_read(@folder, target)
   if below != target.subfolder + target.name { @detours.push(Detour { target, below }) }
   path = @folder.inside(below) else fail io.error(@folder, :is_folder)
-  @load(path, below)
+  @visit(path, below)
 }
 
 fn subfolder_of(below: Str) -> Str {
