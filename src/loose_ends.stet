@@ -30,12 +30,11 @@ pub fn find(story: Story, versions: Versions, manuscript: Manuscript) -> List<Lo
   claim lists_each_gap(result, versions.stops)
   claim if are_those_carried_out(versions.carried_out, story) { lists_idle_changes(result, story) }
 
-  var shown = manuscript.pieces()
-  shown.retain(piece => versions.shown.has(piece.place))
+  shown = manuscript.pieces_at(versions.shown)
   ends = loose_threads(versions)
     + half_used_facts(story)
     + typed_turns(shown)
-    + misplaced_marks(shown.map(piece => piece.prose) + manuscript.title_and_names())
+    + misplaced_marks(manuscript.printed_prose(shown))
     + idle_changes(story, versions.carried_out)
   by_file_and_line(ends)
 }
@@ -198,7 +197,7 @@ fn half_used_facts(story: Story) -> List<LooseEnd> {
 }
 
 // A reader would follow these like any other turn, but no writer can know a passage's number.
-fn typed_turns(pieces: [Piece]) -> List<LooseEnd> {
+fn typed_turns(pieces: [read Piece]) -> List<LooseEnd> {
   claim every end in result { end.problem is :typed_turn(_) }
 
   pieces.filter_map(piece => {
@@ -220,7 +219,7 @@ fn turn_number(text: Str) -> Text? {
   none
 }
 
-fn misplaced_marks(printed: [Prose]) -> List<LooseEnd> {
+fn misplaced_marks(printed: [read Prose]) -> List<LooseEnd> {
   claim every end in result { end.problem is :misplaced_mark(_) }
 
   printed

@@ -21,14 +21,7 @@ pub data Outline {
 pub data Piece { place: Place, last_line: Int, author: Text?, prose: Prose }
 
 // An included file's title isn't printed.
-pub fn Manuscript.title(self) -> Prose? { @files[0].title }
-
-// The words that are written outside any passage, for the top of the booklet or for the report.
-pub fn Manuscript.title_and_names(self) -> List<Prose> {
-  var all = @files.flat_map(file => file.signatures)
-  if @title() is some(title) { all.push(title) }
-  all
-}
+pub fn Manuscript.title(self) -> read Prose? { @files[0].title }
 
 pub fn Manuscript.pieces(self) -> List<Piece> {
   // How often a file is included makes no difference.
@@ -37,6 +30,30 @@ pub fn Manuscript.pieces(self) -> List<Piece> {
   }
 
   @files.flat_map(file => file.pieces)
+}
+
+// The paragraphs and choices at these places, each once however often its file is included.
+pub fn Manuscript.pieces_at(self, places: Set<Place>) -> List<read Piece> {
+  var found = List<read Piece>()
+  for file in @files {
+    for piece in file.pieces {
+      if places.has(piece.place) { found.push(piece) }
+    }
+  }
+
+  found
+}
+
+// All the writers' words that are printed: the title, the authors' names and the shown pieces.
+pub fn Manuscript.printed_prose(self, shown: [read Piece]) -> List<read Prose> {
+  var printed = List<read Prose>()
+  if @title() is some(title) { printed.push(title) }
+  for file in @files {
+    for name in file.signatures { printed.push(name) }
+  }
+
+  for piece in shown { printed.push(piece.prose) }
+  printed
 }
 
 pub data Chapter { place: Place, name: Text, body: List<Item> }
