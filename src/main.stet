@@ -3,7 +3,7 @@ import cli
 import io
 import printf
 import ./booklet { Booklet, stand_for_all }
-import ./compact
+import ./compact { Compact }
 import ./fidelity { is_faithful }
 import ./files { Changed }
 import ./loose_ends { lists_idle_changes }
@@ -79,12 +79,19 @@ fn run(options: Options) -> u8 {
   whole = story.assemble(manuscript, options.limit)
   found = versions.explore(whole, options.limit)
   bound = booklet.bind(found.passages)
-  layout = lay_out(options, manuscript.title()?.text, found, bound)
+  ends = loose_ends.find(whole, found, manuscript)
+  credits = writing.credits(manuscript.pieces(), found.shown)
+  title = manuscript.title()?.text
+  cut_up: Compact? = if options.compact { compact.bind(found) } else { none }
+
+  // --check prints no booklet, so it lays them out only to compare their lengths.
+  needs_layout = options.compact or not options.check
+  layout = if needs_layout { lay_out(title, bound, cut_up) } else { Layout {} }
   findings = Report {
     combinations: found.passages.size,
     passages: bound.passages.size,
-    loose_ends: loose_ends.find(whole, found, manuscript),
-    credits: writing.credits(manuscript.pieces(), found.shown),
+    loose_ends: ends,
+    credits,
     compact: layout.comparison,
   }
 
@@ -101,20 +108,11 @@ fn run(options: Options) -> u8 {
 // The booklet that was asked for, and if it's compact, how it compares with the full one.
 type Layout { text: Text = "", comparison: CompactSize? = none }
 
-fn lay_out(options: Options, title: Str?, found: Versions, bound: Booklet) -> Layout {
-  // --check prints no booklet, so it needs them only to compare their lengths.
-  if options.check and not options.compact { return Layout {} }
-
+fn lay_out(title: Str?, bound: Booklet, cut_up: Compact?) -> Layout {
   full = printing.booklet_text(title, bound.passages)
-  if not options.compact { return Layout { text: full } }
+  compacted = cut_up else return Layout { text: full }
 
   full_lines = full.count("\n")
-  _ = take full  // It can be huge, so it's freed before the other is made.
-  lay_out_compact(title, found, full_lines)
-}
-
-fn lay_out_compact(title: Str?, found: Versions, full_lines: Int) -> Layout {
-  compacted = compact.bind(found)
   text = printing.compact_text(title, compacted.passages, compacted.headings)
   comparison = CompactSize {
     passages: compacted.passages.size,
