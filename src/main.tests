@@ -178,3 +178,15 @@ test "a doubled slash doesn't move the story to the root in messages" with scena
     expect run_command(".//main.story") == refusal(1, "main.story:1: expected nothing after @end")
   })
 }
+
+const readme: Str = embed "../README.md"
+
+test "the first story in README.md runs as shown" with scenarios {
+  [_, source, _, commands, _, shown_booklet, _, shown_report, ..] =
+    readme.split_text("```\n").list() else panic("README.md doesn't begin with four blocks")
+  expect commands.ends_with("binder cellar.story > booklet.txt\n")
+  with_files([("cellar.story", source)], () => {
+    expect run_command("cellar.story")
+      == CommandResult { stdout: shown_booklet, stderr: shown_report }
+  })
+}
