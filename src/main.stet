@@ -14,7 +14,7 @@ import ./reading { OverLimit }
 import ./report { CompactSize, Report }
 import ./retelling { retell_all }
 import ./story { Limit }
-import ./versions { Versions }
+import ./versions
 import ./writing
 
 // Prints a branching story as a booklet of numbered passages, and a report on standard error.
@@ -79,6 +79,9 @@ fn run(options: Options) -> u8 {
   whole = story.assemble(manuscript, options.limit)
   found = versions.explore(whole, options.limit)
   bound = booklet.bind(found.passages)
+
+  // These come before the layout, so that the versions can be freed to make room for it.
+  combinations = found.passages.size
   ends = loose_ends.find(whole, found, manuscript)
   credits = writing.credits(manuscript.pieces(), found.shown)
   title = manuscript.title()?.text
@@ -88,7 +91,7 @@ fn run(options: Options) -> u8 {
   needs_layout = options.compact or not options.check
   layout = if needs_layout { lay_out(title, bound, cut_up) } else { Layout {} }
   findings = Report {
-    combinations: found.passages.size,
+    combinations,
     passages: bound.passages.size,
     loose_ends: ends,
     credits,
